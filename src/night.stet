@@ -1,0 +1,33 @@
+// One night's work, as it's stored.
+import ./clock { Minute, Minutes }
+
+// The name of a stop or a bus.
+pub type Name = Text where 1 <= it.size <= 100
+
+// This is also the name of the driver's account. Those ignore case, so it has only one spelling.
+pub type Driver = Text
+  where is_driver_name(it), "must be 1 to 64 lower-case letters, digits, hyphens or underscores"
+
+fn is_driver_name(text: Str) -> Bool {
+  1 <= text.size <= 64 and text.bytes.all(byte => byte is 'a'..='z' | '0'..='9' | '-' | '_')
+}
+
+// A bus's arrival at a stop. It's `due` by the timetable, and `expected` allows for late running.
+// `relief` is the driver who takes the wheel here.
+pub data Call { stop: Name, due: Minute, expected: Minute, relief: Driver? = none }
+
+// A bus is in service from its first call to its last.
+pub data Bus { name: Name, first_driver: Driver, calls: List<Call> } where calls.size >= 2
+
+// A driver who starts the night without a bus, and can take one at `stop` from this time on.
+pub data Spare { driver: Driver, stop: Name, from: Minute }
+
+pub data Night {
+  noon: Moment,
+  driving_limit: Minutes,
+  shortest_break: Minutes,
+  // The stops where drivers may change, each with its one-way walk to the rest room.
+  walks: Map<Name, Minutes>,
+  buses: List<Bus>,
+  spares: List<Spare>,
+}

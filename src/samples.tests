@@ -1,0 +1,36 @@
+// The night that most tests use.
+import json
+import time
+import ./clock { ClockTime, Minute }
+import ./night { Night }
+import ./timetable { ListedBus, ListedCall, ListedSpare, ListedStop, Timetable }
+
+// Scenario tests start at 09:00 UTC on this day.
+pub const date = time.Date { year: 2027, month: 3, day: 1 }
+
+// Three buses, 20 minutes apart, pass Market once an hour, and Zoo half an hour later. Ann's leaves
+// the depot at 22:30, is at Market from 23:00 to 02:00, and is back at 02:30. Bo's and Cy's follow.
+// A break at Market takes 40 minutes with its walks.
+pub fn timetable_json(driving_limit: Int = 300) -> Text {
+  json.encode(Timetable {
+    utc_offset_minutes: 0,
+    driving_limit_minutes: driving_limit,
+    break_minutes: 30,
+    relief_stops: [ListedStop { stop: "Market", walk_minutes: 5 }],
+    buses: [circuit("N1", "ann", 0), circuit("N2", "bo", 20), circuit("N3", "cy", 40)],
+    spares: [ListedSpare { driver: "sam", stop: "Market", from: ClockTime(at("22:45")) }],
+  })
+}
+
+fn circuit(bus: Str, driver: Str, minutes_behind: Int) -> ListedBus {
+  stops = ["Depot", "Market", "Zoo", "Market", "Zoo", "Market", "Zoo", "Market", "Depot"]
+  calls = List.filled_by(stops.size, index => {
+    ListedCall { stop: stops[index], at: ClockTime(at("22:30") + minutes_behind + 30 * index) }
+  })
+
+  ListedBus { bus, driver, calls }
+}
+
+pub fn at(text: Str) -> Minute { (ClockTime.read(text) else panic("not a time")).minute }
+
+pub fn load(text: Str) -> Night { json.decode<Timetable>(text).to_night(date) }

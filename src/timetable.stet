@@ -1,0 +1,76 @@
+// What the supervisor loads, and the checks that turn it into a Night.
+import error
+import json { Json }
+import time
+import ./clock { ClockTime, Minutes }
+import ./night { Bus, Call, Driver, Name, Night, Spare }
+
+type PositiveMinutes = Int where 1 <= it <= clock.minutes_per_day
+
+pub data ListedStop { stop: Name, walk_minutes: Minutes }
+pub data ListedCall { stop: Name, at: ClockTime }
+pub data ListedBus { bus: Name, driver: Driver, calls: List<ListedCall> }
+pub data ListedSpare { driver: Driver, stop: Name, from: ClockTime }
+
+pub data Timetable is Json {
+  utc_offset_minutes: time.Offset,
+  driving_limit_minutes: PositiveMinutes,
+  break_minutes: PositiveMinutes,
+  relief_stops: List<ListedStop>,
+  buses: List<ListedBus>,
+  spares: List<ListedSpare>,
+}
+
+// Returns the night with nothing booked, or fails with a 400 that names the field at fault.
+pub fn Timetable.to_night(self, date: time.Date) -> Night {
+  refuse_repeats("relief_stops", "stop", @relief_stops.map(listed => listed.stop))
+  refuse_repeats("buses", "bus", @buses.map(listed => listed.bus))
+  first_drivers = @buses.map(listed => listed.driver)
+  refuse_repeats("buses", "driver", first_drivers)
+  refuse_repeats("spares", "driver", @spares.map(listed => listed.driver), taken: first_drivers)
+
+  walks = Map.of(@relief_stops, listed => (listed.stop, listed.walk_minutes))
+  var buses = List<Bus>(), spares = List<Spare>()
+  for index, listed in @buses { buses.push(listed.to_bus("buses[{index}]")) }
+  for index, listed in @spares {
+    if not walks.has(listed.stop) { fail invalid("spares[{index}].stop", "isn't a relief stop") }
+    spares.push(Spare { driver: listed.driver, stop: listed.stop, from: listed.from.minute })
+  }
+
+  Night {
+    noon: clock.noon(date, @utc_offset_minutes),
+    driving_limit: @driving_limit_minutes,
+    shortest_break: @break_minutes,
+    walks,
+    buses,
+    spares,
+  }
+}
+
+fn ListedBus.to_bus(self, path: Str) -> Bus {
+  if @calls.size < 2 {
+    fail invalid("{path}.calls", "must have a first and a last call")
+  }
+
+  for index in 1..@calls.size {
+    if @calls[index].at.minute < @calls[index - 1].at.minute {
+      fail invalid("{path}.calls[{index}].at", "is earlier than the call before it")
+    }
+  }
+
+  calls =
+    @calls.map(call => Call { stop: call.stop, due: call.at.minute, expected: call.at.minute })
+  Bus { name: @bus, first_driver: @driver, calls }
+}
+
+fn refuse_repeats(list: Str, field: Str, names: [Text], taken: [Text] = []) {
+  var seen = Set.of(taken)
+  for index, name in names {
+    if seen.has(name) { fail invalid("{list}[{index}].{field}", "is listed twice") }
+    seen.add(name)
+  }
+}
+
+fn invalid(field: Str, take reason: error.Sentence) -> error.Error {
+  error.with_field(error.bad_request(reason), field)
+}
