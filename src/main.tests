@@ -1,4 +1,5 @@
 // These tests run the real server on a simulated network, disk and clock.
+import json
 import server/scenarios { TestClient, anonymous, as_user, stored_rows }
 import ./samples { timetable_json }
 
@@ -13,6 +14,35 @@ fn with_server(scene: fn()) {
 fn log_in(name: Str) -> TestClient {
   as_user(name)
     .with_login(anonymous().post("/login", "name={name}&password={name}+password", :form))
+}
+
+fn add_driver(supervisor: TestClient, name: Str) -> TestClient {
+  body = json.object().put("name", name).put("password", "{name} password").finish()
+  expect supervisor.post("/drivers", body).status() == 201
+  log_in(name)
+}
+
+test "only the supervisor adds and removes drivers" {
+  with_server(() => {
+    sue = log_in("sue")
+    ann = add_driver(sue, "ann")
+    expect sue.post("/drivers", `{"name":"ann","password":"another password"}`).status() == 409
+    expect ann.post("/drivers", `{"name":"bo","password":"bo password"}`).status() == 403
+    expect ann.delete("/drivers/ann").status() == 403
+    expect sue.delete("/drivers/sue").status() == 403
+    expect sue.delete("/drivers/ann").status() == 204
+    expect ann.post("/logout", "").status() == 401
+  })
+}
+
+test "a driver replaces the password that the supervisor chose" {
+  with_server(() => {
+    ann = add_driver(log_in("sue"), "ann")
+    change = `{"old_password":"ann password","new_password":"only ann knows"}`
+    expect ann.post("/password", change).status() == 200
+    expect anonymous().post("/login", `{"name":"ann","password":"ann password"}`).status() == 401
+    expect anonymous().post("/login", `{"name":"ann","password":"only ann knows"}`).status() == 200
+  })
 }
 
 test "the supervisor loads a night, and a stranger can't" {
