@@ -19,6 +19,8 @@ pub data Call { stop: Name, due: Minute, expected: Minute, relief: Driver? = non
 // A bus is in service from its first call to its last.
 pub data Bus { name: Name, first_driver: Driver, calls: List<Call> } where calls.size >= 2
 
+pub fn Bus.last_call(self) -> read Call { @calls[@calls.size - 1] }
+
 // A driver who starts the night without a bus, and can take one at `stop` from this time on.
 pub data Spare { driver: Driver, stop: Name, from: Minute }
 
@@ -30,4 +32,8 @@ pub data Night {
   walks: Map<Name, Minutes>,
   buses: List<Bus>,
   spares: List<Spare>,
+}
+
+pub fn Night.walk_at(self, relief_stop: Name) -> Minutes {
+  @walks.get(relief_stop) else panic("drivers change only at relief stops")
 }

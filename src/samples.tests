@@ -34,3 +34,16 @@ fn circuit(bus: Str, driver: Str, minutes_behind: Int) -> ListedBus {
 pub fn at(text: Str) -> Minute { (ClockTime.read(text) else panic("not a time")).minute }
 
 pub fn load(text: Str) -> Night { json.decode<Timetable>(text).to_night(date) }
+
+// The sample, with takeovers written in by hand. Each is the bus's position, the time at which the
+// call is due, and who takes the wheel.
+pub fn with_reliefs(reliefs: [(Int, Str, Str)], driving_limit: Int = 300) -> Night {
+  var night = load(timetable_json(driving_limit))
+  for (bus, due, driver) in reliefs {
+    index =
+      night.buses[bus].calls.find_where(call => call.due == at(due)) else panic("no such call")
+    night.buses[bus].calls[index].relief = driver
+  }
+
+  night
+}
