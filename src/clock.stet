@@ -36,3 +36,8 @@ pub ClockTime is FromText {
 pub fn noon(date: time.Date, utc_offset_minutes: time.Offset) -> Moment {
   date.start_of_day() + 12h - 1m * utc_offset_minutes
 }
+
+// The minute that's under way at `now`. It may be long before the night, or long after it.
+pub fn minute_at(now: Moment, noon_of_night: Moment) -> Int {
+  (now - noon_of_night).seconds().floor_div(60)
+}

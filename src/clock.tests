@@ -16,3 +16,8 @@ test "anything but HH:MM is refused" {
 expect "{ClockTime(1445)}" == "12:05"
 
 expect noon(time.Date { year: 2027, month: 3, day: 1 }, 60) == time.parse("2027-03-01T11:00:00Z")
+
+test "a minute lasts until the next one begins, even before noon" {
+  start = Moment.epoch()
+  expect [-1s, 0s, 59s, 60s].map(passed => minute_at(start + passed, start)) == [-1, 0, 0, 1]
+}

@@ -2,6 +2,8 @@
 import time
 import server/saved_state { Tx }
 import server/store
+import ./audit
+import ./clock
 import ./night { Night }
 
 pub const supervisor_role = 1
@@ -20,5 +22,24 @@ pub State is saved_state.Stored {
 
     is_permitted = nights.all_changes(before.nights, (_, _, _) => tx.role >= supervisor_role)
     tx.guard_rule("only the supervisor changes a night", is_permitted)
+
+    var changes = List<(Night?, Night)>()
+    _ = nights.all_changes(before.nights, (_, previous, saved) => {
+      if saved is some(night) { changes.push((previous, night)) }
+      true
+    })
+
+    for (previous, night) in changes { guard_night(previous, night, edit tx) }
+  }
+}
+
+fn guard_night(previous: Night?, night: Night, edit tx: Tx) {
+  now = clock.minute_at(tx.now, night.noon)
+  tx.guard_rule("drivers change only at relief stops", audit.changes_only_at_relief_stops(night))
+  tx.guard_rule("nobody is on two buses at once", audit.nobody_is_on_two_buses(night))
+  tx.guard_rule("each relief is at the stop", audit.reliefs_are_at_their_stops(night))
+  tx.guard_rule("each relief will have had a break", audit.reliefs_will_be_rested(night, now))
+  if previous is some(before) {
+    tx.guard_rule("past takeovers stand", audit.keeps_the_past(before, night, now))
   }
 }
