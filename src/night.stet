@@ -37,3 +37,8 @@ pub data Night {
 pub fn Night.walk_at(self, relief_stop: Name) -> Minutes {
   @walks.get(relief_stop) else panic("drivers change only at relief stops")
 }
+
+// How long a driver has to be off the buses for a break at this stop to count.
+pub fn Night.time_off_at(self, relief_stop: Name) -> Int {
+  @shortest_break + 2 * @walk_at(relief_stop)
+}

@@ -2,6 +2,7 @@
 import json
 import time
 import ./clock { ClockTime, Minute }
+import ./duties
 import ./night { Night }
 import ./timetable { ListedBus, ListedCall, ListedSpare, ListedStop, Timetable }
 
@@ -46,4 +47,12 @@ pub fn with_reliefs(reliefs: [(Int, Str, Str)], driving_limit: Int = 300) -> Nig
   }
 
   night
+}
+
+// Each takeover's time, bus and relief, in order of time.
+pub fn takeovers(night: Night) -> List<Text> {
+  night.buses.flat_map(duties.stints_of)
+    .filter(stint => stint.relieves is not none)
+    .sorted_by(stint => stint.start)
+    .map(stint => "{ClockTime(stint.start)} {stint.bus} {stint.driver}")
 }

@@ -3,6 +3,7 @@ import time
 import server/saved_state { Tx }
 import server/store
 import ./audit
+import ./booking
 import ./clock
 import ./night { Night }
 
@@ -13,6 +14,12 @@ pub type State { pub nights: store.Table<time.Date, Night> = store.Table() }
 pub State is store.Tables
 
 pub const database = saved_state.Database<State>.new()
+
+// Saves a night, with its remaining takeovers booked afresh.
+pub fn State.book(edit self, date: time.Date, take night: Night, now: Moment) {
+  booking.rebook(edit night, clock.minute_at(now, night.noon))
+  @nights.put(date, night)
+}
 
 pub State is saved_state.Stored {
   keeps_members = true

@@ -11,8 +11,8 @@ pub fn add_routes(edit router: http.Router<Text>) {
 
 fn load(caller: Staff<Text>, request: Request, date: Date, timetable: Timetable) -> Response {
   loaded = timetable.to_night(date)
-  database.write(request, caller, (state, _) => {
-    state.nights.put(date, loaded)
+  database.write(request, caller, (state, tx) => {
+    state.book(date, loaded, tx.now)
     http.empty(204)
   })
 }

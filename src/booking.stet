@@ -1,0 +1,125 @@
+// Books the takeovers, by playing the night through in the order that buses reach the relief stops.
+//
+// Each takeover swaps the driver at the wheel with one who is waiting at the stop. So a spare
+// starts a chain: they take a bus, its driver eats and then takes a later bus, and so on.
+import ./clock { Minute }
+import ./night { Call, Driver, Name, Night, Spare }
+
+// Keeps the takeovers that have been made by `now`, and books the rest afresh.
+pub fn rebook(edit night: Night, now: Int) {
+  var wheels = night.buses.map(bus => Driving.rested(bus.first_driver, bus.calls[0].expected))
+  var queues = spares_by_stop(night)
+  for arrival in arrivals(night) {
+    call = night.buses[arrival.bus].calls[arrival.call]
+    edit queue = queues.get_or_insert(call.stop, [])
+    edit wheel = wheels[arrival.bus]
+    chosen = if call.expected <= now {
+      who_took_over(queue, call)
+    } else if wheel.needs_break(night, arrival) {
+      choose_relief(queue, call, now + night.walk_at(call.stop))
+    } else {
+      none
+    }
+
+    night.buses[arrival.bus].calls[arrival.call].relief = chosen.map(index => queue[index].driver)
+    if chosen is some(index) {
+      relief = queue.remove(index)
+      queue.push(wheel.step_off(call.expected, night.time_off_at(call.stop)))
+      wheel = relief.step_on(call.expected)
+    }
+  }
+}
+
+// A call at a relief stop, by its position in the night. `next_chance` is when its driver could
+// next leave the wheel.
+data Arrival { at: Minute, bus: Size, call: Size, next_chance: Minute }
+
+// The driving that someone has done since their last break that counts.
+data Spell { start: Minute, minutes: Int = 0 }
+
+// A driver at the wheel, and their `spell` as it was when they took it.
+data Driving { driver: Driver, since: Minute, spell: Spell }
+
+// A driver at a relief stop. They could take a bus from `free_at`, but shouldn't until `rested_at`.
+data Waiting { driver: Driver, free_at: Int, rested_at: Int, spell: Spell }
+
+fn Driving.rested(driver: Driver, at: Minute) -> Driving {
+  Driving { driver, since: at, spell: Spell { start: at } }
+}
+
+fn Driving.minutes_by(self, at: Minute) -> Int { @spell.minutes + at - @since }
+
+fn Driving.needs_break(self, night: Night, arrival: Arrival) -> Bool {
+  is_last_chance = @minutes_by(arrival.next_chance) > night.driving_limit
+  arrival.at > @since and is_last_chance
+}
+
+fn Driving.step_off(self, at: Minute, time_off: Int) -> Waiting {
+  spell = Spell { start: @spell.start, minutes: @minutes_by(at) }
+  Waiting { driver: @driver, free_at: at + 1, rested_at: at + time_off, spell }
+}
+
+fn Waiting.step_on(self, at: Minute) -> Driving {
+  if at >= @rested_at { return Driving.rested(@driver, at) }
+  Driving { driver: @driver, since: at, spell: @spell }
+}
+
+// A takeover whose time has come was made, unless its relief can't have been there.
+fn who_took_over(queue: [Waiting], call: Call) -> Size? {
+  queue.find_where(waiting => call.relief == waiting.driver and waiting.free_at <= call.expected)
+}
+
+// Chooses whoever has been rested longest. Someone who hears of a new booking now, in the rest
+// room, doesn't reach the stop until after `walked_by`.
+fn choose_relief(queue: [Waiting], call: Call, walked_by: Int) -> Size? {
+  if call.expected <= walked_by {
+    return queue.find_where(
+      waiting => call.relief == waiting.driver and waiting.is_rested_for(call)
+    )
+  }
+
+  first = try queue.find_min_by(waiting => waiting.rested_at)
+  if queue[first].is_rested_for(call) { first } else { none }
+}
+
+fn Waiting.is_rested_for(self, call: Call) -> Bool { @rested_at <= call.expected }
+
+fn spares_by_stop(night: Night) -> Map<Name, List<Waiting>> {
+  var queues = Map<Name, List<Waiting>>()
+  for Spare { driver, stop, from } in night.spares {
+    waiting = Waiting { driver, free_at: from, rested_at: from, spell: Spell { start: from } }
+    queues.get_or_insert(stop, []).push(waiting)
+  }
+
+  queues
+}
+
+// Every call at a relief stop from which the bus goes on, in order of time.
+fn arrivals(night: Night) -> List<Arrival> {
+  staffed = staffed_from(night)
+  var found = List<Arrival>()
+  for bus_index, bus in night.buses {
+    var next_chance = bus.last_call().expected
+    for index, call in reverse bus.calls[..bus.calls.size - 1] {
+      if not night.walks.has(call.stop) { continue }
+      found.push(Arrival { at: call.expected, bus: bus_index, call: index, next_chance })
+      if staffed.get(call.stop) is some(from) and from <= call.expected {
+        next_chance = call.expected
+      }
+    }
+  }
+
+  found.sort_by(arrival => (arrival.at, arrival.bus, arrival.call))
+  found
+}
+
+// When each stop's first spare comes on duty. Someone is always there from then on.
+fn staffed_from(night: Night) -> Map<Name, Minute> {
+  var staffed = Map<Name, Minute>()
+  for spare in night.spares {
+    edit from = staffed.get_or_insert(spare.stop, spare.from)
+    from = min(from, spare.from)
+  }
+
+  staffed
+}

@@ -1,0 +1,48 @@
+import ./samples { at, takeovers, with_reliefs }
+
+fn booked(take night: Night, now: Str = "21:00") -> List<Text> {
+  rebook(edit night, at(now))
+  takeovers(night)
+}
+
+test "nobody is relieved who doesn't need it" {
+  expect booked(with_reliefs([], driving_limit: 240)).is_empty()
+}
+
+test "a driver is relieved at their last chance within the limit, if someone is rested" {
+  // Bo's last chance is at 01:20, while Ann is still eating. He's next at Market when Cy is rested.
+  expect booked(with_reliefs([], driving_limit: 200))
+    == ["01:00 N1 sam", "01:40 N3 ann", "02:20 N2 cy"]
+}
+
+test "a relief stop is no chance of a break until it has a spare" {
+  var night = with_reliefs([], driving_limit: 200)
+  night.walks["Zoo"] = 0
+  expect booked(night)[0] == "01:00 N1 sam"
+
+  night.spares.push(Spare { driver: "zoe", stop: "Zoo", from: at("01:31") })
+  expect booked(night)[0] == "01:00 N1 sam"
+
+  night.spares[1].from = at("01:30")
+  expect booked(night)[0] == "01:30 N1 zoe"
+}
+
+test "a longer walk makes a driver miss the bus that they'd have taken" {
+  var night = with_reliefs([], driving_limit: 200)
+  night.walks["Market"] = 6
+  expect booked(night) == ["01:00 N1 sam", "02:20 N2 ann"]
+}
+
+test "a new booking leaves time to walk to the stop, and an old one stands meanwhile" {
+  expect booked(with_reliefs([], driving_limit: 200), now: "00:54")[0] == "01:00 N1 sam"
+  expect booked(with_reliefs([], driving_limit: 200), now: "00:55")[0] == "01:20 N2 sam"
+
+  already_booked = with_reliefs([(0, "01:00", "sam")], driving_limit: 200)
+  expect booked(already_booked, now: "00:59")[0] == "01:00 N1 sam"
+}
+
+test "a takeover that isn't needed is canceled, unless it's been made" {
+  night = with_reliefs([(0, "00:00", "sam")])
+  expect booked(night, now: "23:59").is_empty()
+  expect booked(night, now: "00:00") == ["00:00 N1 sam"]
+}
