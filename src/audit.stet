@@ -26,7 +26,7 @@ pub fn reliefs_are_at_their_stops(night: Night) -> Bool {
 pub fn reliefs_will_be_rested(night: Night, now: Int) -> Bool {
   every_change_of_bus(night, (earlier, later) => {
     later.start <= now
-      or (night.walks.has(earlier.end_stop) and duties.break_counts(night, earlier, later))
+      or (night.walks.has(earlier.end_stop) and duties.break_counts(night, earlier, later.start))
   })
 }
 

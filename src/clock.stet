@@ -9,12 +9,16 @@ pub type Minute = Int where 0 <= it < 2 * minutes_per_day
 
 // A length of time.
 pub type Minutes = Int where 0 <= it <= minutes_per_day
+pub type PositiveMinutes = Int where 1 <= it <= minutes_per_day
 
 // A time as people write it. 12:00 to 23:59 is on the night's date, and 00:00 to 11:59 is on the
 // morning after.
 pub data ClockTime { minute: Minute } where minute < minutes_per_day
 
-pub fn ClockTime.new(minute: Minute) -> ClockTime { ClockTime { minute: minute % minutes_per_day } }
+// What a clock shows at this many minutes after noon.
+pub fn ClockTime.new(minute: Int) -> ClockTime {
+  ClockTime { minute: minute.floor_mod(minutes_per_day) }
+}
 
 pub ClockTime is Shown {
   fn text(self) -> Text {

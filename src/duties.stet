@@ -59,14 +59,14 @@ pub fn by_driver(night: Night) -> Map<Driver, List<Stint>> {
   duties
 }
 
-// The minutes in the rest room between two of a driver's stints. It's negative if there wasn't even
-// time to walk there and back.
-pub fn rest_between(night: Night, earlier: Stint, later: Stint) -> Int {
-  later.start - earlier.end - 2 * night.walk_at(earlier.end_stop)
+// The minutes in the rest room for a driver who is relieved after this stint, and has to be back at
+// the stop at `back_at`.
+pub fn rest_minutes(night: Night, after: Stint, back_at: Int) -> Int {
+  max(back_at - after.end - 2 * night.walk_at(after.end_stop), 0)
 }
 
-pub fn break_counts(night: Night, earlier: Stint, later: Stint) -> Bool {
-  rest_between(night, earlier, later) >= night.shortest_break
+pub fn break_counts(night: Night, after: Stint, back_at: Int) -> Bool {
+  rest_minutes(night, after, back_at) >= night.shortest_break
 }
 
 // A run of one driver's stints with no break that counts. The driving limit applies to its
@@ -83,7 +83,7 @@ pub fn spells_of(night: Night, stints: [Stint]) -> List<Spell> {
       is_relieved: stint.relieved_by is not none,
     }
 
-    if index > 0 and not break_counts(night, stints[index - 1], stint) {
+    if index > 0 and not break_counts(night, stints[index - 1], stint.start) {
       unfinished = spells.remove(spells.size - 1)
       spell.start = unfinished.start
       spell.minutes += unfinished.minutes

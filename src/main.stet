@@ -7,13 +7,16 @@ import server/config
 import server/http
 import server/members
 import server/saved_state
+import ./access { supervisor_role }
 import ./accounts
-import ./state { database, supervisor_role }
+import ./driver_routes
+import ./state { database }
 import ./supervisor_routes
 
 fn add_routes(edit router: http.Router<Text>) {
   accounts.add_routes(edit router)
   supervisor_routes.add_routes(edit router)
+  driver_routes.add_routes(edit router)
   router.health("/healthz", () => true)
 }
 

@@ -1,6 +1,6 @@
 // These tests run the real server on a simulated network, disk and clock.
 import json
-import server/scenarios { TestClient, anonymous, as_user, stored_rows }
+import server/scenarios { Reply, TestClient, anonymous, as_user, stored_rows }
 import ./samples { timetable_json }
 
 with scenarios
@@ -62,5 +62,22 @@ test "a faulty timetable is refused, and the field is named" {
     }
 
     expect stored_rows("nights").is_empty()
+  })
+}
+
+fn card(client: TestClient, driver: Str) -> Reply { client.get("{tonight}/drivers/{driver}/card") }
+
+test "a card is only for its driver and the supervisor" {
+  with_server(() => {
+    sue = log_in("sue")
+    (ann, zed) = (add_driver(sue, "ann"), add_driver(sue, "zed"))
+    expect card(ann, "ann").status() == 404
+
+    _ = sue.put(tonight, timetable_json(driving_limit: 200))
+    expect card(ann, "ann").text_at("entries.0.relieved_by") == "sam"
+    expect card(sue, "ann").body == card(ann, "ann").body
+    expect card(ann, "bo").status() == 403 and card(zed, "ann").status() == 403
+    expect card(zed, "zed").status() == 404
+    expect card(anonymous(), "ann").status() == 401
   })
 }

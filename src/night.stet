@@ -1,5 +1,5 @@
 // One night's work, as it's stored.
-import ./clock { Minute, Minutes }
+import ./clock { Minute, Minutes, PositiveMinutes }
 
 // The name of a stop or a bus.
 pub type Name = Text where 1 <= it.size <= 100
@@ -26,8 +26,8 @@ pub data Spare { driver: Driver, stop: Name, from: Minute }
 
 pub data Night {
   noon: Moment,
-  driving_limit: Minutes,
-  shortest_break: Minutes,
+  driving_limit: PositiveMinutes,
+  shortest_break: PositiveMinutes,
   // The stops where drivers may change, each with its one-way walk to the rest room.
   walks: Map<Name, Minutes>,
   buses: List<Bus>,

@@ -1,19 +1,22 @@
 // The stored data, and the rules that every change to it has to pass.
+import error
 import time
 import server/saved_state { Tx }
 import server/store
+import ./access { supervisor_role }
 import ./audit
 import ./booking
 import ./clock
 import ./night { Night }
-
-pub const supervisor_role = 1
 
 // Each night is kept under the date on which it begins.
 pub type State { pub nights: store.Table<time.Date, Night> = store.Table() }
 pub State is store.Tables
 
 pub const database = saved_state.Database<State>.new()
+
+// Fails with 404 if that night hasn't been loaded.
+pub fn State.night_of(self, date: time.Date) -> Night { error.found(@nights.get(date)) }
 
 // Saves a night, with its remaining takeovers booked afresh.
 pub fn State.book(edit self, date: time.Date, take night: Night, now: Moment) {

@@ -2,10 +2,8 @@
 import error
 import json { Json }
 import time
-import ./clock { ClockTime, Minutes }
+import ./clock { ClockTime, Minutes, PositiveMinutes }
 import ./night { Bus, Call, Driver, Name, Night, Spare }
-
-type PositiveMinutes = Int where 1 <= it <= clock.minutes_per_day
 
 pub data ListedStop { stop: Name, walk_minutes: Minutes }
 pub data ListedCall { stop: Name, at: ClockTime }
