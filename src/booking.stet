@@ -51,7 +51,9 @@ fn Driving.minutes_by(self, at: Minute) -> Int { @spell.minutes + at - @since }
 
 fn Driving.needs_break(self, night: Night, arrival: Arrival) -> Bool {
   is_last_chance = @minutes_by(arrival.next_chance) > night.driving_limit
-  arrival.at > @since and is_last_chance
+  has_asked = night.requests.get(@driver) is some(times)
+    and times.any(time => @spell.start <= time <= arrival.at)
+  arrival.at > @since and (has_asked or is_last_chance)
 }
 
 fn Driving.step_off(self, at: Minute, time_off: Int) -> Waiting {

@@ -1,4 +1,4 @@
-import ./samples { at, takeovers, with_reliefs }
+import ./samples { at, takeovers, with_reliefs, with_requests }
 
 fn booked(take night: Night, now: Str = "21:00") -> List<Text> {
   rebook(edit night, at(now))
@@ -45,4 +45,20 @@ test "a takeover that isn't needed is canceled, unless it's been made" {
   night = with_reliefs([(0, "00:00", "sam")])
   expect booked(night, now: "23:59").is_empty()
   expect booked(night, now: "00:00") == ["00:00 N1 sam"]
+}
+
+test "each rested driver takes over the next bus whose driver has asked" {
+  night = with_requests([("ann", "23:45"), ("bo", "23:45"), ("cy", "23:45")])
+  expect takeovers(night) == ["00:00 N1 sam", "00:40 N3 ann", "01:20 N2 cy"]
+}
+
+test "a spare can have a break too, and a driver can have two" {
+  night = with_requests([("ann", "23:00"), ("sam", "00:00"), ("ann", "01:30")])
+  expect takeovers(night) == ["23:00 N1 sam", "00:00 N1 ann", "02:00 N1 sam"]
+}
+
+test "of two rested drivers, the one who has been ready longer goes" {
+  var night = with_requests([("ann", "23:00"), ("bo", "00:00"), ("cy", "00:00")])
+  night.spares.push(Spare { driver: "zoe", stop: "Market", from: at("22:00") })
+  expect booked(night) == ["23:00 N1 zoe", "00:20 N2 sam", "00:40 N3 ann"]
 }

@@ -3,8 +3,14 @@ import json { Json }
 import ./clock { ClockTime, Minutes }
 import ./duties { Stint }
 import ./night { Driver, Name, Night }
+import ./requests { Outcome }
 
-pub data Card is Json { driver: Driver, entries: List<Entry>, over_limit: List<Overrun> }
+pub data Card is Json {
+  driver: Driver,
+  entries: List<Entry>,
+  requests: List<Outcome>,
+  over_limit: List<Overrun>,
+}
 
 pub type Entry = drive(Drive) | meal_break(MealBreak) | stand_by(StandBy)
 pub Entry is Json { tag = :member("type") }
@@ -62,7 +68,12 @@ pub fn card_for(night: Night, driver: Driver) -> Card? {
     }
   }
 
-  Card { driver, entries, over_limit: overruns(night, driver, stints) }
+  Card {
+    driver,
+    entries,
+    requests: requests.outcomes(night, driver, stints),
+    over_limit: overruns(night, driver, stints),
+  }
 }
 
 pub fn overruns(night: Night, driver: Driver, stints: [Stint]) -> List<Overrun> {

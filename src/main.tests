@@ -81,3 +81,30 @@ test "a card is only for its driver and the supervisor" {
     expect card(anonymous(), "ann").status() == 401
   })
 }
+
+fn ask(client: TestClient, driver: Str, times: List<Text>) -> Reply {
+  client.put("{tonight}/drivers/{driver}/breaks", json.object().put("times", times).finish())
+}
+
+test "a driver asks for a break, moves it and withdraws it" {
+  with_server(() => {
+    sue = log_in("sue")
+    ann = add_driver(sue, "ann")
+    _ = sue.put(tonight, timetable_json())
+    expect ask(ann, "ann", ["23:45"]).text_at("requests.0.break_at") == "00:00"
+    expect ask(ann, "ann", ["00:30", "00:30"]).int_at("requests.size") == 1
+    expect card(sue, "sam").text_at("entries.1.from") == "01:00"
+    expect ask(ann, "ann", []).int_at("entries.size") == 1
+  })
+}
+
+test "only the supervisor asks for someone else's break" {
+  with_server(() => {
+    sue = log_in("sue")
+    _ = sue.put(tonight, timetable_json())
+    expect ask(add_driver(sue, "ann"), "bo", ["00:00"]).status() == 403
+    expect ask(sue, "bo", ["00:00"]).status() == 200
+    expect ask(sue, "zed", ["00:00"]).status() == 404
+    expect ask(sue, "bo", ["25:00"]).status() == 400
+  })
+}

@@ -32,6 +32,12 @@ pub data Night {
   walks: Map<Name, Minutes>,
   buses: List<Bus>,
   spares: List<Spare>,
+  // The times at which each driver would like a break.
+  requests: Map<Driver, List<Minute>> = Map(),
+}
+
+pub fn Night.has_driver(self, driver: Driver) -> Bool {
+  @buses.any(bus => bus.first_driver == driver) or @spares.any(spare => spare.driver == driver)
 }
 
 pub fn Night.walk_at(self, relief_stop: Name) -> Minutes {

@@ -1,6 +1,7 @@
 // The night that most tests use.
 import json
 import time
+import ./booking
 import ./clock { ClockTime, Minute }
 import ./duties
 import ./night { Night }
@@ -55,4 +56,12 @@ pub fn takeovers(night: Night) -> List<Text> {
     .filter(stint => stint.relieves is not none)
     .sorted_by(stint => stint.start)
     .map(stint => "{ClockTime(stint.start)} {stint.bus} {stint.driver}")
+}
+
+// The sample, as it's booked at 21:00 when these drivers have asked for these times.
+pub fn with_requests(asked: [(Str, Str)], driving_limit: Int = 300) -> Night {
+  var night = load(timetable_json(driving_limit))
+  for (driver, wanted) in asked { night.requests.get_or_insert(driver, []).push(at(wanted)) }
+  booking.rebook(edit night, at("21:00"))
+  night
 }

@@ -30,8 +30,9 @@ pub State is saved_state.Stored {
   fn rules(before: State, after: State, edit tx: Tx) {
     State { nights } = after  // A new table won't compile until it's listed here.
 
-    is_permitted = nights.all_changes(before.nights, (_, _, _) => tx.role >= supervisor_role)
-    tx.guard_rule("only the supervisor changes a night", is_permitted)
+    is_permitted =
+      nights.all_changes(before.nights, (_, previous, saved) => may_change(previous, saved, tx))
+    tx.guard_rule("a driver changes only their own requests", is_permitted)
 
     var changes = List<(Night?, Night)>()
     _ = nights.all_changes(before.nights, (_, previous, saved) => {
@@ -41,6 +42,14 @@ pub State is saved_state.Stored {
 
     for (previous, night) in changes { guard_night(previous, night, edit tx) }
   }
+}
+
+fn may_change(previous: Night?, saved: Night?, tx: Tx) -> Bool {
+  if tx.role >= supervisor_role { return true }
+  driver = tx.members.get(tx.user_id) else return false
+  previous is some(before)
+    and saved is some(after)
+    and access.is_own_change(driver.name, before, after)
 }
 
 fn guard_night(previous: Night?, night: Night, edit tx: Tx) {

@@ -19,9 +19,9 @@ fn broken_rule(
 
 fn chain() -> Night { with_reliefs([(0, "00:00", "sam"), (2, "00:40", "ann")]) }
 
-test "a sound chain is saved, but not by a driver" {
+test "a sound chain is saved, but not by a stranger" {
   expect broken_rule(chain()) is none
-  expect broken_rule(chain(), role: 0) == "only the supervisor changes a night"
+  expect broken_rule(chain(), role: 0) == "a driver changes only their own requests"
 }
 
 test "drivers change only at relief stops" {

@@ -1,0 +1,43 @@
+// The times at which drivers ask for breaks, and what became of each request.
+import json { Json }
+import ./clock { ClockTime, Minute }
+import ./duties { Spell, Stint }
+import ./night { Driver, Night }
+
+// `:unbooked` means that nobody can relieve the driver before their bus leaves service.
+// `:not_driving` means that they're off the buses at that time anyway.
+pub type Status = booked | unbooked | not_driving
+
+pub data Outcome is Json {
+  driver: Driver,
+  asked_for: ClockTime,
+  status: Status,
+  break_at: ClockTime? = none,
+}
+
+// Replaces the driver's requests.
+pub fn replace_times(edit night: Night, driver: Driver, take times: List<Minute>) {
+  times.sort()
+  times.dedup()
+  night.requests[driver] = times
+}
+
+pub fn outcomes(night: Night, driver: Driver, stints: [Stint]) -> List<Outcome> {
+  times = night.requests.get(driver) else return []
+  spells = duties.spells_of(night, stints)
+  times.map(time => outcome(driver, time, spells))
+}
+
+fn outcome(driver: Driver, time: Minute, spells: [Spell]) -> Outcome {
+  asked_for = ClockTime(time)
+  match spells.first_where(spell => spell.start <= time <= spell.end) {
+    some(spell) if spell.is_relieved => Outcome {
+      driver,
+      asked_for,
+      status: :booked,
+      break_at: ClockTime(spell.end),
+    }
+    some(spell) if time < spell.end => Outcome { driver, asked_for, status: :unbooked }
+    else => Outcome { driver, asked_for, status: :not_driving }
+  }
+}
