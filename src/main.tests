@@ -48,7 +48,7 @@ test "a driver replaces the password that the supervisor chose" {
 test "the supervisor loads a night, and a stranger can't" {
   with_server(() => {
     expect anonymous().put(tonight, timetable_json()).status() == 401
-    expect log_in("sue").put(tonight, timetable_json()).status() == 204
+    expect log_in("sue").put(tonight, timetable_json()).status() == 200
     expect stored_rows("nights").size == 1
   })
 }
@@ -106,5 +106,18 @@ test "only the supervisor asks for someone else's break" {
     expect ask(sue, "bo", ["00:00"]).status() == 200
     expect ask(sue, "zed", ["00:00"]).status() == 404
     expect ask(sue, "bo", ["25:00"]).status() == 400
+  })
+}
+
+test "a driver is named to the supervisor until an earlier break is booked" {
+  with_server(() => {
+    sue = log_in("sue")
+    expect sue.put(tonight, timetable_json(driving_limit: 200)).text_at("over_limit.0.driver")
+      == "bo"
+
+    bo = add_driver(sue, "bo")
+    _ = ask(bo, "bo", ["00:15"])
+    expect sue.get(tonight).int_at("over_limit.size") == 0
+    expect bo.get(tonight).status() == 403
   })
 }

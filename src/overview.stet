@@ -1,0 +1,49 @@
+// The supervisor's view of a night: what needs attention, and then the chains.
+import json { Json }
+import ./cards { Overrun }
+import ./clock { ClockTime }
+import ./duties
+import ./night { Driver, Name, Night }
+import ./requests { Outcome }
+
+pub data Overview is Json {
+  over_limit: List<Overrun>,
+  unbooked: List<Outcome>,
+  chains: List<Chain>,
+}
+
+// A spare makes the first takeover, and each driver who is relieved makes the next.
+pub data Chain { stop: Name, spare: Driver, takeovers: List<Takeover> = [] }
+pub data Takeover { at: ClockTime, bus: Name, driver: Driver, relieves: Driver }
+
+pub fn of(night: Night) -> Overview {
+  var over_limit = List<Overrun>(), unbooked = List<Outcome>()
+  for driver, stints in duties.by_driver(night) {
+    over_limit += cards.overruns(night, driver, stints)
+    unbooked += requests.outcomes(night, driver, stints)
+      .filter(outcome => outcome.status is :unbooked)
+  }
+
+  Overview { over_limit, unbooked, chains: chains(night) }
+}
+
+fn chains(night: Night) -> List<Chain> {
+  var found = night.spares.map(spare => Chain { stop: spare.stop, spare: spare.driver })
+  var chain_of = Map<Driver, Size>()
+  for index, spare in night.spares { chain_of[spare.driver] = index }
+
+  for stint in night.buses.flat_map(duties.stints_of).sorted_by(stint => stint.start) {
+    relieves = stint.relieves else continue
+    index = chain_of.get(stint.driver) else panic("a relief is a spare, or has been relieved")
+    found[index].takeovers.push(Takeover {
+      at: ClockTime(stint.start),
+      bus: stint.bus,
+      driver: stint.driver,
+      relieves,
+    })
+
+    chain_of[relieves] = index
+  }
+
+  found
+}
