@@ -1,7 +1,10 @@
 // These tests run the real server on a simulated network, disk and clock.
 import json
-import server/scenarios { Reply, TestClient, anonymous, as_user, stored_rows }
+import server/scenarios {
+  Reply, TestClient, anonymous, as_user, checkpoint, move_clock, stored_rows,
+}
 import ./samples { timetable_json }
+import ./clock
 
 with scenarios
 
@@ -119,5 +122,40 @@ test "a driver is named to the supervisor until an earlier break is booked" {
     _ = ask(bo, "bo", ["00:15"])
     expect sue.get(tonight).int_at("over_limit.size") == 0
     expect bo.get(tonight).status() == 403
+  })
+}
+
+// Moves the server's clock to just after this time of the sample night.
+fn set_clock(time_of_night: Str) {
+  wanted = clock.noon(samples.date, 0) + 1m * samples.at(time_of_night) + 1s
+  move_clock(wanted - Moment.from_ms(checkpoint().at))
+}
+
+test "a timetable can be replaced until the night begins, and requests are kept" {
+  with_server(() => {
+    sue = log_in("sue")
+    _ = sue.put(tonight, timetable_json())
+    _ = ask(sue, "ann", ["00:00"])
+
+    set_clock("22:29")
+    replaced = sue.put(tonight, timetable_json().replace("N1", "N9"))
+    expect replaced.text_at("chains.0.takeovers.0.bus") == "N9"
+
+    set_clock("22:30")
+    expect sue.put(tonight, timetable_json()).text_at("error") == "night_begun"
+  })
+}
+
+test "nights are listed newest first, until they're deleted" {
+  with_server(() => {
+    sue = log_in("sue")
+    for path in [tonight, "/nights/9999-12-31", "/nights/0000-01-01"] {
+      _ = sue.put(path, timetable_json())
+    }
+
+    expect sue.get("/nights").json_at("nights") == `["9999-12-31","2027-03-01","0000-01-01"]`
+    expect sue.delete(tonight).status() == 204
+    expect sue.delete(tonight).status() == 404 and sue.get(tonight).status() == 404
+    expect sue.get("/nights").int_at("nights.size") == 2
   })
 }

@@ -36,6 +36,10 @@ pub data Night {
   requests: Map<Driver, List<Minute>> = Map(),
 }
 
+pub fn Night.has_begun(self, now: Moment) -> Bool {
+  @buses.any(bus => bus.calls[0].due <= clock.minute_at(now, @noon))
+}
+
 pub fn Night.has_driver(self, driver: Driver) -> Bool {
   @buses.any(bus => bus.first_driver == driver) or @spares.any(spare => spare.driver == driver)
 }

@@ -22,6 +22,13 @@ pub fn replace_times(edit night: Night, driver: Driver, take times: List<Minute>
   night.requests[driver] = times
 }
 
+// Keeps the requests of the drivers who are still working once a timetable has been replaced.
+pub fn carry_over(previous: Night, edit night: Night) {
+  for driver, times in previous.requests {
+    if night.has_driver(driver) { night.requests[driver] = times }
+  }
+}
+
 pub fn outcomes(night: Night, driver: Driver, stints: [Stint]) -> List<Outcome> {
   times = night.requests.get(driver) else return []
   spells = duties.spells_of(night, stints)

@@ -1,24 +1,61 @@
 // The routes with which the supervisor runs a night.
+import error
+import json { Json }
 import time { Date }
 import server/http { Request, Response, Staff }
 import server/verbs { Verbs }
 import ./overview { Overview }
 import ./state { database }
 import ./timetable { Timetable }
+import ./requests
 
 pub fn add_routes(edit router: http.Router<Text>) {
   router.with(http.Options { max_body: 2_000_000 }, group => group.write("PUT /nights/:date", load))
+  router.read("GET /nights", list)
   router.read("GET /nights/:date", show)
+  router.write("DELETE /nights/:date", delete)
 }
 
 fn load(caller: Staff<Text>, request: Request, date: Date, timetable: Timetable) -> Response {
   loaded = timetable.to_night(date)
   database.write(request, caller, (state, tx) => {
-    state.book(date, loaded, tx.now)
+    var night = copy loaded
+    if state.nights.get(date) is some(previous) {
+      if previous.has_begun(tx.now) {
+        fail error.conflict(
+          "This night has begun, so its timetable can't be replaced.",
+          code: "night_begun",
+        )
+      }
+
+      requests.carry_over(previous, edit night)
+    }
+
+    state.book(date, night, tx.now)
     http.json_of(200, overview.of(state.night_of(date)))
   })
 }
 
 fn show(_: Staff<Text>, request: Request, date: Date) -> Overview {
   database.read(request, state => overview.of(state.night_of(date)))
+}
+
+const nights_per_page = 100
+
+data PageWanted is http.Query { from: Text = "" }
+data NightList is Json { nights: List<Date>, next: Text? }
+
+fn list(_: Staff<Text>, request: Request, wanted: PageWanted) -> NightList {
+  database.read(request, state => {
+    page = state.nights.all().reversed().page(wanted.from, nights_per_page, (date, _) => date)
+    NightList { nights: page.items, next: page.next }
+  })
+}
+
+fn delete(caller: Staff<Text>, request: Request, date: Date) -> Response {
+  database.write(request, caller, (state, _) => {
+    if not state.nights.has(date) { fail error.not_found() }
+    state.nights.remove(date)
+    http.empty(204)
+  })
 }
