@@ -159,3 +159,26 @@ test "nights are listed newest first, until they're deleted" {
     expect sue.get("/nights").int_at("nights.size") == 2
   })
 }
+
+// Reports that N1 is late for its call at midnight.
+fn report_n1(client: TestClient, minutes_late: Int) -> Reply {
+  call = json.object().put("bus", "N1").put("stop", "Market").put("due", "00:00")
+  client.post("{tonight}/late-reports", call.put("minutes_late", minutes_late).finish())
+}
+
+test "the supervisor's late report changes the cards" {
+  with_server(() => {
+    sue = log_in("sue")
+    cy = add_driver(sue, "cy")
+    _ = sue.put(tonight, timetable_json())
+    for driver in ["ann", "cy"] { _ = ask(sue, driver, ["23:45"]) }
+    expect card(cy, "cy").text_at("entries.1.from") == "00:40"
+
+    set_clock("00:02")
+    expect report_n1(cy, 10).status() == 403 and report_n1(sue, -1).status() == 400
+    expect report_n1(sue, 10).json_at("buses.0")
+      == `{"bus":"N1","minutes_late":10,"drivers":[{"driver":"ann","from":"22:30","until":"00:10"},`
+        + `{"driver":"sam","from":"00:10","until":"02:40"}]}`
+    expect card(cy, "cy").text_at("entries.1.from") == "01:40"
+  })
+}

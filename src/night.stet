@@ -36,8 +36,10 @@ pub data Night {
   requests: Map<Driver, List<Minute>> = Map(),
 }
 
+pub fn Night.minute_at(self, now: Moment) -> Int { clock.minute_at(now, @noon) }
+
 pub fn Night.has_begun(self, now: Moment) -> Bool {
-  @buses.any(bus => bus.calls[0].due <= clock.minute_at(now, @noon))
+  @buses.any(bus => bus.calls[0].due <= @minute_at(now))
 }
 
 pub fn Night.has_driver(self, driver: Driver) -> Bool {

@@ -1,20 +1,25 @@
-// The supervisor's view of a night: what needs attention, and then the chains.
+// The supervisor's view of a night: what needs attention, the chains, and who has each bus.
 import json { Json }
 import ./cards { Overrun }
 import ./clock { ClockTime }
 import ./duties
-import ./night { Driver, Name, Night }
+import ./night { Bus, Driver, Name, Night }
 import ./requests { Outcome }
 
 pub data Overview is Json {
   over_limit: List<Overrun>,
   unbooked: List<Outcome>,
   chains: List<Chain>,
+  buses: List<Running>,
 }
 
 // A spare makes the first takeover, and each driver who is relieved makes the next.
 pub data Chain { stop: Name, spare: Driver, takeovers: List<Takeover> = [] }
 pub data Takeover { at: ClockTime, bus: Name, driver: Driver, relieves: Driver }
+
+// `minutes_late` is how late the bus is expected to finish.
+pub data Running { bus: Name, minutes_late: Int, drivers: List<AtWheel> }
+pub data AtWheel { driver: Driver, from: ClockTime, until: ClockTime }
 
 pub fn of(night: Night) -> Overview {
   var over_limit = List<Overrun>(), unbooked = List<Outcome>()
@@ -24,7 +29,7 @@ pub fn of(night: Night) -> Overview {
       .filter(outcome => outcome.status is :unbooked)
   }
 
-  Overview { over_limit, unbooked, chains: chains(night) }
+  Overview { over_limit, unbooked, chains: chains(night), buses: night.buses.map(running) }
 }
 
 fn chains(night: Night) -> List<Chain> {
@@ -46,4 +51,12 @@ fn chains(night: Night) -> List<Chain> {
   }
 
   found
+}
+
+fn running(bus: Bus) -> Running {
+  drivers = duties.stints_of(bus).map(stint => {
+    AtWheel { driver: stint.driver, from: ClockTime(stint.start), until: ClockTime(stint.end) }
+  })
+
+  Running { bus: bus.name, minutes_late: bus.last_call().expected - bus.last_call().due, drivers }
 }

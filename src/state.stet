@@ -6,7 +6,6 @@ import server/store
 import ./access { supervisor_role }
 import ./audit
 import ./booking
-import ./clock
 import ./night { Night }
 
 // Each night is kept under the date on which it begins.
@@ -20,7 +19,7 @@ pub fn State.night_of(self, date: time.Date) -> Night { error.found(@nights.get(
 
 // Saves a night, with its remaining takeovers booked afresh.
 pub fn State.book(edit self, date: time.Date, take night: Night, now: Moment) {
-  booking.rebook(edit night, clock.minute_at(now, night.noon))
+  booking.rebook(edit night, night.minute_at(now))
   @nights.put(date, night)
 }
 
@@ -53,7 +52,7 @@ fn may_change(previous: Night?, saved: Night?, tx: Tx) -> Bool {
 }
 
 fn guard_night(previous: Night?, night: Night, edit tx: Tx) {
-  now = clock.minute_at(tx.now, night.noon)
+  now = night.minute_at(tx.now)
   tx.guard_rule("drivers change only at relief stops", audit.changes_only_at_relief_stops(night))
   tx.guard_rule("nobody is on two buses at once", audit.nobody_is_on_two_buses(night))
   tx.guard_rule("each relief is at the stop", audit.reliefs_are_at_their_stops(night))

@@ -4,6 +4,7 @@ import json { Json }
 import time { Date }
 import server/http { Request, Response, Staff }
 import server/verbs { Verbs }
+import ./late_running { Report }
 import ./overview { Overview }
 import ./state { database }
 import ./timetable { Timetable }
@@ -14,6 +15,7 @@ pub fn add_routes(edit router: http.Router<Text>) {
   router.read("GET /nights", list)
   router.read("GET /nights/:date", show)
   router.write("DELETE /nights/:date", delete)
+  router.write("POST /nights/:date/late-reports", report_late)
 }
 
 fn load(caller: Staff<Text>, request: Request, date: Date, timetable: Timetable) -> Response {
@@ -38,6 +40,15 @@ fn load(caller: Staff<Text>, request: Request, date: Date, timetable: Timetable)
 
 fn show(_: Staff<Text>, request: Request, date: Date) -> Overview {
   database.read(request, state => overview.of(state.night_of(date)))
+}
+
+fn report_late(caller: Staff<Text>, request: Request, date: Date, report: Report) -> Response {
+  database.write(request, caller, (state, tx) => {
+    var night = state.night_of(date)
+    late_running.apply(edit night, report, night.minute_at(tx.now))
+    state.book(date, night, tx.now)
+    http.json_of(200, overview.of(state.night_of(date)))
+  })
 }
 
 const nights_per_page = 100
