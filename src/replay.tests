@@ -1,0 +1,188 @@
+// Tries random nights, requests and reports. After each step a plain model acts the night out,
+// minute by minute. It reads only the stored calls, and uses none of the program's sums.
+import random { Rng }
+import ./audit
+import ./booking
+import ./clock { ClockTime }
+import ./late_running { Report }
+import ./night { Bus, Call, Night, Spare }
+import ./overview
+
+const stops: List<Text> = ["Market", "Zoo", "Bridge"]  // Bridge isn't a relief stop.
+
+fn random_night(edit rng: Rng) -> Night {
+  Night {
+    noon: Moment.epoch(),
+    driving_limit: 10 + rng.below(50),
+    shortest_break: 1 + rng.below(10),
+    walks: Map.of_pairs([("Market", rng.below(4)), ("Zoo", rng.below(4))]),
+    buses: List.filled_by(1 + rng.below(5), number => random_bus(edit rng, number)),
+    spares: List.filled_by(rng.below(4), number => {
+      Spare { driver: "spare{number}", stop: stops[rng.below(2)], from: rng.below(40) }
+    }),
+  }
+}
+
+fn random_bus(edit rng: Rng, number: Int) -> Bus {
+  var due = rng.below(20)
+  calls = List.filled_by(2 + rng.below(20), _ => {
+    due += rng.below(8)
+    Call { stop: stops[rng.below(3)], due, expected: due }
+  })
+
+  Bus { name: "N{number}", first_driver: "driver{number}", calls }
+}
+
+fn take_random_step(edit night: Night, edit rng: Rng, now: Int) {
+  if rng.below(2) == 0 {
+    drivers = night.buses.map(bus => bus.first_driver) + night.spares.map(spare => spare.driver)
+    night.requests[drivers[rng.below(drivers.size)]] =
+      List.filled_by(rng.below(4), _ => rng.below(90))
+  } else {
+    bus = night.buses[rng.below(night.buses.size)]
+    call = bus.calls[rng.below(bus.calls.size)]
+    report = Report {
+      bus: bus.name,
+      stop: call.stop,
+      due: ClockTime(call.due),
+      minutes_late: rng.below(20),
+    }
+
+    late_running.apply(edit night, report, now)
+  }
+
+  booking.rebook(edit night, now)
+}
+
+// Someone at a stop. A spare needs no break before their first bus.
+data OffBus { stop: Text, since: Int, is_spare: Bool = false }
+
+type Model {
+  night: Night,
+  now: Int,
+  at_wheel: List<Text>,
+  off_bus: Map<Text, OffBus>,
+  driven: Map<Text, Int> = Map(),
+  hungry: Set<Text> = Set(),
+  over_limit: Set<Text> = Set(),
+}
+
+// Fails the test if a takeover breaks a rule. Returns the drivers who pass the limit.
+fn act_out(night: Night, now: Int) -> Set<Text> {
+  var model = Model {
+    night,
+    now,
+    at_wheel: night.buses.map(bus => bus.first_driver),
+    off_bus: Map(),
+  }
+
+  for spare in night.spares {
+    model.off_bus[spare.driver] = OffBus { stop: spare.stop, since: spare.from, is_spare: true }
+  }
+
+  for minute in 0..200 {
+    for number, bus in night.buses {
+      is_in_service = bus.calls[0].expected <= minute < bus.calls[bus.calls.size - 1].expected
+      for call in bus.calls {
+        if call.expected == minute { model.arrive(number, call, is_in_service) }
+      }
+
+      if is_in_service { model.drive(model.at_wheel[number], minute) }
+    }
+  }
+
+  model.over_limit
+}
+
+fn Model.arrive(edit self, bus: Int, call: Call, goes_on: Bool) {
+  driver = copy @at_wheel[bus]
+  relief = call.relief else {
+    // A driver who has asked never goes past someone who could have taken over.
+    if goes_on
+        and @hungry.has(driver)
+        and @night.walks.get(call.stop) is some(walk)
+        and call.expected > @now + walk {
+      expect not @off_bus.any((_, off) => off.stop == call.stop and @is_rested(off, call.expected))
+    }
+
+    return
+  }
+
+  expect @night.walks.has(call.stop)
+  off = @off_bus.swap_remove(relief) else panic("the relief is on a bus")
+  expect off.stop == call.stop and off.since <= call.expected
+  if @is_rested(off, call.expected) {
+    @driven[relief] = 0
+    _ = @hungry.swap_remove(relief)
+  } else {
+    expect call.expected <= @now
+  }
+
+  @off_bus[driver] = OffBus { stop: call.stop, since: call.expected }
+  @at_wheel[bus] = relief
+}
+
+fn Model.is_rested(self, off: OffBus, minute: Int) -> Bool {
+  if off.is_spare { return minute >= off.since }
+  (sits_down, gets_up) = (off.since + @night.walks[off.stop], minute - @night.walks[off.stop])
+  gets_up - sits_down >= @night.shortest_break
+}
+
+fn Model.drive(edit self, driver: Text, minute: Int) {
+  @driven.increment(driver)
+  if @driven[driver] > @night.driving_limit { @over_limit.add(driver) }
+  if @night.requests.get(driver) is some(times) and times.has(minute) { @hungry.add(driver) }
+}
+
+// Calls `check` with the night before and after each of a series of steps, and the time.
+fn after_each_step(seed: u64, check: fn(Night, Night, Int)) {
+  var rng = random.new(seed), night = random_night(edit rng), now = -5
+  booking.rebook(edit night, now)
+  for _ in 0..15 {
+    before = copy night
+    now += rng.below(12)
+    take_random_step(edit night, edit rng, now)
+    check(before, night, now)
+  }
+}
+
+test "every takeover can be acted out, and just those who pass the limit are named" (seed: u64) {
+  after_each_step(seed, (_, night, now) => {
+    expect night.buses.all(bus => bus.calls.map(call => call.expected).is_sorted())
+    named: List<Text> = overview.of(night).over_limit.map(over => over.driver)
+    expect Set.of(named) == act_out(night, now)
+  })
+}
+
+test "whatever is booked passes the audit" (seed: u64) {
+  after_each_step(seed, (before, night, now) => {
+    expect audit.changes_only_at_relief_stops(night) and audit.nobody_is_on_two_buses(night)
+    expect audit.reliefs_are_at_their_stops(night) and audit.reliefs_will_be_rested(night, now)
+    expect audit.keeps_the_past(before, night, now)
+  })
+}
+
+test "rebooking later, with no news, changes nobody's card" (seed: u64) {
+  after_each_step(seed, (_, night, now) => {
+    for later in [0, 1, 3, 20] {
+      var again = copy night
+      booking.rebook(edit again, now + later)
+      expect again == night
+    }
+  })
+}
+
+test "no step invents a past takeover, and news of the future undoes none" (seed: u64) {
+  after_each_step(seed, (before, night, now) => {
+    (old_calls, calls) =
+      (before.buses.flat_map(bus => bus.calls), night.buses.flat_map(bus => bus.calls))
+    pairs = List.filled_by(calls.size, index => (old_calls[index], calls[index]))
+    past = pairs.filter(((was, call)) => was.expected <= now or call.expected <= now)
+    expect past.all(
+      ((was, call)) => call.expected > now or call.relief is none or call.relief == was.relief
+    )
+    if past.all(((was, call)) => was.expected == call.expected) {
+      expect past.all(((was, call)) => was == call)
+    }
+  })
+}
