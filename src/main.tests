@@ -1,5 +1,8 @@
 // These tests run the real server on a simulated network, disk and clock.
 import json
+import tasks
+import server/access_test { Customer }
+import server/request_search
 import server/scenarios {
   Reply, TestClient, anonymous, as_user, checkpoint, move_clock, stored_rows,
 }
@@ -181,4 +184,80 @@ test "the supervisor's late report changes the cards" {
         + `{"driver":"sam","from":"00:10","until":"02:40"}]}`
     expect card(cy, "cy").text_at("entries.1.from") == "01:40"
   })
+}
+
+// Three drivers' requests and a late report, all sent at once.
+fn send_together(supervisor: TestClient) -> List<Reply> {
+  drivers = ["ann", "bo", "cy"]
+  tasks.map_index(drivers.size + 1, index => {
+    if index < drivers.size {
+      ask(supervisor, drivers[index], ["23:45"])
+    } else {
+      report_n1(supervisor, 10)
+    }
+  })
+}
+
+const chain_after_all_four = `[{"at":"00:10","bus":"N1","driver":"sam","relieves":"ann"},`
+  + `{"at":"01:20","bus":"N2","driver":"ann","relieves":"bo"},`
+  + `{"at":"02:40","bus":"N3","driver":"bo","relieves":"cy"}]`
+
+test "requests and a report that arrive together make one chain" {
+  with_server(() => {
+    sue = log_in("sue")
+    _ = sue.put(tonight, timetable_json())
+    expect simulate(only: [], () => send_together(sue)).all(reply => reply.status() == 200)
+    expect sue.get(tonight).json_at("chains.0.takeovers") == chain_after_all_four
+  })
+}
+
+test "whatever fails, what was acknowledged is kept, and sending it again does no harm" {
+  set_time_limit(5m)
+  with_server(() => {
+    sue = log_in("sue")
+    _ = sue.put(tonight, timetable_json())
+    replies = simulate(() => send_together(sue))
+    for index, driver in ["ann", "bo", "cy"] {
+      if replies[index].end is :status(200) {
+        expect card(sue, driver).int_at("requests.size") == 1
+      }
+    }
+
+    if replies[3].end is :status(200) {
+      expect sue.get(tonight).int_at("buses.0.minutes_late") == 10
+    }
+
+    expect send_together(sue).all(reply => reply.status() == 200)
+    expect sue.get(tonight).json_at("chains.0.takeovers") == chain_after_all_four
+  })
+}
+
+// A driver who works a night of their own.
+fn set_up_driver(name: Str) -> Customer {
+  sue = log_in("sue")
+  driver = add_driver(sue, name)
+  path = if name == access_test.names[0] { "/nights/2027-03-01" } else { "/nights/2027-03-02" }
+  _ = sue.put(
+    path,
+    timetable_json().replace(`"ann"`, json.quote(name)).replace("Depot", "{name} depot"),
+  )
+  _ = driver.put("{path}/drivers/{name}/breaks", `{"times":["23:45"]}`)
+  _ = sue.post("{path}/late-reports", `{"bus":"N1","stop":"Market","due":"00:00","minutes_late":5}`)
+  _ = driver.get("{path}/drivers/{name}/card")
+  Customer {
+    people: [driver],
+    staff: [sue],
+    staff_only: [
+      "/drivers", "/drivers/:driver", "/nights", "/nights/:date", "/nights/:date/late-reports",
+    ],
+  }
+}
+
+test "each route keeps drivers apart, and out of the supervisor's work" {
+  set_time_limit(5m)
+  access_test.run(with_server, set_up_driver)
+}
+
+test "no sequence of requests breaks a rule" (seed: request_search.Seed) {
+  request_search.run(with_server, seed, set_up_driver)
 }
