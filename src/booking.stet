@@ -7,9 +7,13 @@ import ./night { Call, Driver, Name, Night, Spare }
 
 // Keeps the takeovers that have been made by `now`, and books the rest afresh.
 pub fn rebook(edit night: Night, now: Int) {
+  claim is_rebooking_of(old night, night, now)
+
   var wheels = night.buses.map(bus => Driving.rested(bus.first_driver, bus.calls[0].expected))
   var queues = spares_by_stop(night)
   for arrival in arrivals(night) {
+    invariant is_rebooking_of(old night, night, now)
+
     call = night.buses[arrival.bus].calls[arrival.call]
     edit queue = queues.get_or_insert(call.stop, [])
     edit wheel = wheels[arrival.bus]
@@ -27,6 +31,21 @@ pub fn rebook(edit night: Night, now: Int) {
       queue.push(wheel.step_off(call.expected, night.time_off_at(call.stop)))
       wheel = relief.step_on(call.expected)
     }
+  }
+}
+
+// Every bus makes the same calls, and only their reliefs differ. None differs away from a relief
+// stop, and a call that's past can lose its relief but can't get a new one.
+pub spec fn is_rebooking_of(before: Night, after: Night, now: Int) -> Bool {
+  after.buses.size == before.buses.size and every bus in 0..before.buses.size {
+    after.buses[bus].calls.size == before.buses[bus].calls.size
+      and every index, was in before.buses[bus].calls {
+        call = after.buses[bus].calls[index]
+        call == was
+          or (call == Call { ..was, relief: call.relief }
+            and before.walks.has(was.stop)
+            and (was.expected > now or call.relief is none))
+      }
   }
 }
 
@@ -74,6 +93,14 @@ fn who_took_over(queue: [Waiting], call: Call) -> Size? {
 // Chooses whoever has been rested longest. Someone who hears of a new booking now, in the rest
 // room, doesn't reach the stop until after `walked_by`.
 fn choose_relief(queue: [Waiting], call: Call, walked_by: Int) -> Size? {
+  claim if result is some(chosen) {
+    chosen < queue.size and queue[chosen].rested_at <= call.expected
+  }
+
+  claim if result is none and call.expected > walked_by {
+    every waiting in queue { waiting.rested_at > call.expected }
+  }
+
   if call.expected <= walked_by {
     return queue.find_where(
       waiting => call.relief == waiting.driver and waiting.is_rested_for(call)
@@ -98,6 +125,8 @@ fn spares_by_stop(night: Night) -> Map<Name, List<Waiting>> {
 
 // Every call at a relief stop from which the bus goes on, in order of time.
 fn arrivals(night: Night) -> List<Arrival> {
+  claim every arrival in result { arrival.is_at_relief_stop(night) }
+
   staffed = staffed_from(night)
   var found = List<Arrival>()
   for bus_index, bus in night.buses {
@@ -113,6 +142,12 @@ fn arrivals(night: Night) -> List<Arrival> {
 
   found.sort_by(arrival => (arrival.at, arrival.bus, arrival.call))
   found
+}
+
+spec fn Arrival.is_at_relief_stop(self, night: Night) -> Bool {
+  night.buses.get(@bus) is some(bus)
+    and bus.calls.get(@call) is some(call)
+    and night.walks.has(call.stop)
 }
 
 // When each stop's first spare comes on duty. Someone is always there from then on.

@@ -77,6 +77,8 @@ pub fn card_for(night: Night, driver: Driver) -> Card? {
 }
 
 pub fn overruns(night: Night, driver: Driver, stints: [Stint]) -> List<Overrun> {
+  claim result.any(over => over.driver == driver) == duties.passes_limit(night, stints, stints.size)
+
   duties.over_limit(night, stints).map(spell => Overrun {
     driver,
     from: ClockTime(spell.start),

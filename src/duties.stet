@@ -16,12 +16,24 @@ pub data Stint {
   end: Minute,
   end_stop: Name,
   relieved_by: Driver?,
-}
+} where start <= end
 
 // Divides a bus's time in service among its drivers.
 pub fn stints_of(bus: Bus) -> List<Stint> {
+  // The bus has exactly one driver in each minute of its service, and none in any other.
+  claim every minute: Int {
+    drivers_during(result, minute)
+      == if bus.calls[0].expected <= minute < bus.last_call().expected { 1 } else { 0 }
+  }
+
   var stints = List<Stint>(), current = begin_stint(bus.first_driver, bus, bus.calls[0], none)
   for call in bus.calls {
+    invariant bus.calls[0].expected <= current.start
+    invariant every minute: Int {
+      drivers_during(stints, minute)
+        == if bus.calls[0].expected <= minute < current.start { 1 } else { 0 }
+    }
+
     relief = call.relief else continue
     stints.push(current.ended_at(call, relief))
     current = begin_stint(relief, bus, call, current.driver)
@@ -29,6 +41,10 @@ pub fn stints_of(bus: Bus) -> List<Stint> {
 
   stints.push(current.ended_at(bus.last_call(), none))
   stints
+}
+
+spec fn drivers_during(stints: [Stint], minute: Int) -> Int {
+  stints.count(stint => stint.start <= minute < stint.end)
 }
 
 fn begin_stint(driver: Driver, bus: Bus, call: Call, relieves: Driver?) -> Stint {
@@ -48,15 +64,29 @@ fn Stint.ended_at(self, call: Call, relieved_by: Driver?) -> Stint {
   Stint { ..self, end: call.expected, end_stop: call.stop, relieved_by }
 }
 
+// The stints on every bus, in the order that they start.
+pub fn in_order(night: Night) -> List<Stint> {
+  night.buses.flat_map(stints_of).sorted_by(stint => stint.start)
+}
+
 // Every driver's stints, in order. A spare who is never needed has none.
 pub fn by_driver(night: Night) -> Map<Driver, List<Stint>> {
+  // No stint is left out of its driver's list.
+  claim every stint in night.buses.flat_map(stints_of) { is_listed(result, stint) }
+
   var duties = Map.of(night.spares, spare => (spare.driver, List<Stint>()))
-  for stint in night.buses.flat_map(stints_of) {
+  stints = in_order(night)
+  for index, stint in stints {
+    invariant every earlier in stints[..index] { is_listed(duties, earlier) }
+
     duties.get_or_insert(stint.driver, []).push(stint)
   }
 
-  for _, edit stints in duties { stints.sort_by(stint => stint.start) }
   duties
+}
+
+spec fn is_listed(duties: Map<Driver, List<Stint>>, stint: Stint) -> Bool {
+  duties.get(stint.driver) is some(stints) and stints.has(stint)
 }
 
 // The minutes in the rest room for a driver who is relieved after this stint, and has to be back at
@@ -66,6 +96,10 @@ pub fn rest_minutes(night: Night, after: Stint, back_at: Int) -> Int {
 }
 
 pub fn break_counts(night: Night, after: Stint, back_at: Int) -> Bool {
+  // There's time to walk to the rest room, have the whole break and walk back.
+  claim night.walks.get(after.end_stop) is some(walk)
+    and result == (after.end + walk + night.shortest_break + walk <= back_at)
+
   rest_minutes(night, after, back_at) >= night.shortest_break
 }
 
@@ -74,8 +108,18 @@ pub fn break_counts(night: Night, after: Stint, back_at: Int) -> Bool {
 pub data Spell { start: Minute, end: Minute, minutes: Int, is_relieved: Bool }
 
 pub fn spells_of(night: Night, stints: [Stint]) -> List<Spell> {
+  claim result.any(spell => spell.minutes > night.driving_limit)
+    == passes_limit(night, stints, stints.size)
+
   var spells = List<Spell>()
   for index, stint in stints {
+    invariant if index > 0 {
+      spells.last() is some(latest) and latest.minutes == driven(night, stints, index)
+    }
+
+    invariant spells.any(spell => spell.minutes > night.driving_limit)
+      == passes_limit(night, stints, index)
+
     var spell = Spell {
       start: stint.start,
       end: stint.end,
@@ -97,5 +141,21 @@ pub fn spells_of(night: Night, stints: [Stint]) -> List<Spell> {
 
 // The spells in which a driver with these stints would pass the driving limit.
 pub fn over_limit(night: Night, stints: [Stint]) -> List<Spell> {
+  claim result.is_empty() == not passes_limit(night, stints, stints.size)
+
   spells_of(night, stints).filter(spell => spell.minutes > night.driving_limit)
+}
+
+// Whether the driver is over the limit at the end of any of their first `count` stints.
+pub spec fn passes_limit(night: Night, stints: [Stint], count: Int) -> Bool {
+  any done in 1..=count { driven(night, stints, done) > night.driving_limit }
+}
+
+// The minutes at the wheel since the last full break, once the first `done` stints are over.
+pub spec fn driven(night: Night, stints: [Stint], done: Int) -> Int {
+  latest = stints.get(done - 1) else return 0
+  earlier = stints.get(done - 2) else return latest.end - latest.start
+  had_break = night.walks.get(earlier.end_stop) is some(walk)
+    and latest.start - earlier.end - 2 * walk >= night.shortest_break
+  latest.end - latest.start + if had_break { 0 } else { driven(night, stints, done - 1) }
 }

@@ -22,8 +22,22 @@ pub data Running { bus: Name, minutes_late: Int, drivers: List<AtWheel> }
 pub data AtWheel { driver: Driver, from: ClockTime, until: ClockTime }
 
 pub fn of(night: Night) -> Overview {
+  // Every driver who would pass the limit is named.
+  claim every driver, stints in duties.by_driver(night) {
+    if duties.passes_limit(night, stints, stints.size) {
+      result.over_limit.any(over => over.driver == driver)
+    }
+  }
+
   var over_limit = List<Overrun>(), unbooked = List<Outcome>()
-  for driver, stints in duties.by_driver(night) {
+  all_duties = duties.by_driver(night)
+  for driver, stints in all_duties {
+    invariant every other, theirs in all_duties {
+      if not _rest.has(other) and duties.passes_limit(night, theirs, theirs.size) {
+        over_limit.any(over => over.driver == other)
+      }
+    }
+
     over_limit += cards.overruns(night, driver, stints)
     unbooked += requests.outcomes(night, driver, stints)
       .filter(outcome => outcome.status is :unbooked)
@@ -37,7 +51,7 @@ fn chains(night: Night) -> List<Chain> {
   var chain_of = Map<Driver, Size>()
   for index, spare in night.spares { chain_of[spare.driver] = index }
 
-  for stint in night.buses.flat_map(duties.stints_of).sorted_by(stint => stint.start) {
+  for stint in duties.in_order(night) {
     relieves = stint.relieves else continue
     index = chain_of.get(stint.driver) else panic("a relief is a spare, or has been relieved")
     found[index].takeovers.push(Takeover {

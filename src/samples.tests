@@ -52,9 +52,8 @@ pub fn with_reliefs(reliefs: [(Int, Str, Str)], driving_limit: Int = 300) -> Nig
 
 // Each takeover's time, bus and relief, in order of time.
 pub fn takeovers(night: Night) -> List<Text> {
-  night.buses.flat_map(duties.stints_of)
+  duties.in_order(night)
     .filter(stint => stint.relieves is not none)
-    .sorted_by(stint => stint.start)
     .map(stint => "{ClockTime(stint.start)} {stint.bus} {stint.driver}")
 }
 
