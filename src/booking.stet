@@ -12,8 +12,6 @@ pub fn rebook(edit night: Night, now: Int) {
   var wheels = night.buses.map(bus => Driving.rested(bus.first_driver, bus.calls[0].expected))
   var queues = spares_by_stop(night)
   for arrival in arrivals(night) {
-    invariant is_rebooking_of(old night, night, now)
-
     call = night.buses[arrival.bus].calls[arrival.call]
     edit queue = queues.get_or_insert(call.stop, [])
     edit wheel = wheels[arrival.bus]

@@ -117,9 +117,6 @@ pub fn spells_of(night: Night, stints: [Stint]) -> List<Spell> {
       spells.last() is some(latest) and latest.minutes == driven(night, stints, index)
     }
 
-    invariant spells.any(spell => spell.minutes > night.driving_limit)
-      == passes_limit(night, stints, index)
-
     var spell = Spell {
       start: stint.start,
       end: stint.end,

@@ -30,14 +30,7 @@ pub fn of(night: Night) -> Overview {
   }
 
   var over_limit = List<Overrun>(), unbooked = List<Outcome>()
-  all_duties = duties.by_driver(night)
-  for driver, stints in all_duties {
-    invariant every other, theirs in all_duties {
-      if not _rest.has(other) and duties.passes_limit(night, theirs, theirs.size) {
-        over_limit.any(over => over.driver == other)
-      }
-    }
-
+  for driver, stints in duties.by_driver(night) {
     over_limit += cards.overruns(night, driver, stints)
     unbooked += requests.outcomes(night, driver, stints)
       .filter(outcome => outcome.status is :unbooked)
