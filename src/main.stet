@@ -15,9 +15,13 @@ import ./supervisor_routes
 
 fn add_routes(edit router: http.Router<Text>) {
   accounts.add_routes(edit router)
-  supervisor_routes.add_routes(edit router)
-  driver_routes.add_routes(edit router)
   router.health("/healthz", () => true)
+
+  // Rebooking the largest night takes about half a second, which is too near the default limit.
+  router.with(http.Options { cpu: 10s }, group => {
+    supervisor_routes.add_routes(edit group)
+    driver_routes.add_routes(edit group)
+  })
 }
 
 fn sign_in(request: http.SignInRequest) -> auth.SignIn<Text> {

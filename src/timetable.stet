@@ -10,13 +10,16 @@ pub data ListedCall { stop: Name, at: ClockTime }
 pub data ListedBus { bus: Name, driver: Driver, calls: List<ListedCall> }
 pub data ListedSpare { driver: Driver, stop: Name, from: ClockTime }
 
+// Booking looks through a stop's waiting drivers at each call, so their number is limited.
+type Spares = List<ListedSpare> where it.size <= 500
+
 pub data Timetable is Json {
   utc_offset_minutes: time.Offset,
   driving_limit_minutes: PositiveMinutes,
   break_minutes: PositiveMinutes,
   relief_stops: List<ListedStop>,
   buses: List<ListedBus>,
-  spares: List<ListedSpare>,
+  spares: Spares,
 }
 
 // Returns the night with nothing booked, or fails with a 400 that names the field at fault.

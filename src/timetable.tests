@@ -37,3 +37,14 @@ test "a bus has at least two calls, in order, which may share a minute" {
   expect refusal(`"00:00"`, `"23:29"`) == "buses[0].calls[3].at: is earlier than the call before it"
   expect refusal(`"00:00"`, `"23:30"`) == "accepted"
 }
+
+test "a night has at most 500 spares" {
+  extra =
+    List.filled_by(500, number => `{"stop":"Market","from":"22:00","driver":` + "\"s{number}\"},")
+  expect load(
+    timetable_json().replace(`"spares":[`, `"spares":[` + extra[1..].join(""))
+  ).spares.size == 500
+  expect load(
+    timetable_json().replace(`"spares":[`, `"spares":[` + extra.join(""))
+  ) fails json.Error { path: "spares", .. }
+}
