@@ -19,3 +19,26 @@
 5. Rebooking changes only the remaining takeovers. One that's been made stands, unless a late report
    shows that it can't have been.
 6. A driver sees only their own card, and asks only for their own breaks.
+
+## Other rules
+- A requested time means "not before". The break is booked at the first call from then on where
+  someone is rested, and it answers every request that has come due.
+- A request for a time when the driver is off the buses books nothing, and shows as `not_driving`.
+- A driver who hasn't asked is still relieved at their last chance within the limit, or as soon as
+  someone is rested after that. Booking doesn't search for an earlier slot, but a request can pick one.
+- Of several rested drivers, the one who has been ready longest goes. Of buses that arrive in the
+  same minute, the one listed first is served first.
+- Nobody moves between stops except by driving, so a relief stop without a spare has no takeovers.
+- The last driver in a chain stands by as the stop's spare. A driver whose bus leaves service is done.
+- A takeover is past from the start of its minute. A new one is booked only if there's still time to
+  walk to it from the rest room.
+- `minutes_late` is against the timetable. The latest report replaces earlier ones from its call on,
+  and 0 means on time. Early running can't be reported.
+- If a bus has caught up, its earlier calls move back to no later than the reported one. It goes on
+  without a relief who can't reach the stop by the new time.
+- A report may come after the event. A takeover that it moves into the future is booked again, and so
+  is one whose relief was still on another bus. A break that it shortens stays on record, but doesn't
+  count, so the driver's request is open again.
+- Replacing a timetable keeps its drivers' requests, and drops late reports.
+- A night keeps one UTC offset, so when the clocks change, its times stay on the evening's clock.
+- A timetable may name drivers who have no account, and removing an account leaves the nights alone.
