@@ -51,8 +51,8 @@ fn can_come_first(night: Night, stint: Stint) -> Bool {
   })
 }
 
-fn expected_times(night: Night) -> List<List<Int>> {
-  night.buses.map(bus => bus.calls.map(call => Int(call.expected)))
+fn expected_times(night: Night) -> List<List<Moment>> {
+  night.buses.map(bus => bus.calls.map(call => night.noon + 1m * call.expected))
 }
 
 fn made_by(night: Night, now: Int) -> List<List<Call>> {

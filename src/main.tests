@@ -149,6 +149,18 @@ test "a timetable can be replaced until the night begins, and requests are kept"
   })
 }
 
+test "a wrong UTC offset can be corrected, even if that puts its bookings in the past" {
+  with_server(() => {
+    sue = log_in("sue")
+    _ = sue.put(tonight, timetable_json().replace(`offset_minutes":0`, `offset_minutes":-300`))
+    _ = ask(sue, "ann", ["23:00"])
+
+    set_clock("23:10")
+    corrected = sue.put(tonight, timetable_json())
+    expect corrected.status() == 200 and corrected.text_at("chains.0.takeovers.0.at") == "00:00"
+  })
+}
+
 test "nights are listed newest first, until they're deleted" {
   with_server(() => {
     sue = log_in("sue")
