@@ -158,7 +158,7 @@ test "whatever is booked passes the audit" (seed: u64) {
   after_each_step(seed, (before, night, now) => {
     expect audit.changes_only_at_relief_stops(night) and audit.nobody_is_on_two_buses(night)
     expect audit.reliefs_are_at_their_stops(night) and audit.reliefs_will_be_rested(night, now)
-    expect audit.keeps_the_past(before, night, now)
+    expect audit.keeps_the_past(before, night, night.noon + 1m * now)
   })
 }
 

@@ -58,6 +58,6 @@ fn guard_night(previous: Night?, night: Night, edit tx: Tx) {
   tx.guard_rule("each relief is at the stop", audit.reliefs_are_at_their_stops(night))
   tx.guard_rule("each relief will have had a break", audit.reliefs_will_be_rested(night, now))
   if previous is some(before) {
-    tx.guard_rule("past takeovers stand", audit.keeps_the_past(before, night, now))
+    tx.guard_rule("past takeovers stand", audit.keeps_the_past(before, night, tx.now))
   }
 }

@@ -60,3 +60,68 @@ test "a takeover can't be added to the past, or taken from it" {
   expect broken_rule(with_reliefs([]), previous: chain(), now: "00:00") == "past takeovers stand"
   expect broken_rule(with_reliefs([]), previous: chain(), now: "23:59") is none
 }
+
+// The night with one bus running late from the call that's due at `from`, and nothing rebooked.
+fn Night.delayed(take self, bus: Int, from: Str, minutes: Int) -> Night {
+  for edit call in @buses[bus].calls {
+    if call.due >= at(from) { call.expected = call.due + minutes }
+  }
+
+  self
+}
+
+fn first_link() -> Night { with_reliefs([(0, "00:00", "sam")]) }
+
+test "news of another bus, or of the future, is no reason to change the past" {
+  (bus, from) = each((1, "23:20"), (1, "02:20"), (0, "02:00"))
+  other_chain = with_reliefs([(0, "00:00", "sam"), (1, "00:20", "ann"), (2, "00:40", "bo")])
+  for (previous, saved) in [
+    (chain(), first_link()),
+    (first_link(), chain()),
+    (chain(), other_chain),
+  ] {
+    expect broken_rule(saved.delayed(bus, from, 5), previous, "00:45") == "past takeovers stand"
+  }
+
+  expect broken_rule(chain().delayed(bus, from, 5), chain(), "00:45") is none
+}
+
+test "a past takeover can be dropped only if its relief was still on a bus" {
+  // Ann is to take N3 at 00:40. She leaves N1 a minute before that, and then in the same minute.
+  expect broken_rule(first_link().delayed(0, "00:00", 39), chain(), "00:45")
+    == "past takeovers stand"
+  expect broken_rule(first_link().delayed(0, "00:00", 40), chain(), "00:45") is none
+}
+
+test "a spare's past takeover can be dropped only if the bus hasn't come, or came before they did" {
+  unbooked = with_reliefs([])
+  expect broken_rule(unbooked.delayed(0, "00:00", 5), first_link(), "00:05")
+    == "past takeovers stand"
+  expect broken_rule(unbooked.delayed(0, "00:00", 6), first_link(), "00:05") is none
+
+  for (from, is_kept) in [("00:00", true), ("00:01", false)] {
+    var late = first_link().delayed(0, "00:00", 5), on_time = copy unbooked
+    late.spares[0].from = at(from)
+    on_time.spares[0].from = at(from)
+    expect broken_rule(on_time, late, "00:05")
+      == if is_kept { "past takeovers stand" } else { none }
+  }
+}
+
+test "a booking doesn't become a past takeover because its bus turns out to have gone" {
+  late = first_link().delayed(0, "00:00", 20)
+  expect broken_rule(first_link(), late, "00:10") == "past takeovers stand"
+  expect broken_rule(with_reliefs([]), late, "00:10") is none
+}
+
+test "a past takeover can't be rewritten by changing the timetable or the clock" {
+  var other_driver = first_link(), other_bus = first_link(), other_clock = first_link()
+  other_driver.buses[0].first_driver = "zed"
+  other_bus.buses[0].name = "N9"
+  other_clock.noon += 1m
+  no_spare = Night { ..with_reliefs([]).delayed(1, "23:20", 5), spares: [] }
+
+  for night in [other_driver, other_bus, other_clock, no_spare] {
+    expect broken_rule(night, first_link(), "00:45") == "past takeovers stand"
+  }
+}
