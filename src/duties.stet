@@ -4,6 +4,7 @@
 // booked.
 import ./clock { Minute }
 import ./night { Bus, Call, Driver, Name, Night }
+import ./soundness { is_in_order }
 
 // One driver's time at the wheel of one bus. `relieves` is none where the bus enters service, and
 // `relieved_by` is none where it leaves.
@@ -41,6 +42,15 @@ pub fn stints_of(bus: Bus) -> List<Stint> {
 
   stints.push(current.ended_at(bus.last_call(), none))
   stints
+}
+
+// Nothing calls this. It shows that `stints_of` returns for any bus whose calls are in order.
+pub fn stints_of_ordered(bus: Bus) -> List<Stint> {
+  proved require is_in_order(bus)
+  claim never panics
+  claim terminates
+
+  stints_of(bus)
 }
 
 spec fn drivers_during(stints: [Stint], minute: Int) -> Int {

@@ -3,6 +3,7 @@ import error
 import json { Json }
 import ./clock { ClockTime, Minute, Minutes }
 import ./night { Bus, Call, Name, Night }
+import ./soundness { has_same_plan, has_same_route, is_in_order, is_well_formed }
 
 // The bus is this late for the call that's `due` at `stop` by the timetable, and for all after it.
 // A report names its call because it may come in before the bus gets there, or well after.
@@ -10,6 +11,31 @@ pub data Report is Json { bus: Name, stop: Name, due: ClockTime, minutes_late: M
 
 // Moves the bus's calls. The night then has to be rebooked.
 pub fn apply(edit night: Night, report: Report, now: Int) {
+  // Every report about a call in the timetable is accepted, and it keeps the calls in order.
+  claim if is_well_formed(old night) {
+    is_well_formed(night)
+      and succeeds == any bus in (old night).buses {
+        bus.name == report.bus and any call in bus.calls { report.names(call) }
+      }
+  }
+
+  claim if fails { identical(night, old night) }
+  claim is_retiming_of(old night, night, now)
+
+  // It leaves every other bus alone.
+  claim every number, bus in (old night).buses {
+    bus.name == report.bus or night.buses[number] == bus
+  }
+
+  // The bus is as late as was reported, from the call that was named to its last.
+  claim if succeeds {
+    any bus in night.buses {
+      bus.name == report.bus and any first, named in bus.calls {
+        report.names(named) and is_late_from(bus, first, report.minutes_late)
+      }
+    }
+  }
+
   index = error.check_field(
     "bus",
     night.buses.find_where(bus => bus.name == report.bus),
@@ -26,7 +52,38 @@ pub fn apply(edit night: Night, report: Report, now: Int) {
   delay(edit night.buses[index], first_late, report.minutes_late, night.walks, now)
 }
 
+spec fn Report.names(self, call: Call) -> Bool { call.stop == @stop and call.due == @due.minute }
+
+spec fn is_late_from(bus: Bus, first: Int, minutes: Int) -> Bool {
+  every index, call in bus.calls { index < first or call.expected == call.due + minutes }
+}
+
+// Only the calls' times differ, apart from bookings that those have overtaken.
+pub spec fn is_retiming_of(before: Night, after: Night, now: Int) -> Bool {
+  has_same_plan(before, after) and every number, bus in before.buses {
+    every index, was in bus.calls {
+      is_retimed(was, after.buses[number].calls[index], before.walks, now)
+    }
+  }
+}
+
+// A takeover that's been made keeps its relief, and a booking never moves into the past.
+pub spec fn is_retimed(was: Call, call: Call, walks: Map<Name, Minutes>, now: Int) -> Bool {
+  if was.expected <= now or not walks.has(was.stop) { return call.relief == was.relief }
+  call.relief is none or (call.relief == was.relief and call.expected > now)
+}
+
 fn delay(edit bus: Bus, first_late: Size, minutes: Minutes, walks: Map<Name, Minutes>, now: Int) {
+  claim has_same_route(old bus, bus) and is_late_from(bus, first_late, minutes)
+  claim if is_in_order(old bus) { is_in_order(bus) }
+  claim every index, was in (old bus).calls { is_retimed(was, bus.calls[index], walks, now) }
+
+  // An earlier call moves only if it would come after the reported one.
+  claim every index in 0..first_late {
+    bus.calls[index].expected
+      == min((old bus).calls[index].expected, bus.calls[first_late].expected)
+  }
+
   reported = bus.calls[first_late].due + minutes
   for index, edit call in bus.calls {
     // If the bus has caught up, the calls before the reported one can't come after it.

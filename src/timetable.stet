@@ -4,6 +4,7 @@ import json { Json }
 import time
 import ./clock { ClockTime, Minutes, PositiveMinutes }
 import ./night { Bus, Call, Driver, Name, Night, Spare }
+import ./soundness { is_in_order, is_unbooked, is_well_formed }
 
 pub data ListedStop { stop: Name, walk_minutes: Minutes }
 pub data ListedCall { stop: Name, at: ClockTime }
@@ -24,6 +25,10 @@ pub data Timetable is Json {
 
 // Returns the night with nothing booked, or fails with a 400 that names the field at fault.
 pub fn Timetable.to_night(self, date: time.Date) -> Night {
+  claim if succeeds {
+    is_well_formed(result) and every bus in result.buses { is_unbooked(bus) }
+  }
+
   refuse_repeats("relief_stops", "stop", @relief_stops.map(listed => listed.stop))
   refuse_repeats("buses", "bus", @buses.map(listed => listed.bus))
   first_drivers = @buses.map(listed => listed.driver)
@@ -49,6 +54,13 @@ pub fn Timetable.to_night(self, date: time.Date) -> Night {
 }
 
 fn ListedBus.to_bus(self, path: Str) -> Bus {
+  claim if succeeds {
+    result.name == @bus
+      and result.first_driver == @driver
+      and is_in_order(result)
+      and is_unbooked(result)
+  }
+
   if @calls.size < 2 {
     fail invalid("{path}.calls", "must have a first and a last call")
   }
@@ -65,8 +77,18 @@ fn ListedBus.to_bus(self, path: Str) -> Bus {
 }
 
 fn refuse_repeats(list: Str, field: Str, names: [Text], taken: [Text] = []) {
+  claim succeeds
+    == (names.all_distinct(name => name) and every name in names { not taken.has(name) })
+
   var seen = Set.of(taken)
   for index, name in names {
+    invariant every other: Text {
+      seen.has(other) == (taken.has(other) or names[..index].has(other))
+    }
+
+    invariant names[..index].all_distinct(earlier => earlier)
+    invariant every earlier in names[..index] { not taken.has(earlier) }
+
     if seen.has(name) { fail invalid("{list}[{index}].{field}", "is listed twice") }
     seen.add(name)
   }

@@ -1,0 +1,55 @@
+// The terms in which the claims describe a night. None of this is built into the program.
+import ./night { Bus, Call, Night }
+
+// What's true of every night from when it's loaded, whether or not it has been rebooked.
+pub spec fn is_well_formed(night: Night) -> Bool {
+  has_distinct_names(night) and every bus in night.buses {
+    is_in_order(bus) and changes_only_where_permitted(night, bus)
+  }
+}
+
+// The bus makes its calls in the order that they're listed, and none before it's due.
+pub spec fn is_in_order(bus: Bus) -> Bool {
+  every index, call in bus.calls {
+    call.due <= call.expected and every earlier in 0..index {
+      bus.calls[earlier].due <= call.due and bus.calls[earlier].expected <= call.expected
+    }
+  }
+}
+
+// No two buses share a name, and nobody starts the night in two places.
+pub spec fn has_distinct_names(night: Night) -> Bool {
+  night.buses.all_distinct(bus => bus.name)
+    and night.buses.all_distinct(bus => bus.first_driver)
+    and night.spares.all_distinct(spare => spare.driver)
+    and every bus in night.buses {
+      every spare in night.spares { spare.driver != bus.first_driver }
+    }
+}
+
+// Each takeover is at a relief stop from which the bus goes on.
+pub spec fn changes_only_where_permitted(night: Night, bus: Bus) -> Bool {
+  every index, call in bus.calls {
+    call.relief is none or (night.walks.has(call.stop) and index < bus.calls.size - 1)
+  }
+}
+
+pub spec fn is_unbooked(bus: Bus) -> Bool {
+  every call in bus.calls { call.relief is none }
+}
+
+// The nights differ in nothing but their calls' expected times and reliefs.
+pub spec fn has_same_plan(before: Night, after: Night) -> Bool {
+  identical(after, Night { ..before, buses: after.buses })
+    and after.buses.size == before.buses.size
+    and every number, was in before.buses { has_same_route(was, after.buses[number]) }
+}
+
+pub spec fn has_same_route(before: Bus, after: Bus) -> Bool {
+  identical(after, Bus { ..before, calls: after.calls })
+    and after.calls.size == before.calls.size
+    and every index, was in before.calls {
+      call = after.calls[index]
+      call == Call { ..was, expected: call.expected, relief: call.relief }
+    }
+}
