@@ -4,10 +4,12 @@
 // starts a chain: they take a bus, its driver eats and then takes a later bus, and so on.
 import ./clock { Minute }
 import ./night { Call, Driver, Name, Night, Spare }
+import ./soundness { has_same_plan, is_well_formed }
 
 // Keeps the takeovers that have been made by `now`, and books the rest afresh.
 pub fn rebook(edit night: Night, now: Int) {
   claim is_rebooking_of(old night, night, now)
+  claim if is_well_formed(old night) { is_well_formed(night) }
 
   var wheels = night.buses.map(bus => Driving.rested(bus.first_driver, bus.calls[0].expected))
   var queues = spares_by_stop(night)
@@ -32,18 +34,18 @@ pub fn rebook(edit night: Night, now: Int) {
   }
 }
 
-// Every bus makes the same calls, and only their reliefs differ. None differs away from a relief
-// stop, and a call that's past can lose its relief but can't get a new one.
+// Only the calls' reliefs differ. None differs away from a relief stop or at the end of a route,
+// and a call that's past can't get a new one.
 pub spec fn is_rebooking_of(before: Night, after: Night, now: Int) -> Bool {
-  after.buses.size == before.buses.size and every bus in 0..before.buses.size {
-    after.buses[bus].calls.size == before.buses[bus].calls.size
-      and every index, was in before.buses[bus].calls {
-        call = after.buses[bus].calls[index]
-        call == was
-          or (call == Call { ..was, relief: call.relief }
-            and before.walks.has(was.stop)
-            and (was.expected > now or call.relief is none))
-      }
+  has_same_plan(before, after) and every number, bus in before.buses {
+    every index, was in bus.calls {
+      call = after.buses[number].calls[index]
+      call == was
+        or (call.expected == was.expected
+          and before.walks.has(was.stop)
+          and index < bus.calls.size - 1
+          and (was.expected > now or call.relief is none))
+    }
   }
 }
 
@@ -145,6 +147,7 @@ fn arrivals(night: Night) -> List<Arrival> {
 spec fn Arrival.is_at_relief_stop(self, night: Night) -> Bool {
   night.buses.get(@bus) is some(bus)
     and bus.calls.get(@call) is some(call)
+    and @call < bus.calls.size - 1
     and night.walks.has(call.stop)
 }
 
