@@ -78,6 +78,7 @@ pub fn card_for(night: Night, driver: Driver) -> Card? {
 
 pub fn overruns(night: Night, driver: Driver, stints: [Stint]) -> List<Overrun> {
   claim result.any(over => over.driver == driver) == duties.passes_limit(night, stints, stints.size)
+  claim every over in result { over.driver == driver }
 
   duties.over_limit(night, stints).map(spell => Overrun {
     driver,

@@ -4,7 +4,7 @@
 // booked.
 import ./clock { Minute }
 import ./night { Bus, Call, Driver, Name, Night }
-import ./soundness { is_in_order }
+import ./soundness { driver_into, is_in_order }
 
 // One driver's time at the wheel of one bus. `relieves` is none where the bus enters service, and
 // `relieved_by` is none where it leaves.
@@ -21,6 +21,8 @@ pub data Stint {
 
 // Divides a bus's time in service among its drivers.
 pub fn stints_of(bus: Bus) -> List<Stint> {
+  claim divides(bus, result)
+
   // The bus has exactly one driver in each minute of its service, and none in any other.
   claim every minute: Int {
     drivers_during(result, minute)
@@ -28,7 +30,9 @@ pub fn stints_of(bus: Bus) -> List<Stint> {
   }
 
   var stints = List<Stint>(), current = begin_stint(bus.first_driver, bus, bus.calls[0], none)
-  for call in bus.calls {
+  for index, call in bus.calls {
+    invariant has_begun(bus, stints + [current], changes(bus, index))
+    invariant current.driver == driver_into(bus, index)
     invariant bus.calls[0].expected <= current.start
     invariant every minute: Int {
       drivers_during(stints, minute)
@@ -51,6 +55,55 @@ pub fn stints_of_ordered(bus: Bus) -> List<Stint> {
   claim terminates
 
   stints_of(bus)
+}
+
+// The first stint begins at the bus's first call, each takeover ends one and begins the next, and
+// the last ends at the last call.
+pub spec fn divides(bus: Bus, stints: [Stint]) -> Bool {
+  has_begun(bus, stints, changes(bus, bus.calls.size))
+    and stints.last() is some(final)
+    and final.end == bus.last_call().expected
+    and final.end_stop == bus.last_call().stop
+    and final.relieved_by is none
+}
+
+// The positions of the takeovers among the bus's first `count` calls.
+pub spec fn changes(bus: Bus, count: Int) -> [Int] {
+  range_list(0, count).filter(index => bus.calls.get(index)?.relief is not none)
+}
+
+pub spec fn has_begun(bus: Bus, stints: [Stint], takeovers: [Int]) -> Bool {
+  stints.size == takeovers.size + 1
+    and stints[0].enters_service(bus)
+    and every n, index in takeovers {
+      stints[n].hands_over(bus, index) and stints[n + 1].takes_over(bus, index)
+    }
+}
+
+pub spec fn Stint.enters_service(self, bus: Bus) -> Bool {
+  @bus == bus.name
+    and @driver == bus.first_driver
+    and @start == bus.calls[0].expected
+    and @start_stop == bus.calls[0].stop
+    and @relieves is none
+}
+
+pub spec fn Stint.takes_over(self, bus: Bus, index: Int) -> Bool {
+  bus.calls.get(index) is some(call)
+    and @bus == bus.name
+    and call.relief == @driver
+    and @start == call.expected
+    and @start_stop == call.stop
+    and @relieves == driver_into(bus, index)
+}
+
+pub spec fn Stint.hands_over(self, bus: Bus, index: Int) -> Bool {
+  bus.calls.get(index) is some(call)
+    and @driver == driver_into(bus, index)
+    and @end == call.expected
+    and @end_stop == call.stop
+    and call.relief is not none
+    and @relieved_by == call.relief
 }
 
 spec fn drivers_during(stints: [Stint], minute: Int) -> Int {
@@ -76,23 +129,53 @@ fn Stint.ended_at(self, call: Call, relieved_by: Driver?) -> Stint {
 
 // The stints on every bus, in the order that they start.
 pub fn in_order(night: Night) -> List<Stint> {
+  claim is_permutation(result, night.buses.flat_map(stints_of)) and is_by_start(result)
+
   night.buses.flat_map(stints_of).sorted_by(stint => stint.start)
+}
+
+pub spec fn is_by_start(stints: [Stint]) -> Bool {
+  every index, stint in stints {
+    every earlier in 0..index { stints[earlier].start <= stint.start }
+  }
 }
 
 // Every driver's stints, in order. A spare who is never needed has none.
 pub fn by_driver(night: Night) -> Map<Driver, List<Stint>> {
+  // A driver's list has each of their own stints once, in order of time, and no others.
+  claim every driver, stints in result {
+    stints == own(in_order(night), driver) and is_by_start(stints)
+  }
+
+  claim every driver: Driver {
+    result.has(driver) == is_working(night, in_order(night), driver)
+  }
+
   // No stint is left out of its driver's list.
   claim every stint in night.buses.flat_map(stints_of) { is_listed(result, stint) }
 
   var duties = Map.of(night.spares, spare => (spare.driver, List<Stint>()))
   stints = in_order(night)
   for index, stint in stints {
+    invariant every driver: Driver { (duties.get(driver) else []) == own(stints[..index], driver) }
+    invariant every driver: Driver {
+      duties.has(driver) == is_working(night, stints[..index], driver)
+    }
+
     invariant every earlier in stints[..index] { is_listed(duties, earlier) }
 
     duties.get_or_insert(stint.driver, []).push(stint)
   }
 
   duties
+}
+
+pub spec fn own(stints: [Stint], driver: Driver) -> [Stint] {
+  stints.filter(stint => stint.driver == driver)
+}
+
+pub spec fn is_working(night: Night, stints: [Stint], driver: Driver) -> Bool {
+  night.spares.any(spare => spare.driver == driver) or stints.any(stint => stint.driver == driver)
 }
 
 spec fn is_listed(duties: Map<Driver, List<Stint>>, stint: Stint) -> Bool {

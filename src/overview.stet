@@ -29,6 +29,13 @@ pub fn of(night: Night) -> Overview {
     }
   }
 
+  // Nobody else is. This goes by the buses' own stints, taken in order of time.
+  claim every driver: Driver {
+    stints = duties.own(duties.in_order(night), driver)
+    result.over_limit.any(over => over.driver == driver)
+      == duties.passes_limit(night, stints, stints.size)
+  }
+
   var over_limit = List<Overrun>(), unbooked = List<Outcome>()
   for driver, stints in duties.by_driver(night) {
     over_limit += cards.overruns(night, driver, stints)

@@ -1,5 +1,5 @@
 // The terms in which the claims describe a night. None of this is built into the program.
-import ./night { Bus, Call, Night }
+import ./night { Bus, Call, Driver, Night }
 
 // What's true of every night from when it's loaded, whether or not it has been rebooked.
 pub spec fn is_well_formed(night: Night) -> Bool {
@@ -36,6 +36,12 @@ pub spec fn changes_only_where_permitted(night: Night, bus: Bus) -> Bool {
 
 pub spec fn is_unbooked(bus: Bus) -> Bool {
   every call in bus.calls { call.relief is none }
+}
+
+// The driver who brings the bus to the call at this position.
+pub spec fn driver_into(bus: Bus, index: Int) -> Driver {
+  previous = bus.calls.get(index - 1) else return bus.first_driver
+  previous.relief else driver_into(bus, index - 1)
 }
 
 // The nights differ in nothing but their calls' expected times and reliefs.
