@@ -48,6 +48,16 @@ pub data Overrun {
 
 // Returns none if the driver isn't working on this night.
 pub fn card_for(night: Night, driver: Driver) -> Card? {
+  claim (result is not none) == duties.is_working(night, duties.in_order(night), driver)
+
+  // The card shows just the driver's own stints, and warns them if they would pass the limit.
+  claim if result is some(card) {
+    own = duties.own(duties.in_order(night), driver)
+    card.driver == driver
+      and shows_duty(card.entries, night, driver, own)
+      and card.over_limit.is_empty() == not duties.passes_limit(night, own, own.size)
+  }
+
   all_duties = duties.by_driver(night)
   stints = try all_duties.get(driver)
 
@@ -56,7 +66,14 @@ pub fn card_for(night: Night, driver: Driver) -> Card? {
     entries.push(:stand_by(StandBy { stop: spare.stop, from: ClockTime(spare.from) }))
   }
 
+  spec opening = entries
   for index, stint in stints {
+    invariant entries.size == opening.size + entry_count(stints, index)
+    invariant opening.is_empty() or entries[0] == opening[0]
+    invariant every done in 0..index {
+      shows_stint(entries, opening.size + 2 * done, night, stints, done)
+    }
+
     entries.push(drive(stint))
     if stints.get(index + 1) is some(next) {
       entries.push(meal_break(night, stint, until: next.start))
@@ -74,6 +91,75 @@ pub fn card_for(night: Night, driver: Driver) -> Card? {
     requests: requests.outcomes(night, driver, stints),
     over_limit: overruns(night, driver, stints),
   }
+}
+
+// A spare stands by first. Then each stint has its entries, in order, and there are no others.
+pub spec fn shows_duty(entries: [Entry], night: Night, driver: Driver, stints: [Stint]) -> Bool {
+  listed = night.spares.first_where(spare => spare.driver == driver)
+  first = if listed is none { 0 } else { 1 }
+  entries.size == first + entry_count(stints, stints.size)
+    and (if listed is some(spare) { shows_stand_by(entries.get(0), spare.stop, spare.from) })
+    and every index in 0..stints.size {
+      shows_stint(entries, first + 2 * index, night, stints, index)
+    }
+}
+
+// How many entries the first `done` stints have.
+pub spec fn entry_count(stints: [Stint], done: Int) -> Int {
+  final = stints.last() else return 0
+  if done < stints.size {
+    2 * done
+  } else if final.relieved_by is none {
+    2 * done - 1
+  } else {
+    2 * done + 1
+  }
+}
+
+// The entry at `at` is this stint. A break follows, until the next stint or the driver stands by.
+pub spec fn shows_stint(
+  entries: [Entry],
+  at: Int,
+  night: Night,
+  stints: [Stint],
+  index: Int,
+) -> Bool {
+  stint = stints.get(index) else return false
+  if not shows_drive(entries.get(at), stint) { return false }
+  if stints.get(index + 1) is some(next) {
+    return shows_break(entries.get(at + 1), night, stint, next.start)
+  }
+
+  if stint.relieved_by is none { return true }
+  walk = night.walks.get(stint.end_stop) else return false
+  rested_at = stint.end + walk + night.shortest_break + walk
+  shows_break(entries.get(at + 1), night, stint, rested_at)
+    and shows_stand_by(entries.get(at + 2), stint.end_stop, rested_at)
+}
+
+pub spec fn shows_drive(entry: Entry?, stint: Stint) -> Bool {
+  entry is some(:drive(shown))
+    and shown.bus == stint.bus
+    and shown.from.shows(stint.start)
+    and shown.from_stop == stint.start_stop
+    and shown.relieves == stint.relieves
+    and shown.until.shows(stint.end)
+    and shown.to_stop == stint.end_stop
+    and shown.relieved_by == stint.relieved_by
+}
+
+pub spec fn shows_break(entry: Entry?, night: Night, after: Stint, until: Int) -> Bool {
+  entry is some(:meal_break(shown))
+    and shown.stop == after.end_stop
+    and shown.from.shows(after.end)
+    and shown.until.shows(until)
+    and night.walks.get(shown.stop) == shown.walk_minutes
+    and shown.rest_minutes == max(until - after.end - 2 * shown.walk_minutes, 0)
+    and shown.counts == (shown.rest_minutes >= night.shortest_break)
+}
+
+pub spec fn shows_stand_by(entry: Entry?, stop: Name, from: Int) -> Bool {
+  entry is some(:stand_by(shown)) and shown.stop == stop and shown.from.shows(from)
 }
 
 pub fn overruns(night: Night, driver: Driver, stints: [Stint]) -> List<Overrun> {

@@ -20,6 +20,8 @@ pub fn ClockTime.new(minute: Int) -> ClockTime {
   ClockTime { minute: minute.floor_mod(minutes_per_day) }
 }
 
+pub spec fn ClockTime.shows(self, minute: Int) -> Bool { @minute == minute % minutes_per_day }
+
 pub ClockTime is Shown {
   fn text(self) -> Text {
     "{((@minute / 60 + 12) % 24).zero_pad(2)}:{(@minute % 60).zero_pad(2)}"

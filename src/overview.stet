@@ -2,7 +2,7 @@
 import json { Json }
 import ./cards { Overrun }
 import ./clock { ClockTime }
-import ./duties
+import ./duties { Stint }
 import ./night { Bus, Driver, Name, Night }
 import ./requests { Outcome }
 
@@ -36,6 +36,12 @@ pub fn of(night: Night) -> Overview {
       == duties.passes_limit(night, stints, stints.size)
   }
 
+  // Each bus is listed with just its own stints.
+  claim result.buses.size == night.buses.size
+    and every number, bus in night.buses { result.buses[number].shows(bus, duties.stints_of(bus)) }
+
+  claim shows_takeovers(result.chains, night, duties.in_order(night))
+
   var over_limit = List<Overrun>(), unbooked = List<Outcome>()
   for driver, stints in duties.by_driver(night) {
     over_limit += cards.overruns(night, driver, stints)
@@ -46,12 +52,48 @@ pub fn of(night: Night) -> Overview {
   Overview { over_limit, unbooked, chains: chains(night), buses: night.buses.map(running) }
 }
 
+pub spec fn Running.shows(self, bus: Bus, stints: [Stint]) -> Bool {
+  @bus == bus.name
+    and bus.last_call().due + @minutes_late == bus.last_call().expected
+    and @drivers.size == stints.size
+    and every index, stint in stints {
+      shown = @drivers[index]
+      shown.driver == stint.driver
+        and shown.from.shows(stint.start)
+        and shown.until.shows(stint.end)
+    }
+}
+
+// Each spare has a chain. Between them, the chains have each takeover once, and nothing else.
+pub spec fn shows_takeovers(shown: [Chain], night: Night, stints: [Stint]) -> Bool {
+  shown.size == night.spares.size
+    and (every index, spare in night.spares {
+      shown[index].spare == spare.driver and shown[index].stop == spare.stop
+    })
+    and every takeover: Takeover {
+      shown.sum(chain => chain.takeovers.count_of(takeover))
+        == stints.count(stint => takeover.begins(stint))
+    }
+}
+
+pub spec fn Takeover.begins(self, stint: Stint) -> Bool {
+  @at.shows(stint.start)
+    and @bus == stint.bus
+    and @driver == stint.driver
+    and stint.relieves == @relieves
+}
+
 fn chains(night: Night) -> List<Chain> {
+  claim shows_takeovers(result, night, duties.in_order(night))
+
   var found = night.spares.map(spare => Chain { stop: spare.stop, spare: spare.driver })
   var chain_of = Map<Driver, Size>()
   for index, spare in night.spares { chain_of[spare.driver] = index }
 
-  for stint in duties.in_order(night) {
+  stints = duties.in_order(night)
+  for done, stint in stints {
+    invariant shows_takeovers(found, night, stints[..done])
+
     relieves = stint.relieves else continue
     index = chain_of.get(stint.driver) else panic("a relief is a spare, or has been relieved")
     found[index].takeovers.push(Takeover {
@@ -68,6 +110,8 @@ fn chains(night: Night) -> List<Chain> {
 }
 
 fn running(bus: Bus) -> Running {
+  claim result.shows(bus, duties.stints_of(bus))
+
   drivers = duties.stints_of(bus).map(stint => {
     AtWheel { driver: stint.driver, from: ClockTime(stint.start), until: ClockTime(stint.end) }
   })

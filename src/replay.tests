@@ -3,6 +3,7 @@
 import random { Rng }
 import ./audit
 import ./booking
+import ./cards
 import ./clock { ClockTime }
 import ./late_running { Report }
 import ./night { Bus, Call, Night, Spare }
@@ -183,6 +184,23 @@ test "no step invents a past takeover, and news of the future undoes none" (seed
     )
     if past.all(((was, call)) => was.expected == call.expected) {
       expect past.all(((was, call)) => was == call)
+    }
+  })
+}
+
+test "in each chain, whoever is relieved makes the next takeover, at the same stop" (seed: u64) {
+  after_each_step(seed, (_, night, _) => {
+    for chain in overview.of(night).chains {
+      var next = copy chain.spare, since = -1
+      for link in chain.takeovers {
+        expect link.driver == next and link.at.minute > since
+        expect cards.card_for(night, next) is some(card) and card.entries.any(entry => {
+          entry is :drive(drive)
+            and (drive.bus, drive.from, drive.from_stop) == (link.bus, link.at, chain.stop)
+        })
+
+        (next, since) = (link.relieves, link.at.minute)
+      }
     }
   })
 }
