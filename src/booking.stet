@@ -11,26 +11,8 @@ pub fn rebook(edit night: Night, now: Int) {
   claim is_rebooking_of(old night, night, now)
   claim if is_well_formed(old night) { is_well_formed(night) }
 
-  var wheels = night.buses.map(bus => Driving.rested(bus.first_driver, bus.calls[0].expected))
-  var queues = spares_by_stop(night)
-  for arrival in arrivals(night) {
-    call = night.buses[arrival.bus].calls[arrival.call]
-    edit queue = queues.get_or_insert(call.stop, [])
-    edit wheel = wheels[arrival.bus]
-    chosen = if call.expected <= now {
-      who_took_over(queue, call)
-    } else if wheel.needs_break(night, arrival) {
-      choose_relief(queue, call, now + night.walk_at(call.stop))
-    } else {
-      none
-    }
-
-    night.buses[arrival.bus].calls[arrival.call].relief = chosen.map(index => queue[index].driver)
-    if chosen is some(index) {
-      relief = queue.remove(index)
-      queue.push(wheel.step_off(call.expected, night.time_off_at(call.stop)))
-      wheel = relief.step_on(call.expected)
-    }
+  for visit in play(night, arrivals(night), now) {
+    night.buses[visit.arrival.bus].calls[visit.arrival.call].relief = visit.relief
   }
 }
 
@@ -61,6 +43,62 @@ data Driving { driver: Driver, since: Minute, spell: Spell }
 
 // A driver at a relief stop. They could take a bus from `free_at`, but shouldn't until `rested_at`.
 data Waiting { driver: Driver, free_at: Int, rested_at: Int, spell: Spell }
+
+// What happens at an arrival. `driver` brings the bus in, and any `relief` takes it on.
+data Visit { arrival: Arrival, stop: Name, driver: Driver, relief: Driver? }
+
+// Where everyone is after the `visits` so far.
+data Crew { wheels: List<Driving>, queues: Map<Name, List<Waiting>>, visits: List<Visit> = [] }
+
+fn play(night: Night, order: [Arrival], now: Int) -> List<Visit> {
+  proved require every arrival in order { arrival.is_at_relief_stop(night) }
+  claim result.size == order.size and every index, visit in result {
+    arrival = order[index]
+    was = night.buses[arrival.bus].calls[arrival.call]
+    visit.arrival == arrival
+      and (was.expected > now or visit.relief is none or visit.relief == was.relief)
+  }
+
+  var crew = Crew.at_start(night)
+  for arrival in order { crew.meet(night, arrival, now) }
+  crew.visits
+}
+
+fn Crew.at_start(night: Night) -> Crew {
+  Crew {
+    wheels: night.buses.map(bus => Driving.rested(bus.first_driver, bus.calls[0].expected)),
+    queues: spares_by_stop(night),
+  }
+}
+
+fn Crew.meet(edit self, night: Night, arrival: Arrival, now: Int) {
+  call = night.buses[arrival.bus].calls[arrival.call]
+  match @choose(night, arrival, call, now) {
+    some(index) => @change_drivers(night, arrival, call.stop, index)
+    none => @drive_on(arrival, call.stop)
+  }
+}
+
+// The position in the stop's queue of whoever takes the bus over.
+fn Crew.choose(self, night: Night, arrival: Arrival, call: Call, now: Int) -> Size? {
+  queue = try @queues.get(call.stop)
+  if call.expected <= now { return who_took_over(queue, call) }
+  if not @wheels[arrival.bus].needs_break(night, arrival) { return none }
+  choose_relief(queue, call, now + night.walk_at(call.stop))
+}
+
+fn Crew.change_drivers(edit self, night: Night, arrival: Arrival, stop: Name, index: Size) {
+  edit queue = @queues[stop]
+  edit wheel = @wheels[arrival.bus]
+  relief = queue.remove(index)
+  queue.push(wheel.step_off(arrival.at, night.time_off_at(stop)))
+  @visits.push(Visit { arrival, stop, driver: wheel.driver, relief: relief.driver })
+  wheel = relief.step_on(arrival.at)
+}
+
+fn Crew.drive_on(edit self, arrival: Arrival, stop: Name) {
+  @visits.push(Visit { arrival, stop, driver: @wheels[arrival.bus].driver, relief: none })
+}
 
 fn Driving.rested(driver: Driver, at: Minute) -> Driving {
   Driving { driver, since: at, spell: Spell { start: at } }
