@@ -2,9 +2,13 @@
 //
 // Each takeover swaps the driver at the wheel with one who is waiting at the stop. So a spare
 // starts a chain: they take a bus, its driver eats and then takes a later bus, and so on.
+part proofs/crew
+
 import ./clock { Minute }
 import ./night { Call, Driver, Name, Night, Spare }
-import ./soundness { has_same_plan, is_well_formed }
+import ./soundness {
+  call_at, has_distinct_names, has_same_plan, is_spare_at, is_well_formed, time_off,
+}
 
 // Keeps the takeovers that have been made by `now`, and books the rest afresh.
 pub fn rebook(edit night: Night, now: Int) {
@@ -51,20 +55,27 @@ data Visit { arrival: Arrival, stop: Name, driver: Driver, relief: Driver? }
 data Crew { wheels: List<Driving>, queues: Map<Name, List<Waiting>>, visits: List<Visit> = [] }
 
 fn play(night: Night, order: [Arrival], now: Int) -> List<Visit> {
-  proved require every arrival in order { arrival.is_at_relief_stop(night) }
-  claim result.size == order.size and every index, visit in result {
-    arrival = order[index]
-    was = night.buses[arrival.bus].calls[arrival.call]
-    visit.arrival == arrival
-      and (was.expected > now or visit.relief is none or visit.relief == was.relief)
-  }
+  proved require lists_arrivals(order, night)
+  claim follows(result, order, night, now)
+  claim if has_distinct_names(night) { can_be_played(result, night, now) }
 
   var crew = Crew.at_start(night)
-  for arrival in order { crew.meet(night, arrival, now) }
+  for done, arrival in order {
+    invariant follows(crew.visits, order[..done], night, now)
+    invariant if has_distinct_names(night) {
+      crew.keeps_track(night) and can_be_played(crew.visits, night, now)
+    }
+
+    crew.meet(night, arrival, now)
+  }
+
   crew.visits
 }
 
 fn Crew.at_start(night: Night) -> Crew {
+  claim result.visits.is_empty()
+  claim if has_distinct_names(night) { result.keeps_track(night) }
+
   Crew {
     wheels: night.buses.map(bus => Driving.rested(bus.first_driver, bus.calls[0].expected)),
     queues: spares_by_stop(night),
@@ -72,6 +83,14 @@ fn Crew.at_start(night: Night) -> Crew {
 }
 
 fn Crew.meet(edit self, night: Night, arrival: Arrival, now: Int) {
+  proved require arrival.is_at_relief_stop(night), @is_no_later_than(arrival)
+  claim @visits.last() is some(visit)
+    and @visits == old @visits + [visit]
+    and visit.is_for(arrival, night, now)
+    and if (old self).keeps_track(night) {
+      @keeps_track(night) and visit.can_follow(old @visits, night, now)
+    }
+
   call = night.buses[arrival.bus].calls[arrival.call]
   match @choose(night, arrival, call, now) {
     some(index) => @change_drivers(night, arrival, call.stop, index)
@@ -81,6 +100,24 @@ fn Crew.meet(edit self, night: Night, arrival: Arrival, now: Int) {
 
 // The position in the stop's queue of whoever takes the bus over.
 fn Crew.choose(self, night: Night, arrival: Arrival, call: Call, now: Int) -> Size? {
+  claim if result is some(index) {
+    @queues.get(call.stop) is some(waiting)
+      and waiting.get(index) is some(relief)
+      and (call.expected > now or call.relief == relief.driver)
+      and if @keeps_track(night) {
+        minutes_off = if call.expected > now { time_off(night, call.stop) } else { 1 }
+        relief.free_at <= call.expected
+          and is_left_at(night, @visits, relief.driver, call.stop, call.expected, minutes_off)
+      }
+  }
+
+  claim if result is none
+      and call.expected <= now
+      and call.relief is some(booked)
+      and @keeps_track(night) {
+    not is_left_at(night, @visits, booked, call.stop, call.expected, 1)
+  }
+
   queue = try @queues.get(call.stop)
   if call.expected <= now { return who_took_over(queue, call) }
   if not @wheels[arrival.bus].needs_break(night, arrival) { return none }
@@ -88,15 +125,32 @@ fn Crew.choose(self, night: Night, arrival: Arrival, call: Call, now: Int) -> Si
 }
 
 fn Crew.change_drivers(edit self, night: Night, arrival: Arrival, stop: Name, index: Size) {
+  proved require @is_no_later_than(arrival)
+  claim (old @queues).get(stop) is some(waiting)
+    and waiting.get(index) is some(chosen)
+    and (old @wheels).get(arrival.bus) is some(driving)
+    and @visits
+      == old @visits + [Visit { arrival, stop, driver: driving.driver, relief: chosen.driver }]
+    and if (old self).keeps_track(night) and chosen.free_at <= arrival.at { @keeps_track(night) }
+
   edit queue = @queues[stop]
   edit wheel = @wheels[arrival.bus]
   relief = queue.remove(index)
   queue.push(wheel.step_off(arrival.at, night.time_off_at(stop)))
   @visits.push(Visit { arrival, stop, driver: wheel.driver, relief: relief.driver })
   wheel = relief.step_on(arrival.at)
+  proof if (old self).keeps_track(night) and relief.free_at <= arrival.at {
+    change_keeps_track(old self, self, night, @visits[@visits.size - 1], index)
+  }
 }
 
 fn Crew.drive_on(edit self, arrival: Arrival, stop: Name) {
+  claim (old @wheels).get(arrival.bus) is some(driving)
+    and @visits == old @visits + [Visit { arrival, stop, driver: driving.driver, relief: none }]
+  claim every night: Night {
+    if (old self).keeps_track(night) { @keeps_track(night) }
+  }
+
   @visits.push(Visit { arrival, stop, driver: @wheels[arrival.bus].driver, relief: none })
 }
 
@@ -152,8 +206,12 @@ fn choose_relief(queue: [Waiting], call: Call, walked_by: Int) -> Size? {
 fn Waiting.is_rested_for(self, call: Call) -> Bool { @rested_at <= call.expected }
 
 fn spares_by_stop(night: Night) -> Map<Name, List<Waiting>> {
+  claim holds_spares(result, night.spares)
+
   var queues = Map<Name, List<Waiting>>()
-  for Spare { driver, stop, from } in night.spares {
+  for done, Spare { driver, stop, from } in night.spares {
+    invariant holds_spares(queues, night.spares[..done])
+
     waiting = Waiting { driver, free_at: from, rested_at: from, spell: Spell { start: from } }
     queues.get_or_insert(stop, []).push(waiting)
   }
@@ -163,13 +221,17 @@ fn spares_by_stop(night: Night) -> Map<Name, List<Waiting>> {
 
 // Every call at a relief stop from which the bus goes on, in order of time.
 fn arrivals(night: Night) -> List<Arrival> {
-  claim every arrival in result { arrival.is_at_relief_stop(night) }
+  claim lists_arrivals(result, night)
 
   staffed = staffed_from(night)
   var found = List<Arrival>()
   for bus_index, bus in night.buses {
+    invariant has_arrivals(found, night, bus_index - 1, 0)
+
     var next_chance = bus.last_call().expected
     for index, call in reverse bus.calls[..bus.calls.size - 1] {
+      invariant has_arrivals(found, night, bus_index, index)
+
       if not night.walks.has(call.stop) { continue }
       found.push(Arrival { at: call.expected, bus: bus_index, call: index, next_chance })
       if staffed.get(call.stop) is some(from) and from <= call.expected {
@@ -185,6 +247,7 @@ fn arrivals(night: Night) -> List<Arrival> {
 spec fn Arrival.is_at_relief_stop(self, night: Night) -> Bool {
   night.buses.get(@bus) is some(bus)
     and bus.calls.get(@call) is some(call)
+    and @at == call.expected
     and @call < bus.calls.size - 1
     and night.walks.has(call.stop)
 }

@@ -1,5 +1,5 @@
 // The terms in which the claims describe a night. None of this is built into the program.
-import ./night { Bus, Call, Driver, Night }
+import ./night { Bus, Call, Driver, Name, Night }
 
 // What's true of every night from when it's loaded, whether or not it has been rebooked.
 pub spec fn is_well_formed(night: Night) -> Bool {
@@ -36,6 +36,23 @@ pub spec fn changes_only_where_permitted(night: Night, bus: Bus) -> Bool {
 
 pub spec fn is_unbooked(bus: Bus) -> Bool {
   every call in bus.calls { call.relief is none }
+}
+
+pub spec fn call_at(night: Night, bus: Int, index: Int) -> Call? {
+  listed = night.buses.get(bus) else return none
+  listed.calls.get(index)
+}
+
+// The minutes that it takes to walk to the stop's rest room, have a whole break and walk back.
+pub spec fn time_off(night: Night, stop: Name) -> Int {
+  walk = night.walks.get(stop) else 0
+  walk + night.shortest_break + walk
+}
+
+pub spec fn is_spare_at(night: Night, driver: Driver, stop: Name, at: Int) -> Bool {
+  any spare in night.spares {
+    spare.driver == driver and spare.stop == stop and spare.from <= at
+  }
 }
 
 // The driver who brings the bus to the call at this position.
