@@ -2,12 +2,14 @@
 //
 // Each takeover swaps the driver at the wheel with one who is waiting at the stop. So a spare
 // starts a chain: they take a bus, its driver eats and then takes a later bus, and so on.
-part proofs/crew
+part proofs/crew, proofs/visits
 
 import ./clock { Minute }
 import ./night { Call, Driver, Name, Night, Spare }
 import ./soundness {
-  call_at, has_distinct_names, has_same_plan, is_spare_at, is_well_formed, time_off,
+  call_at, driver_into, is_waiting, takes_no_other, drops_only_the_absent, has_ready_relief,
+  is_kept_unless_absent, reliefs_are_ready, has_distinct_names, has_same_plan, is_spare_at,
+  is_well_formed, time_off,
 }
 
 // Keeps the takeovers that have been made by `now`, and books the rest afresh.
@@ -15,9 +17,21 @@ pub fn rebook(edit night: Night, now: Int) {
   claim is_rebooking_of(old night, night, now)
   claim if is_well_formed(old night) { is_well_formed(night) }
 
-  for visit in play(night, arrivals(night), now) {
+  // Each relief is at the stop, and is rested if the takeover is still to come.
+  claim if is_well_formed(old night) { reliefs_are_ready(night, now) }
+
+  // A takeover that's been made stands, unless its relief wasn't there.
+  claim if is_well_formed(old night) { drops_only_the_absent(old night, night, now) }
+
+  order = arrivals(night)
+  visits = play(night, order, now)
+  for done, visit in visits {
+    invariant is_rebooking_of(old night, night, now) and is_written(visits[..done], night)
+
     night.buses[visit.arrival.bus].calls[visit.arrival.call].relief = visit.relief
   }
+
+  proof if is_well_formed(old night) { rebooking_is_sound(old night, night, order, visits, now) }
 }
 
 // Only the calls' reliefs differ. None differs away from a relief stop or at the end of a route,

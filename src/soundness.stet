@@ -76,3 +76,74 @@ pub spec fn has_same_route(before: Bus, after: Bus) -> Bool {
       call == Call { ..was, expected: call.expected, relief: call.relief }
     }
 }
+
+// Whether the driver is at the stop for this call. They're its spare, or were relieved there at
+// least `minutes_off` earlier, and they've taken no other bus since.
+pub spec fn is_waiting(
+  night: Night,
+  driver: Driver,
+  bus: Int,
+  index: Int,
+  minutes_off: Int,
+) -> Bool {
+  call = call_at(night, bus, index) else return false
+  (is_spare_at(night, driver, call.stop, call.expected)
+      and takes_no_other(night, driver, 0, bus, index))
+    or any other in night.buses {
+      any position, left in other.calls {
+        left.relief is not none
+          and driver_into(other, position) == driver
+          and left.stop == call.stop
+          and left.expected + minutes_off <= call.expected
+          and takes_no_other(night, driver, left.expected + 1, bus, index)
+      }
+    }
+}
+
+// The driver takes over at no other call, from the minute `from` to the minute of this one.
+pub spec fn takes_no_other(night: Night, driver: Driver, from: Int, bus: Int, index: Int) -> Bool {
+  call = call_at(night, bus, index) else return false
+  every number, other in night.buses {
+    every position, taken in other.calls {
+      if taken.relief == driver and from <= taken.expected <= call.expected {
+        number == bus and position == index
+      }
+    }
+  }
+}
+
+pub spec fn reliefs_are_ready(night: Night, now: Int) -> Bool {
+  every number, bus in night.buses {
+    every index in 0..bus.calls.size { has_ready_relief(night, number, index, now) }
+  }
+}
+
+// Any relief is waiting for this call. If that's after `now`, they'll have had a whole break.
+pub spec fn has_ready_relief(night: Night, bus: Int, index: Int, now: Int) -> Bool {
+  if call_at(night, bus, index) is some(call) and call.relief is some(relief) {
+    minutes_off = if call.expected > now { time_off(night, call.stop) } else { 1 }
+    is_waiting(night, relief, bus, index, minutes_off)
+  }
+}
+
+pub spec fn drops_only_the_absent(before: Night, after: Night, now: Int) -> Bool {
+  every number, bus in after.buses {
+    every index in 0..bus.calls.size { is_kept_unless_absent(before, after, number, index, now) }
+  }
+}
+
+// If this call is past and has lost its relief, they weren't waiting for it.
+pub spec fn is_kept_unless_absent(
+  before: Night,
+  after: Night,
+  bus: Int,
+  index: Int,
+  now: Int,
+) -> Bool {
+  if call_at(before, bus, index)?.relief is some(relief)
+      and call_at(after, bus, index) is some(call)
+      and call.expected <= now
+      and call.relief is none {
+    not is_waiting(after, relief, bus, index, 1)
+  }
+}
