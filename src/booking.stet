@@ -8,14 +8,14 @@ import ./clock { Minute }
 import ./night { Call, Driver, Name, Night, Spare }
 import ./soundness {
   call_at, driver_into, is_waiting, takes_no_other, drops_only_the_absent, has_ready_relief,
-  is_kept_unless_absent, reliefs_are_ready, has_distinct_names, has_same_plan, is_spare_at,
-  is_well_formed, time_off,
+  is_kept_unless_absent, reliefs_are_ready, has_distinct_names, has_same_plan, is_sound,
+  is_spare_at, is_well_formed, time_off,
 }
 
 // Keeps the takeovers that have been made by `now`, and books the rest afresh.
 pub fn rebook(edit night: Night, now: Int) {
   claim is_rebooking_of(old night, night, now)
-  claim if is_well_formed(old night) { is_well_formed(night) }
+  claim if is_well_formed(old night) { is_sound(night) }
 
   // Each relief is at the stop, and is rested if the takeover is still to come.
   claim if is_well_formed(old night) { reliefs_are_ready(night, now) }

@@ -2,9 +2,14 @@
 //
 // All of this is worked out from the reliefs that are stored. It doesn't depend on how they were
 // booked.
+part proofs/stints
+
 import ./clock { Minute }
 import ./night { Bus, Call, Driver, Name, Night }
-import ./soundness { driver_into, is_in_order }
+import ./soundness {
+  driver_into, has_ready_relief, is_in_order, is_sound, is_spare_at, is_well_formed,
+  reliefs_are_ready, takes_no_other, time_off,
+}
 
 // One driver's time at the wheel of one bus. `relieves` is none where the bus enters service, and
 // `relieved_by` is none where it leaves.
@@ -130,8 +135,14 @@ fn Stint.ended_at(self, call: Call, relieved_by: Driver?) -> Stint {
 // The stints on every bus, in the order that they start.
 pub fn in_order(night: Night) -> List<Stint> {
   claim is_permutation(result, night.buses.flat_map(stints_of)) and is_by_start(result)
+  claim match_calls(result, night.buses)
+  claim if is_sound(night) { start_apart(result) }
 
-  night.buses.flat_map(stints_of).sorted_by(stint => stint.start)
+  stints = night.buses.flat_map(stints_of)
+  proof buses_match(night, night.buses.size)
+  prove match_calls(stints, night.buses)
+  prove if is_sound(night) { start_apart(stints) }
+  stints.sorted_by(stint => stint.start)
 }
 
 pub spec fn is_by_start(stints: [Stint]) -> Bool {
@@ -151,6 +162,13 @@ pub fn by_driver(night: Night) -> Map<Driver, List<Stint>> {
     result.has(driver) == is_working(night, in_order(night), driver)
   }
 
+  // Nobody is on two buses, and each relief is at the stop and rested.
+  claim every now: Int {
+    if is_sound(night) and reliefs_are_ready(night, now) {
+      every _, stints in result { can_be_worked(night, stints, now) }
+    }
+  }
+
   // No stint is left out of its driver's list.
   claim every stint in night.buses.flat_map(stints_of) { is_listed(result, stint) }
 
@@ -167,7 +185,32 @@ pub fn by_driver(night: Night) -> Map<Driver, List<Stint>> {
     duties.get_or_insert(stint.driver, []).push(stint)
   }
 
+  prove every now: Int, driver: Driver {
+    if is_sound(night) and reliefs_are_ready(night, now) {
+      can_be_worked(night, own(stints, driver), now)
+    }
+  } by {
+    duty_can_be_worked(night, stints, driver, now)
+  }
+
   duties
+}
+
+// Whether one person could drive all of these stints, with a whole break before any after `now`.
+pub spec fn can_be_worked(night: Night, stints: [Stint], now: Int) -> Bool {
+  every index in 0..stints.size { can_start(night, stints, index, now) }
+}
+
+pub spec fn can_start(night: Night, stints: [Stint], index: Int, now: Int) -> Bool {
+  stint = stints.get(index) else return false
+  previous = stints.get(index - 1) else return stint.relieves is none
+    or is_spare_at(night, stint.driver, stint.start_stop, stint.start)
+
+  (every earlier in 0..index { stints[earlier].end < stint.start })
+    and previous.relieved_by is not none
+    and stint.relieves is not none
+    and previous.end_stop == stint.start_stop
+    and (stint.start <= now or previous.end + time_off(night, stint.start_stop) <= stint.start)
 }
 
 pub spec fn own(stints: [Stint], driver: Driver) -> [Stint] {
