@@ -1,18 +1,28 @@
 // The checks that a night has to pass before it's saved. They share no code with the booking, so
-// that one slip can't fool both.
+// that one slip can't fool both. Their claims say that a soundly booked night always passes.
 import ./duties { Stint }
 import ./night { Bus, Call, Driver, Night }
+import ./past
+import ./soundness {
+  call_at, is_waiting, takes_no_other, is_sound, is_well_formed, reliefs_are_ready,
+}
 
 pub fn changes_only_at_relief_stops(night: Night) -> Bool {
+  claim if is_well_formed(night) { result }
+
   night.buses.all(bus => bus.calls.all(call => call.relief is none or night.walks.has(call.stop)))
 }
 
 pub fn nobody_is_on_two_buses(night: Night) -> Bool {
+  claim if is_sound(night) { result }
+
   every_change_of_bus(night, (earlier, later) => earlier.end < later.start)
 }
 
 // Whoever takes over a bus is a spare at that stop, or was last relieved there.
 pub fn reliefs_are_at_their_stops(night: Night) -> Bool {
+  claim if is_sound(night) { result }
+
   duties.by_driver(night).all((_, stints) => stints.is_empty() or can_come_first(night, stints[0]))
     and every_change_of_bus(night, (earlier, later) => {
       earlier.relieved_by is not none
@@ -24,6 +34,8 @@ pub fn reliefs_are_at_their_stops(night: Night) -> Bool {
 // This is about the takeovers after `now`. A late report can show that an earlier one cut a break
 // short, and that has to stay on record.
 pub fn reliefs_will_be_rested(night: Night, now: Int) -> Bool {
+  claim if is_sound(night) and reliefs_are_ready(night, now) { result }
+
   every_change_of_bus(night, (earlier, later) => {
     later.start <= now
       or (night.walks.has(earlier.end_stop) and duties.break_counts(night, earlier, later.start))
@@ -33,16 +45,31 @@ pub fn reliefs_will_be_rested(night: Night, now: Int) -> Bool {
 // No takeover is added to the past. One that's been made stands, unless news of when the buses ran
 // shows that its bus hasn't come yet, or that its relief wasn't at the stop.
 pub fn keeps_the_past(before: Night, after: Night, moment: Moment) -> Bool {
+  claim if is_sound(before) and past.is_kept(before, after, moment) { result }
+
   if not has_same_timetable(before, after) {
     return not has_made_takeover(before, moment) and not has_made_takeover(after, moment)
   }
 
   now = after.minute_at(moment)
   if every_call(before, after, (was, call) => has_same_past_time(was, call, now)) {
+    proof if is_sound(before) and past.is_kept(before, after, moment) {
+      past.stands_without_news(before, after, now, now + 1)
+    }
+
     return every_call(before, after, (was, call) => made_by(call, now) == made_by(was, now))
   }
 
   all_duties = duties.by_driver(after)
+  prove every number in 0..after.buses.size, index in 0..after.buses[number].calls.size, driver: Driver {
+    if all_duties.get(driver) is some(stints)
+        and is_idle_at(after, driver, stints, after.buses[number].calls[index]) {
+      is_waiting(after, driver, number, index, 1)
+    }
+  } by {
+    idle_driver_is_waiting(after, duties.in_order(after), all_duties[driver], driver, number, index)
+  }
+
   every_call(before, after, (was, call) => {
     if call.expected > now or call.relief == made_by(was, now) { return true }
     call.relief is none
@@ -77,7 +104,37 @@ fn is_idle_at(night: Night, driver: Driver, stints: [Stint], call: Call) -> Bool
   latest.relieved_by is not none and latest.end_stop == call.stop and latest.end < call.expected
 }
 
+proof fn idle_driver_is_waiting(
+  night: Night,
+  all: [Stint],
+  stints: [Stint],
+  driver: Driver,
+  bus: Int,
+  index: Int,
+) {
+  require duties.match_calls(all, night.buses),
+    stints == duties.own(all, driver),
+    duties.is_by_start(stints)
+  require call_at(night, bus, index) is some(call) and is_idle_at(night, driver, stints, call)
+  claim is_waiting(night, driver, bus, index, 1)
+
+  prove every other in night.buses, taken in other.calls {
+    if taken.relief == driver {
+      any stint in stints { stint.start == taken.expected }
+    }
+  }
+
+  if stints.last_where(stint => stint.start <= night.buses[bus].calls[index].expected)
+      is some(latest) {
+    prove takes_no_other(night, driver, latest.end + 1, bus, index)
+  } else {
+    prove takes_no_other(night, driver, 0, bus, index)
+  }
+}
+
 fn has_same_timetable(before: Night, after: Night) -> Bool {
+  claim result == past.shares_timetable(before, after)
+
   before.noon == after.noon
     and before.spares == after.spares
     and before.buses.size == after.buses.size

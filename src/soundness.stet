@@ -141,7 +141,8 @@ pub spec fn drops_only_the_absent(before: Night, after: Night, now: Int) -> Bool
   }
 }
 
-// If this call is past and has lost its relief, they weren't waiting for it.
+// If a takeover had been made at this call, which is still past but has lost its relief, they
+// weren't waiting for it.
 pub spec fn is_kept_unless_absent(
   before: Night,
   after: Night,
@@ -149,10 +150,16 @@ pub spec fn is_kept_unless_absent(
   index: Int,
   now: Int,
 ) -> Bool {
-  if call_at(before, bus, index)?.relief is some(relief)
+  if made_at(before, bus, index, now) is some(relief)
       and call_at(after, bus, index) is some(call)
       and call.expected <= now
       and call.relief is none {
     not is_waiting(after, relief, bus, index, 1)
   }
+}
+
+// The driver who has taken over at this call by `now`.
+pub spec fn made_at(night: Night, bus: Int, index: Int, now: Int) -> Driver? {
+  call = call_at(night, bus, index) else return none
+  if call.expected <= now { call.relief } else { none }
 }

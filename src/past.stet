@@ -1,0 +1,116 @@
+// What it means for a change to leave the past alone. None of this is built into the program.
+import ./night { Bus, Call, Driver, Night }
+import ./soundness {
+  call_at, driver_into, drops_only_the_absent, end_of_night, has_ready_relief, has_same_route,
+  is_sound, is_waiting, made_at, takes_no_other,
+}
+
+// No takeover is added to the past, and one that's been made goes only if its bus hasn't come or
+// its relief wasn't there. The timetable can change only if there's no such takeover.
+pub spec fn is_kept(before: Night, after: Night, moment: Moment) -> Bool {
+  now = after.minute_at(moment)
+  if not shares_timetable(before, after) {
+    return is_empty(before, before.minute_at(moment)) and is_empty(after, now)
+  }
+
+  gains_nothing(before, after, now) and drops_only_the_absent(before, after, now)
+}
+
+pub spec fn is_empty(night: Night, now: Int) -> Bool {
+  every bus in night.buses, call in bus.calls { call.expected > now or call.relief is none }
+}
+
+pub spec fn shares_timetable(before: Night, after: Night) -> Bool {
+  after.noon == before.noon
+    and after.spares == before.spares
+    and after.buses.size == before.buses.size
+    and every number, was in before.buses { has_same_route(was, after.buses[number]) }
+}
+
+// Each takeover in the past was there before.
+pub spec fn gains_nothing(before: Night, after: Night, now: Int) -> Bool {
+  every number, bus in after.buses {
+    every index, call in bus.calls {
+      call.expected > now
+        or call.relief is none
+        or call.relief == made_at(before, number, index, now)
+    }
+  }
+}
+
+// No call that's past, on either night, has a different time on the other.
+pub spec fn has_no_news(before: Night, after: Night, now: Int) -> Bool {
+  every number, bus in after.buses {
+    every index, call in bus.calls {
+      call_at(before, number, index) is some(was)
+        and (call.expected == was.expected or (call.expected > now and was.expected > now))
+    }
+  }
+}
+
+// A request, or a report about calls that are still to come, undoes no takeover before `until`.
+pub proof fn stands_without_news(before: Night, after: Night, now: Int, until: Int) {
+  require is_sound(before), shares_timetable(before, after), has_no_news(before, after, now)
+  require gains_nothing(before, after, now), drops_only_the_absent(before, after, now)
+  require until <= now + 1
+  decreases max(until, 0)
+  claim is_same_until(before, after, until)
+
+  if until > 0 {
+    stands_without_news(before, after, now, until - 1)
+    prove every number in 0..after.buses.size, index in 0..after.buses[number].calls.size {
+      call = after.buses[number].calls[index]
+      if call.expected == until - 1 { call_at(before, number, index) == call }
+    } by {
+      next_call_stands(before, after, now, number, index)
+    }
+  }
+}
+
+pub spec fn is_same_until(before: Night, after: Night, until: Int) -> Bool {
+  every number, bus in after.buses {
+    every index, call in bus.calls {
+      call.expected >= until or call_at(before, number, index) == call
+    }
+  }
+}
+
+proof fn next_call_stands(before: Night, after: Night, now: Int, number: Int, index: Int) {
+  require is_sound(before), shares_timetable(before, after), has_no_news(before, after, now)
+  require gains_nothing(before, after, now), drops_only_the_absent(before, after, now)
+  claim if call_at(after, number, index) is some(call)
+      and call.expected <= now
+      and is_same_until(before, after, call.expected) {
+    call_at(before, number, index) == call
+  }
+
+  if call_at(after, number, index) is some(call)
+      and is_same_until(before, after, call.expected)
+      and made_at(before, number, index, now) is some(relief) {
+    prove has_ready_relief(before, number, index, end_of_night)
+    prove is_waiting(before, relief, number, index, 1)
+    prove every from: Int {
+      if takes_no_other(before, relief, from, number, index) {
+        takes_no_other(after, relief, from, number, index)
+      }
+    }
+
+    prove every other in 0..before.buses.size, position in 0..before.buses[other].calls.size {
+      if before.buses[other].calls[position].expected < call.expected {
+        after.buses[other].calls[position] == before.buses[other].calls[position]
+          and driver_into(after.buses[other], position)
+            == driver_into(before.buses[other], position)
+      }
+    } by {
+      same_reliefs_same_driver(before.buses[other], after.buses[other], position)
+    }
+
+    prove is_waiting(after, relief, number, index, 1)
+  }
+}
+
+proof fn same_reliefs_same_driver(before: Bus, after: Bus, count: Int) {
+  require has_same_route(before, after), 0 <= count <= before.calls.size
+  require every index in 0..count { after.calls[index].relief == before.calls[index].relief }
+  claim driver_into(after, count) == driver_into(before, count)
+}
