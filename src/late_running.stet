@@ -3,6 +3,7 @@ import error
 import json { Json }
 import ./clock { ClockTime, Minute, Minutes }
 import ./night { Bus, Call, Name, Night }
+import ./past
 import ./soundness { has_same_plan, has_same_route, is_in_order, is_well_formed }
 
 // The bus is this late for the call that's `due` at `stop` by the timetable, and for all after it.
@@ -21,6 +22,8 @@ pub fn apply(edit night: Night, report: Report, now: Int) {
 
   claim if fails { identical(night, old night) }
   claim is_retiming_of(old night, night, now)
+
+  claim if is_well_formed(old night) { past.has_same_reliefs(old night, night, now) }
 
   // It leaves every other bus alone.
   claim every number, bus in (old night).buses {

@@ -2,7 +2,7 @@
 import ./night { Bus, Call, Driver, Night }
 import ./soundness {
   call_at, driver_into, drops_only_the_absent, end_of_night, has_ready_relief, has_same_route,
-  is_sound, is_waiting, made_at, takes_no_other,
+  is_sound, is_unbooked, is_waiting, made_at, takes_no_other,
 }
 
 // No takeover is added to the past, and one that's been made goes only if its bus hasn't come or
@@ -14,6 +14,25 @@ pub spec fn is_kept(before: Night, after: Night, moment: Moment) -> Bool {
   }
 
   gains_nothing(before, after, now) and drops_only_the_absent(before, after, now)
+}
+
+// What a route owes before it rebooks: the calls that are past have just the reliefs who had taken
+// over at them.
+pub spec fn is_untouched(before: Night, after: Night, moment: Moment) -> Bool {
+  now = after.minute_at(moment)
+  if not shares_timetable(before, after) {
+    return is_empty(before, before.minute_at(moment)) and is_empty(after, now)
+  }
+
+  has_same_reliefs(before, after, now)
+}
+
+pub spec fn has_same_reliefs(before: Night, after: Night, now: Int) -> Bool {
+  every number, bus in after.buses {
+    every index, call in bus.calls {
+      call.expected > now or call.relief == made_at(before, number, index, now)
+    }
+  }
 }
 
 pub spec fn is_empty(night: Night, now: Int) -> Bool {
@@ -36,6 +55,12 @@ pub spec fn gains_nothing(before: Night, after: Night, now: Int) -> Bool {
         or call.relief == made_at(before, number, index, now)
     }
   }
+}
+
+// A timetable that hasn't begun has no past, and nor does a new one.
+pub proof fn replacing_touches_nothing(before: Night, after: Night, moment: Moment) {
+  require every bus in after.buses { is_unbooked(bus) }
+  claim if is_sound(before) and not before.has_begun(moment) { is_untouched(before, after, moment) }
 }
 
 // No call that's past, on either night, has a different time on the other.

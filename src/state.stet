@@ -7,6 +7,8 @@ import ./access { supervisor_role }
 import ./audit
 import ./booking
 import ./night { Night }
+import ./past
+import ./soundness { is_sound, is_well_formed, reliefs_are_ready }
 
 // Each night is kept under the date on which it begins.
 pub type State { pub nights: store.Table<time.Date, Night> = store.Table() }
@@ -19,6 +21,19 @@ pub fn State.night_of(self, date: time.Date) -> Night { error.found(@nights.get(
 
 // Saves a night, with its remaining takeovers booked afresh.
 pub fn State.book(edit self, date: time.Date, take night: Night, now: Moment) {
+  claim @nights.differs_only_at(old @nights, date)
+  claim if is_well_formed(old night) {
+    @nights.row(date) is some(saved)
+      and is_sound(saved)
+      and reliefs_are_ready(saved, saved.minute_at(now))
+  }
+
+  claim if is_well_formed(old night)
+      and (old @nights).row(date) is some(previous)
+      and past.is_untouched(previous, old night, now) {
+    @nights.row(date) is some(saved) and past.is_kept(previous, saved, now)
+  }
+
   booking.rebook(edit night, night.minute_at(now))
   @nights.put(date, night)
 }
@@ -33,15 +48,56 @@ pub State is saved_state.Stored {
       nights.all_changes(before.nights, (_, previous, saved) => may_change(previous, saved, tx))
     tx.guard_rule("a driver changes only their own requests", is_permitted)
 
-    var changes = List<(Night?, Night)>()
-    _ = nights.all_changes(before.nights, (_, previous, saved) => {
-      if saved is some(night) { changes.push((previous, night)) }
-      true
+    at_relief_stops = every_saved(before, after, night => audit.changes_only_at_relief_stops(night))
+    tx.guard_rule("drivers change only at relief stops", at_relief_stops)
+
+    on_one_bus = every_saved(before, after, night => audit.nobody_is_on_two_buses(night))
+    tx.guard_rule("nobody is on two buses at once", on_one_bus)
+
+    at_the_stop = every_saved(before, after, night => audit.reliefs_are_at_their_stops(night))
+    tx.guard_rule("each relief is at the stop", at_the_stop)
+
+    are_rested = every_saved(
+      before,
+      after,
+      night => audit.reliefs_will_be_rested(night, night.minute_at(tx.now)),
+    )
+    tx.guard_rule("each relief will have had a break", are_rested)
+
+    past_stands = nights.all_changes(before.nights, (_, previous, saved) => {
+      audit.keeps_the_past(previous else return true, saved else return true, tx.now)
     })
 
-    for (previous, night) in changes { guard_night(previous, night, edit tx) }
+    tx.guard_rule("past takeovers stand", past_stands)
+
+    // No route can fail the audit, so it never refuses a true report.
+    if not tx.skips_proof {
+      proved require if before.is_valid() { after.is_valid() }
+      proved require if before.is_valid() { at_relief_stops }
+      proved require if before.is_valid() { on_one_bus }
+      proved require if before.is_valid() { at_the_stop }
+      proved require if before.is_valid() { are_rested }
+      proved require if before.is_valid() { past_stands }
+      proved require if before.is_valid() { after.keeps_past_of(before, tx.now) }
+    }
   }
 }
+
+spec fn State.is_valid(self) -> Bool {
+  every date: time.Date {
+    if @nights.row(date) is some(night) { is_sound(night) }
+  }
+}
+
+spec fn State.keeps_past_of(self, before: State, now: Moment) -> Bool {
+  every date: time.Date {
+    if before.nights.row(date) is some(previous) and @nights.row(date) is some(night) {
+      identical(previous, night) or past.is_kept(previous, night, now)
+    }
+  }
+}
+
+pub proof fn new_state_is_valid() { claim State {}.is_valid() }
 
 fn may_change(previous: Night?, saved: Night?, tx: Tx) -> Bool {
   if tx.role >= supervisor_role { return true }
@@ -51,13 +107,7 @@ fn may_change(previous: Night?, saved: Night?, tx: Tx) -> Bool {
     and access.is_own_change(driver.name, before, after)
 }
 
-fn guard_night(previous: Night?, night: Night, edit tx: Tx) {
-  now = night.minute_at(tx.now)
-  tx.guard_rule("drivers change only at relief stops", audit.changes_only_at_relief_stops(night))
-  tx.guard_rule("nobody is on two buses at once", audit.nobody_is_on_two_buses(night))
-  tx.guard_rule("each relief is at the stop", audit.reliefs_are_at_their_stops(night))
-  tx.guard_rule("each relief will have had a break", audit.reliefs_will_be_rested(night, now))
-  if previous is some(before) {
-    tx.guard_rule("past takeovers stand", audit.keeps_the_past(before, night, tx.now))
-  }
+// Whether each night that this change adds or edits passes the check.
+inline fn every_saved(before: State, after: State, check: fn(Night) -> Bool) -> Bool {
+  after.nights.all_changes(before.nights, (_, _, saved) => check(saved else return true))
 }

@@ -6,6 +6,7 @@ import server/http { Request, Response, Staff }
 import server/verbs { Verbs }
 import ./late_running { Report }
 import ./overview { Overview }
+import ./past
 import ./state { database }
 import ./timetable { Timetable }
 import ./requests
@@ -31,6 +32,7 @@ fn load(caller: Staff<Text>, request: Request, date: Date, timetable: Timetable)
       }
 
       requests.carry_over(previous, edit night)
+      proof past.replacing_touches_nothing(previous, night, tx.now)
     }
 
     state.book(date, night, tx.now)
