@@ -3,6 +3,7 @@ import error
 import json { Json }
 import time { Date }
 import server/http { Request, Response, SignedIn }
+import server/members { Members }
 import server/verbs { Verbs }
 import ./access
 import ./cards { Card }
@@ -17,8 +18,8 @@ pub fn add_routes(edit router: http.Router<Text>) {
 }
 
 fn show_card(caller: SignedIn<Text>, request: Request, date: Date, driver: Driver) -> Card {
-  access.check_may_act_for(driver, caller.id, database.members())
-  database.read(request, state => card_of(state, date, driver))
+  accounts = database.members()
+  database.read(request, state => card_of(state, accounts, caller.id, date, driver))
 }
 
 type BreakTimes = List<ClockTime> where it.size <= 24
@@ -38,10 +39,18 @@ fn request_breaks(
 
     requests.replace_times(edit night, driver, wanted.times.map(time => time.minute))
     state.book(date, night, tx.now)
-    http.json_of(200, card_of(state, date, driver))
+    http.json_of(200, card_of(state, tx.members, tx.user_id, date, driver))
   })
 }
 
-fn card_of(state: State, date: Date, driver: Driver) -> Card {
-  error.found(cards.card_for(state.night_of(date), driver))
+// Every card that's sent comes from here, which privacy.stet relies on.
+pub fn card_of(
+  state: State,
+  accounts: Members,
+  caller_id: Str,
+  date: Date,
+  driver: Driver,
+) -> Card {
+  access.check_may_act_for(driver, caller_id, accounts)
+  error.found(cards.card_for(access.seen_by(driver, state.night_of(date)), driver))
 }

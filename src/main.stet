@@ -13,9 +13,13 @@ import server/members
 import server/saved_state
 import ./access { supervisor_role }
 import ./accounts
+import ./cards
 import ./driver_routes
+import ./privacy
 import ./state { database }
 import ./supervisor_routes
+
+claim never uses cards.card_for except [driver_routes.card_of]
 
 fn add_routes(edit router: http.Router<Text>) {
   accounts.add_routes(edit router)

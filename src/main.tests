@@ -6,6 +6,7 @@ import server/request_search
 import server/scenarios {
   Reply, TestClient, anonymous, as_user, checkpoint, move_clock, stored_rows,
 }
+import server/two_worlds
 import ./samples { timetable_json }
 import ./clock
 
@@ -272,4 +273,22 @@ test "each route keeps drivers apart, and out of the supervisor's work" {
 
 test "no sequence of requests breaks a rule" (seed: request_search.Seed) {
   request_search.run(with_server, seed, set_up_driver)
+}
+
+test "a driver can't tell which time another asked for, if it books the same break" {
+  set_time_limit(5m)
+  two_worlds.run(with_server, worlds => {
+    sue = log_in("sue")
+    (ann, bo, zed) = (add_driver(sue, "ann"), add_driver(sue, "bo"), add_driver(sue, "zed"))
+    _ = sue.put(tonight, timetable_json())
+    _ = ask(ann, "ann", ["23:45"])
+    reply = worlds.secretly_either(
+      owner: bo,
+      outsiders: [ann, zed, anonymous()],
+      () => ask(bo, "bo", ["00:30"]),
+      () => ask(bo, "bo", ["01:10", "05:00"]),
+    )
+    expect reply.text_at("requests.0.break_at") == "01:20"
+    worlds.also_get(["{tonight}/drivers/ann/card", "{tonight}/drivers/bo/card"])
+  })
 }

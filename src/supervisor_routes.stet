@@ -12,6 +12,8 @@ import ./timetable { Timetable }
 import ./requests
 
 pub fn add_routes(edit router: http.Router<Text>) {
+  claim before http.Router.adds(_, route, _) { route.entry is :staff }
+
   router.with(http.Options { max_body: 2_000_000 }, group => group.write("PUT /nights/:date", load))
   router.read("GET /nights", list)
   router.read("GET /nights/:date", show)
