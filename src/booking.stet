@@ -75,6 +75,7 @@ fn play(night: Night, order: [Arrival], now: Int) -> List<Visit> {
 
   var crew = Crew.at_start(night)
   for done, arrival in order {
+    invariant crew.wheels.size == night.buses.size
     invariant follows(crew.visits, order[..done], night, now)
     invariant if has_distinct_names(night) {
       crew.keeps_track(night) and can_be_played(crew.visits, night, now)
@@ -98,6 +99,9 @@ fn Crew.at_start(night: Night) -> Crew {
 
 fn Crew.meet(edit self, night: Night, arrival: Arrival, now: Int) {
   proved require arrival.is_at_relief_stop(night), @is_no_later_than(arrival)
+  proved require @wheels.size == night.buses.size
+  claim never panics except [Driving.minutes_by]
+  claim @wheels.size == night.buses.size
   claim @visits.last() is some(visit)
     and @visits == old @visits + [visit]
     and visit.is_for(arrival, night, now)
@@ -113,7 +117,7 @@ fn Crew.meet(edit self, night: Night, arrival: Arrival, now: Int) {
 }
 
 // The position in the stop's queue of whoever takes the bus over.
-fn Crew.choose(self, night: Night, arrival: Arrival, call: Call, now: Int) -> Size? {
+inline fn Crew.choose(self, night: Night, arrival: Arrival, call: Call, now: Int) -> Size? {
   claim if result is some(index) {
     @queues.get(call.stop) is some(waiting)
       and waiting.get(index) is some(relief)
@@ -138,7 +142,7 @@ fn Crew.choose(self, night: Night, arrival: Arrival, call: Call, now: Int) -> Si
   choose_relief(queue, call, now + night.walk_at(call.stop))
 }
 
-fn Crew.change_drivers(edit self, night: Night, arrival: Arrival, stop: Name, index: Size) {
+inline fn Crew.change_drivers(edit self, night: Night, arrival: Arrival, stop: Name, index: Size) {
   proved require @is_no_later_than(arrival)
   claim (old @queues).get(stop) is some(waiting)
     and waiting.get(index) is some(chosen)
@@ -158,7 +162,7 @@ fn Crew.change_drivers(edit self, night: Night, arrival: Arrival, stop: Name, in
   }
 }
 
-fn Crew.drive_on(edit self, arrival: Arrival, stop: Name) {
+inline fn Crew.drive_on(edit self, arrival: Arrival, stop: Name) {
   claim (old @wheels).get(arrival.bus) is some(driving)
     and @visits == old @visits + [Visit { arrival, stop, driver: driving.driver, relief: none }]
   claim every night: Night {
@@ -181,7 +185,7 @@ fn Driving.needs_break(self, night: Night, arrival: Arrival) -> Bool {
   arrival.at > @since and (has_asked or is_last_chance)
 }
 
-fn Driving.step_off(self, at: Minute, time_off: Int) -> Waiting {
+inline fn Driving.step_off(self, at: Minute, time_off: Int) -> Waiting {
   spell = Spell { start: @spell.start, minutes: @minutes_by(at) }
   Waiting { driver: @driver, free_at: at + 1, rested_at: at + time_off, spell }
 }

@@ -53,15 +53,6 @@ pub fn stints_of(bus: Bus) -> List<Stint> {
   stints
 }
 
-// Nothing calls this. It shows that `stints_of` returns for any bus whose calls are in order.
-pub fn stints_of_ordered(bus: Bus) -> List<Stint> {
-  proved require is_in_order(bus)
-  claim never panics
-  claim terminates
-
-  stints_of(bus)
-}
-
 // The first stint begins at the bus's first call, each takeover ends one and begins the next, and
 // the last ends at the last call.
 pub spec fn divides(bus: Bus, stints: [Stint]) -> Bool {

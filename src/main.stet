@@ -15,6 +15,7 @@ import ./access { supervisor_role }
 import ./accounts
 import ./cards
 import ./driver_routes
+import ./no_panics
 import ./privacy
 import ./state { database }
 import ./supervisor_routes

@@ -17,10 +17,10 @@ pub spec fn is_well_formed(night: Night) -> Bool {
   }
 }
 
-// The bus makes its calls in the order that they're listed, and none before it's due.
+// The calls are due on the first day. They're made in the order that they're listed, and not early.
 pub spec fn is_in_order(bus: Bus) -> Bool {
   every index, call in bus.calls {
-    call.due <= call.expected and every earlier in 0..index {
+    call.due < minutes_per_day and call.due <= call.expected and every earlier in 0..index {
       bus.calls[earlier].due <= call.due and bus.calls[earlier].expected <= call.expected
     }
   }
