@@ -118,17 +118,9 @@ proof fn idle_driver_is_waiting(
   require call_at(night, bus, index) is some(call) and is_idle_at(night, driver, stints, call)
   claim is_waiting(night, driver, bus, index, 1)
 
-  prove every other in night.buses, taken in other.calls {
-    if taken.relief == driver {
-      any stint in stints { stint.start == taken.expected }
-    }
-  }
-
   if stints.last_where(stint => stint.start <= night.buses[bus].calls[index].expected)
       is some(latest) {
     prove takes_no_other(night, driver, latest.end + 1, bus, index)
-  } else {
-    prove takes_no_other(night, driver, 0, bus, index)
   }
 }
 

@@ -75,7 +75,6 @@ fn play(night: Night, order: [Arrival], now: Int) -> List<Visit> {
 
   var crew = Crew.at_start(night)
   for done, arrival in order {
-    invariant crew.wheels.size == night.buses.size
     invariant follows(crew.visits, order[..done], night, now)
     invariant if has_distinct_names(night) {
       crew.keeps_track(night) and can_be_played(crew.visits, night, now)
@@ -248,8 +247,6 @@ fn arrivals(night: Night) -> List<Arrival> {
 
     var next_chance = bus.last_call().expected
     for index, call in reverse bus.calls[..bus.calls.size - 1] {
-      invariant has_arrivals(found, night, bus_index, index)
-
       if not night.walks.has(call.stop) { continue }
       found.push(Arrival { at: call.expected, bus: bus_index, call: index, next_chance })
       if staffed.get(call.stop) is some(from) and from <= call.expected {

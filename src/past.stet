@@ -112,7 +112,6 @@ proof fn next_call_stands(before: Night, after: Night, now: Int, number: Int, in
   if call_at(after, number, index) is some(call)
       and is_same_until(before, after, call.expected)
       and made_at(before, number, index, now) is some(relief) {
-    prove has_ready_relief(before, number, index, end_of_night)
     prove is_waiting(before, relief, number, index, 1)
     prove every from: Int {
       if takes_no_other(before, relief, from, number, index) {
@@ -129,8 +128,6 @@ proof fn next_call_stands(before: Night, after: Night, now: Int, number: Int, in
     } by {
       same_reliefs_same_driver(before.buses[other], after.buses[other], position)
     }
-
-    prove is_waiting(after, relief, number, index, 1)
   }
 }
 

@@ -86,9 +86,6 @@ fn refuse_repeats(list: Str, field: Str, names: [Text], taken: [Text] = []) {
       seen.has(other) == (taken.has(other) or names[..index].has(other))
     }
 
-    invariant names[..index].all_distinct(earlier => earlier)
-    invariant every earlier in names[..index] { not taken.has(earlier) }
-
     if seen.has(name) { fail invalid("{list}[{index}].{field}", "is listed twice") }
     seen.add(name)
   }

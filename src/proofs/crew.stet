@@ -176,6 +176,8 @@ proof fn change_keeps_track(before: Crew, after: Crew, night: Night, visit: Visi
 
   change_repeats_nobody(before, after, night, visit, index)
   change_invents_nobody(before, after, night, visit, index)
+
+  // Only the relief leaves a queue, and the driver whom they relieve joins it.
   change_loses_nobody(before, after, night, visit, index)
 }
 

@@ -32,10 +32,6 @@ spec fn start_apart(stints: [Stint]) -> Bool {
 proof fn one_bus_matches(bus: Bus, stints: [Stint]) {
   require divides(bus, stints)
   claim cover(stints, bus), every stint in stints { stint.is_on(bus) }
-
-  takeovers = changes(bus, bus.calls.size)
-  prove every n in 1..stints.size { stints[n].takes_over(bus, takeovers[n - 1]) }
-  prove every index, call in bus.calls { call.relief is none or takeovers.has(index) }
 }
 
 proof fn one_bus_starts_apart(night: Night, number: Int, stints: [Stint]) {
@@ -71,7 +67,6 @@ proof fn buses_match(night: Night, count: Int) {
   if count > 0 {
     earlier = night.buses[..count - 1].flat_map(stints_of)
     added = stints_of(night.buses[count - 1])
-    prove night.buses[..count].flat_map(stints_of) == earlier + added
     buses_match(night, count - 1)
     one_more_bus(night, count - 1, earlier, added)
   }
@@ -135,6 +130,7 @@ proof fn takeover_is_ready(
   }
 }
 
+// A relief has taken no bus since they got off one, so that was their previous stint.
 proof fn ready_stints_follow(night: Night, driver: Driver, stints: [Stint], count: Int, now: Int) {
   require is_by_start(stints), start_apart(stints), 0 <= count <= stints.size
   require every stint in stints {
@@ -146,14 +142,6 @@ proof fn ready_stints_follow(night: Night, driver: Driver, stints: [Stint], coun
   if count > 0 {
     ready_stints_follow(night, driver, stints, count - 1, now)
     prove stints[0].is_ready(night, stints, now), stints[count - 1].is_ready(night, stints, now)
-    prove can_start(night, stints, 0, now)
-    if count > 1 {
-      prove can_start(night, stints, count - 2, now)
-      prove stints[count - 1].relieves is not none
-      prove stints[count - 2].relieves is none or stints[count - 2].start < stints[count - 1].start
-    }
-
-    prove can_start(night, stints, count - 1, now)
   }
 }
 

@@ -124,19 +124,6 @@ proof fn relief_is_ready(before: Night, after: Night, visits: [Visit], index: In
         takes_no_other(after, relief, from, visit.arrival.bus, visit.arrival.call)
       }
     }
-
-    minutes_off = if visit.arrival.at > now { time_off(after, visit.stop) } else { 1 }
-    prove is_left_at(before, visits[..index], relief, visit.stop, visit.arrival.at, minutes_off)
-    prove every left in visits {
-      other = after.buses[left.arrival.bus]
-      call = other.calls[left.arrival.call]
-      call.relief == left.relief
-        and call.stop == left.stop
-        and call.expected == left.arrival.at
-        and driver_into(other, left.arrival.call) == left.driver
-    }
-
-    prove is_waiting(after, relief, visit.arrival.bus, visit.arrival.call, minutes_off)
   }
 }
 
