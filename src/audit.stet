@@ -7,6 +7,28 @@ import ./soundness {
   call_at, is_waiting, takes_no_other, is_sound, is_well_formed, reliefs_are_ready,
 }
 
+pub type Fault =
+  | away_from_relief_stop
+  | on_two_buses
+  | relief_absent
+  | relief_unrested
+  | past_changed
+
+pub fn first_fault(previous: Night?, night: Night, now: Moment) -> Fault? {
+  claim if is_sound(night)
+      and reliefs_are_ready(night, night.minute_at(now))
+      and (if previous is some(was) { is_sound(was) and past.is_kept(was, night, now) }) {
+    result is none
+  }
+
+  if not changes_only_at_relief_stops(night) { return :away_from_relief_stop }
+  if not nobody_is_on_two_buses(night) { return :on_two_buses }
+  if not reliefs_are_at_their_stops(night) { return :relief_absent }
+  if not reliefs_will_be_rested(night, night.minute_at(now)) { return :relief_unrested }
+  if previous is some(before) and not keeps_the_past(before, night, now) { return :past_changed }
+  none
+}
+
 pub fn changes_only_at_relief_stops(night: Night) -> Bool {
   claim if is_well_formed(night) { result }
 

@@ -48,36 +48,19 @@ pub State is saved_state.Stored {
       nights.all_changes(before.nights, (_, previous, saved) => may_change(previous, saved, tx))
     tx.guard_rule("a driver changes only their own requests", is_permitted)
 
-    at_relief_stops = every_saved(before, after, night => audit.changes_only_at_relief_stops(night))
-    tx.guard_rule("drivers change only at relief stops", at_relief_stops)
-
-    on_one_bus = every_saved(before, after, night => audit.nobody_is_on_two_buses(night))
-    tx.guard_rule("nobody is on two buses at once", on_one_bus)
-
-    at_the_stop = every_saved(before, after, night => audit.reliefs_are_at_their_stops(night))
-    tx.guard_rule("each relief is at the stop", at_the_stop)
-
-    are_rested = every_saved(
-      before,
-      after,
-      night => audit.reliefs_will_be_rested(night, night.minute_at(tx.now)),
-    )
-    tx.guard_rule("each relief will have had a break", are_rested)
-
-    past_stands = nights.all_changes(before.nights, (_, previous, saved) => {
-      audit.keeps_the_past(previous else return true, saved else return true, tx.now)
+    // Each pass over the changes copies their nights, so one pass makes every check. Only a change
+    // that fails needs another, to name the rule.
+    is_faultless = nights.all_changes(before.nights, (_, previous, saved) => {
+      audit.first_fault(previous, saved else return true, tx.now) is none
     })
 
-    tx.guard_rule("past takeovers stand", past_stands)
+    if not is_faultless { name_fault(before, after, edit tx) }
+    tx.guard_rule("each night passes the audit", is_faultless)
 
     // No route can fail the audit, so it never refuses a true report.
     if not tx.skips_proof {
       proved require if before.is_valid() { after.is_valid() }
-      proved require if before.is_valid() { at_relief_stops }
-      proved require if before.is_valid() { on_one_bus }
-      proved require if before.is_valid() { at_the_stop }
-      proved require if before.is_valid() { are_rested }
-      proved require if before.is_valid() { past_stands }
+      proved require if before.is_valid() { is_faultless }
       proved require if before.is_valid() { after.keeps_past_of(before, tx.now) }
     }
   }
@@ -107,7 +90,19 @@ fn may_change(previous: Night?, saved: Night?, tx: Tx) -> Bool {
     and access.is_own_change(driver.name, before, after)
 }
 
-// Whether each night that this change adds or edits passes the check.
-inline fn every_saved(before: State, after: State, check: fn(Night) -> Bool) -> Bool {
-  after.nights.all_changes(before.nights, (_, _, saved) => check(saved else return true))
+fn name_fault(before: State, after: State, edit tx: Tx) {
+  var fault: audit.Fault? = none
+  _ = after.nights.all_changes(before.nights, (_, previous, saved) => {
+    if fault is none and saved is some(night) { fault = audit.first_fault(previous, night, tx.now) }
+    true
+  })
+
+  found = fault else return
+  match found {
+    :away_from_relief_stop => tx.guard_rule("drivers change only at relief stops", false)
+    :on_two_buses => tx.guard_rule("nobody is on two buses at once", false)
+    :relief_absent => tx.guard_rule("each relief is at the stop", false)
+    :relief_unrested => tx.guard_rule("each relief will have had a break", false)
+    :past_changed => tx.guard_rule("past takeovers stand", false)
+  }
 }
