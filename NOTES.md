@@ -17,8 +17,9 @@
    bus before their break counts.
 4. Any driver who would pass the driving limit is named to the supervisor.
 5. Rebooking changes only the remaining takeovers. One that's been made stands, unless a late report
-   shows that it can't have been.
+   shows that it can't have been: its bus hasn't come yet, or its relief wasn't at the stop.
 6. A driver sees only their own card, and asks only for their own breaks.
+7. A bus makes its calls in the timetable's order, however it's reported late.
 
 ## Other rules
 - A requested time means "not before". The break is booked at the first call from then on where
@@ -37,8 +38,8 @@
 - If a bus has caught up, its earlier calls move back to no later than the reported one. It goes on
   without a relief who can't reach the stop by the new time.
 - A report may come after the event. A takeover that it moves into the future is booked again, and so
-  is one whose relief was still on another bus. A break that it shortens stays on record, but doesn't
-  count, so the driver's request is open again.
+  is one whose relief was still on another bus, or left it only in that minute. A break that it
+  shortens stays on record, but doesn't count, so the driver's request is open again.
 - Replacing a timetable keeps its drivers' requests, and drops late reports.
 - A night keeps one UTC offset, so when the clocks change, its times stay on the evening's clock.
 - A timetable may name drivers who have no account, and removing an account leaves the nights alone.

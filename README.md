@@ -71,18 +71,51 @@ NOTES.md has the finer rules and the open questions.
 
 ## What's proved, checked and tested
 
-**Proved,** for every call that returns:
-- A bus's stints give it exactly one driver in each minute of its service.
-- Rebooking changes who takes over only at relief stops, and never adds a takeover to the past.
+**Proved of every night that any route saves** (`State.rules`, in the terms of src/soundness.stet and
+src/past.stet):
+- Each bus's calls are in order of time, and its drivers change only at relief stops.
+- Nobody is on two buses at once. Each relief is at the stop, and will have had a whole break, with
+  both walks, before any takeover that's still to come.
+- No takeover is added to the past. One that's been made goes only if its bus turns out not to have
+  come yet, or its relief wasn't at the stop. If no past call's time changes, none goes.
+- So the checks of those rules on saving never refuse a late report, a request or a timetable.
+
+These start from an empty store, and trust the store's own code. They don't stop the supervisor from
+deleting a whole night, and they believe each report.
+
+**Proved of each step:**
+- A late report about a call in the timetable is accepted. It makes that bus as late as was reported
+  from that call on, and moves no other bus.
+- Rebooking changes nothing but who takes over.
+- A bus's stints begin and end at its takeovers, and give it exactly one driver in each minute of its
+  service. A driver's stints are just their own, once each and in order of time.
 - A break counts exactly when there's time for both walks and the whole break.
-- The overview names every driver whose driving between breaks that count adds up to more than the
-  limit, and leaves out none of their stints. That those are added up in order of time is only tested.
+- The overview names exactly the drivers whose driving between breaks that count adds up to more than
+  the limit, and just their cards carry a warning.
+- A card's entries are just its driver's stints, in order, with the right buses, times, stops and
+  names, and the breaks and stand-bys around them. The overview's `buses` are just each bus's stints.
+  Its `chains` have each takeover once between them, and nothing else.
+- A driver who asks for someone else's card gets the same refusal whatever is stored. With the same
+  takeovers booked, their own card doesn't depend on the times that others asked for. This trusts each
+  handler to pass the real caller, and says nothing of timing (src/privacy.stet).
 
-**Checked on every save,** which is refused if a check fails: takeovers are only at relief stops,
-nobody is on two buses, each relief is at the stop and will have had a full break, past takeovers
-stand unless a bus's times changed, and a driver changes only their own requests.
+The proofs end at the reply's values, before they're written as JSON, and cover the calls that
+return. Applying a report, rebooking and dividing a bus into stints are proved to return, provided
+that a sum of one driver's minutes fits in 64 bits, and memory and time don't run out
+(src/no_panics.stet).
 
-**Only tested:** that booking always passes those checks, that it gives each rested driver the next
-bus that needs one, how late reports move the times, what cards and chains show, who may read what,
-and that saved changes survive races and crashes. Random nights are compared with a minute-by-minute
-model, and the largest night is run through the built server.
+**Checked on every save,** which is refused if a check fails: a driver changes only their own
+requests. That isn't proved. The proved rules about takeovers are checked again too (src/audit.stet).
+
+**Only tested:**
+- That booking gives each rested driver the next bus that needs one. The proofs would allow booking no
+  breaks at all.
+- Which chain a takeover is in and in what order, what became of each request, and the figures in
+  `over_limit`.
+- That each route passes its input to the steps above, that a valid timetable is accepted, reading
+  and writing clock times, and signing in.
+- That the checks on saving refuse a bad night, and that they and the replies don't panic.
+- That saved changes survive races and crashes.
+
+Random nights are compared with a minute-by-minute model, and the largest night is run through the
+built server.
