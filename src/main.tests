@@ -199,6 +199,19 @@ test "the supervisor's late report changes the cards" {
   })
 }
 
+test "a driver keeps their break when their bus enters service after the time they asked for" {
+  with_server(() => {
+    sue = log_in("sue")
+    _ = sue.put(tonight, timetable_json())
+    expect ask(sue, "ann", ["23:00"]).text_at("requests.0.break_at") == "23:00"
+
+    report = `{"bus":"N1","stop":"Depot","due":"22:30","minutes_late":31}`
+    expect sue.post("{tonight}/late-reports", report).status() == 200
+    expect card(sue, "ann").json_at("requests")
+      == `[{"driver":"ann","asked_for":"23:00","status":"booked","break_at":"23:31"}]`
+  })
+}
+
 // Three drivers' requests and a late report, all sent at once.
 fn send_together(supervisor: TestClient) -> List<Reply> {
   drivers = ["ann", "bo", "cy"]
