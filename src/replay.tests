@@ -8,6 +8,7 @@ import ./clock { ClockTime }
 import ./late_running { Report }
 import ./night { Bus, Call, Night, Spare }
 import ./overview
+import ./requests { Outcome }
 
 const stops: List<Text> = ["Market", "Zoo", "Bridge"]  // Bridge isn't a relief stop.
 
@@ -58,23 +59,35 @@ fn take_random_step(edit night: Night, edit rng: Rng, now: Int) {
 // Someone at a stop. A spare needs no break before their first bus.
 data OffBus { stop: Text, since: Int, is_spare: Bool = false }
 
+// `is_eating` means that the break which answers the request may yet be cut short.
+data Asked { outcome: Outcome, is_eating: Bool = false }
+
 type Model {
   night: Night,
   now: Int,
   at_wheel: List<Text>,
+  on_duty_since: List<Int>,
   off_bus: Map<Text, OffBus>,
   driven: Map<Text, Int> = Map(),
-  hungry: Set<Text> = Set(),
+  asked: List<Asked> = [],
   over_limit: Set<Text> = Set(),
 }
 
-// Fails the test if a takeover breaks a rule. Returns the drivers who pass the limit.
-fn act_out(night: Night, now: Int) -> Set<Text> {
+// Fails the test if a takeover breaks a rule. Returns the model as the night leaves it.
+fn act_out(night: Night, now: Int) -> Model {
   var model = Model {
     night,
     now,
     at_wheel: night.buses.map(bus => bus.first_driver),
+    on_duty_since: night.buses.map(bus => bus.calls[0].due),
     off_bus: Map(),
+  }
+
+  for driver, times in night.requests {
+    for time in times {
+      outcome = Outcome { driver, asked_for: ClockTime(time), status: :not_driving }
+      model.asked.push(Asked { outcome })
+    }
   }
 
   for spare in night.spares {
@@ -88,11 +101,11 @@ fn act_out(night: Night, now: Int) -> Set<Text> {
         if call.expected == minute { model.arrive(number, call, is_in_service) }
       }
 
-      if is_in_service { model.drive(model.at_wheel[number], minute) }
+      if is_in_service { model.drive(number, minute) }
     }
   }
 
-  model.over_limit
+  model
 }
 
 fn Model.arrive(edit self, bus: Int, call: Call, goes_on: Bool) {
@@ -100,7 +113,7 @@ fn Model.arrive(edit self, bus: Int, call: Call, goes_on: Bool) {
   relief = call.relief else {
     // A driver who has asked never goes past someone who could have taken over.
     if goes_on
-        and @hungry.has(driver)
+        and @outcomes_of(driver).any(outcome => outcome.status is :unbooked)
         and @night.walks.get(call.stop) is some(walk)
         and call.expected > @now + walk {
       expect not @off_bus.any((_, off) => off.stop == call.stop and @is_rested(off, call.expected))
@@ -112,15 +125,56 @@ fn Model.arrive(edit self, bus: Int, call: Call, goes_on: Bool) {
   expect @night.walks.has(call.stop)
   off = @off_bus.swap_remove(relief) else panic("the relief is on a bus")
   expect off.stop == call.stop and off.since <= call.expected
-  if @is_rested(off, call.expected) {
+  @open_requests(driver, @on_duty_since[bus], call.expected)
+  @begin_break(driver, call.expected)
+
+  is_rested = @is_rested(off, call.expected)
+  @end_break(relief, counts: is_rested)
+  if is_rested {
     @driven[relief] = 0
-    _ = @hungry.swap_remove(relief)
   } else {
     expect call.expected <= @now
+    @open_requests(relief, off.since, call.expected - 1)
   }
 
   @off_bus[driver] = OffBus { stop: call.stop, since: call.expected }
   @at_wheel[bus] = relief
+  @on_duty_since[bus] = call.expected
+}
+
+// The driver is owed a break for any time that they asked for in these minutes.
+fn Model.open_requests(edit self, driver: Text, first: Int, last: Int) {
+  for edit asked in @asked {
+    edit outcome = asked.outcome
+    if outcome.driver == driver
+        and outcome.status is :not_driving
+        and first <= outcome.asked_for.minute <= last {
+      outcome.status = :unbooked
+    }
+  }
+}
+
+fn Model.begin_break(edit self, driver: Text, minute: Int) {
+  for edit asked in @asked {
+    if asked.outcome.driver != driver or asked.outcome.status is not :unbooked { continue }
+    asked.outcome = Outcome { ..asked.outcome, status: :booked, break_at: ClockTime(minute) }
+    asked.is_eating = true
+  }
+}
+
+fn Model.end_break(edit self, driver: Text, counts: Bool) {
+  for edit asked in @asked {
+    if asked.outcome.driver != driver or not asked.is_eating { continue }
+    if not counts {
+      asked.outcome = Outcome { ..asked.outcome, status: :unbooked, break_at: none }
+    }
+
+    asked.is_eating = false
+  }
+}
+
+fn Model.outcomes_of(self, driver: Text) -> List<Outcome> {
+  @asked.map(asked => asked.outcome).filter(outcome => outcome.driver == driver)
 }
 
 fn Model.is_rested(self, off: OffBus, minute: Int) -> Bool {
@@ -129,10 +183,11 @@ fn Model.is_rested(self, off: OffBus, minute: Int) -> Bool {
   gets_up - sits_down >= @night.shortest_break
 }
 
-fn Model.drive(edit self, driver: Text, minute: Int) {
+fn Model.drive(edit self, bus: Int, minute: Int) {
+  driver = copy @at_wheel[bus]
   @driven.increment(driver)
   if @driven[driver] > @night.driving_limit { @over_limit.add(driver) }
-  if @night.requests.get(driver) is some(times) and times.has(minute) { @hungry.add(driver) }
+  @open_requests(driver, @on_duty_since[bus], minute)
 }
 
 // Calls `check` with the night before and after each of a series of steps, and the time.
@@ -151,7 +206,19 @@ test "every takeover can be acted out, and just those who pass the limit are nam
   after_each_step(seed, (_, night, now) => {
     expect night.buses.all(bus => bus.calls.map(call => call.expected).is_sorted())
     named: List<Text> = overview.of(night).over_limit.map(over => over.driver)
-    expect Set.of(named) == act_out(night, now)
+    expect Set.of(named) == act_out(night, now).over_limit
+  })
+}
+
+test "a request for a time on duty gets a break, or else the supervisor is told" (seed: u64) {
+  after_each_step(seed, (_, night, now) => {
+    (model, unbooked) = (act_out(night, now), overview.of(night).unbooked)
+    for driver, _ in night.requests {
+      outcomes = model.outcomes_of(driver)
+      expect cards.card_for(night, driver)?.requests == outcomes
+      expect unbooked.filter(outcome => outcome.driver == driver)
+        == outcomes.filter(outcome => outcome.status is :unbooked)
+    }
   })
 }
 
