@@ -25,6 +25,7 @@
 - A requested time means "not before". The break is booked at the first call from then on where
   someone is rested, and it answers every request that has come due.
 - A request for a time when the driver is off the buses books nothing, and shows as `not_driving`.
+  But if their first bus was due by then, and enters service late, the request waits for it.
 - A driver who hasn't asked is still relieved at their last chance within the limit, or as soon as
   someone is rested after that. Booking doesn't search for an earlier slot, but a request can pick one.
 - Of several rested drivers, the one who has been ready longest goes. Of buses that arrive in the

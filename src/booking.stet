@@ -5,7 +5,7 @@
 part proofs/crew, proofs/visits
 
 import ./clock { Minute }
-import ./night { Call, Driver, Name, Night, Spare }
+import ./night { Bus, Call, Driver, Name, Night, Spare }
 import ./soundness {
   call_at, driver_into, is_waiting, takes_no_other, drops_only_the_absent, has_ready_relief,
   is_kept_unless_absent, reliefs_are_ready, has_distinct_names, has_same_plan, is_sound,
@@ -90,10 +90,7 @@ fn Crew.at_start(night: Night) -> Crew {
   claim result.visits.is_empty()
   claim if has_distinct_names(night) { result.keeps_track(night) }
 
-  Crew {
-    wheels: night.buses.map(bus => Driving.rested(bus.first_driver, bus.calls[0].expected)),
-    queues: spares_by_stop(night),
-  }
+  Crew { wheels: night.buses.map(bus => Driving.into_service(bus)), queues: spares_by_stop(night) }
 }
 
 fn Crew.meet(edit self, night: Night, arrival: Arrival, now: Int) {
@@ -171,8 +168,10 @@ inline fn Crew.drive_on(edit self, arrival: Arrival, stop: Name) {
   @visits.push(Visit { arrival, stop, driver: @wheels[arrival.bus].driver, relief: none })
 }
 
-fn Driving.rested(driver: Driver, at: Minute) -> Driving {
-  Driving { driver, since: at, spell: Spell { start: at } }
+// A bus's first driver is on duty from when it's due, so a late start loses none of their requests.
+fn Driving.into_service(bus: Bus) -> Driving {
+  first = bus.calls[0]
+  Driving { driver: bus.first_driver, since: first.expected, spell: Spell { start: first.due } }
 }
 
 fn Driving.minutes_by(self, at: Minute) -> Int { @spell.minutes + at - @since }
@@ -190,8 +189,8 @@ inline fn Driving.step_off(self, at: Minute, time_off: Int) -> Waiting {
 }
 
 fn Waiting.step_on(self, at: Minute) -> Driving {
-  if at >= @rested_at { return Driving.rested(@driver, at) }
-  Driving { driver: @driver, since: at, spell: @spell }
+  spell = if at >= @rested_at { Spell { start: at } } else { @spell }
+  Driving { driver: @driver, since: at, spell }
 }
 
 // A takeover whose time has come was made, unless its relief can't have been there.

@@ -12,10 +12,11 @@ import ./soundness {
 }
 
 // One driver's time at the wheel of one bus. `relieves` is none where the bus enters service, and
-// `relieved_by` is none where it leaves.
+// `relieved_by` is none where it leaves. `due` is when it starts by the timetable.
 pub data Stint {
   driver: Driver,
   bus: Name,
+  due: Minute,
   start: Minute,
   start_stop: Name,
   relieves: Driver?,
@@ -110,6 +111,7 @@ fn begin_stint(driver: Driver, bus: Bus, call: Call, relieves: Driver?) -> Stint
   Stint {
     driver,
     bus: bus.name,
+    due: call.due,
     start: call.expected,
     start_stop: call.stop,
     relieves,

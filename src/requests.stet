@@ -36,11 +36,16 @@ pub fn carry_over(previous: Night, edit night: Night) {
 pub fn outcomes(night: Night, driver: Driver, stints: [Stint]) -> List<Outcome> {
   times = night.requests.get(driver) else return []
   spells = duties.spells_of(night, stints)
-  times.map(time => outcome(driver, time, spells))
+  times.map(time => outcome(driver, ClockTime(time), comes_due_at(time, stints), spells))
 }
 
-fn outcome(driver: Driver, time: Minute, spells: [Spell]) -> Outcome {
-  asked_for = ClockTime(time)
+// If the driver is waiting for a bus that enters service late, their request waits with them.
+fn comes_due_at(time: Minute, stints: [Stint]) -> Minute {
+  first = stints.first() else return time
+  if first.relieves is none and first.due <= time < first.start { first.start } else { time }
+}
+
+fn outcome(driver: Driver, asked_for: ClockTime, time: Minute, spells: [Spell]) -> Outcome {
   match spells.first_where(spell => spell.start <= time <= spell.end) {
     some(spell) if spell.is_relieved => Outcome {
       driver,
