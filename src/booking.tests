@@ -62,3 +62,10 @@ test "of two rested drivers, the one who has been ready longer goes" {
   night.spares.push(Spare { driver: "zoe", stop: "Market", from: at("22:00") })
   expect booked(night) == ["23:00 N1 zoe", "00:20 N2 sam", "00:40 N3 ann"]
 }
+
+test "a spare isn't spent on a bus that leaves service in the same minute" {
+  // N1 now ends in the minute of its last call at Market.
+  var night = with_requests([("ann", "01:30"), ("bo", "01:30")])
+  night.buses[0].calls[8] = Call { stop: "Depot", due: at("02:00"), expected: at("02:00") }
+  expect booked(night) == ["02:20 N2 sam"]
+}
