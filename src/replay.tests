@@ -122,6 +122,9 @@ fn Model.arrive(edit self, bus: Int, call: Call, goes_on: Bool) {
     return
   }
 
+  // Nobody is booked to take a bus that has no driving left, or one whose driver has done none.
+  if call.expected > @now { expect goes_on and (@driven.get(driver) else 0) > 0 }
+
   expect @night.walks.has(call.stop)
   off = @off_bus.swap_remove(relief) else panic("the relief is on a bus")
   expect off.stop == call.stop and off.since <= call.expected
