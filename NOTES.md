@@ -31,6 +31,7 @@
 - Of several rested drivers, the one who has been ready longest goes. Of buses that arrive in the
   same minute, the one listed first is served first.
 - Nobody moves between stops except by driving, so a relief stop without a spare has no takeovers.
+- No takeover is booked in the minute that a driver takes the wheel, or that a bus leaves service.
 - The last driver in a chain stands by as the stop's spare. A driver whose bus leaves service is done.
 - A takeover is past from the start of its minute. A new one is booked only if there's still time to
   walk to it from the rest room.

@@ -180,7 +180,8 @@ fn Driving.needs_break(self, night: Night, arrival: Arrival) -> Bool {
   is_last_chance = @minutes_by(arrival.next_chance) > night.driving_limit
   has_asked = night.requests.get(@driver) is some(times)
     and times.any(time => @spell.start <= time <= arrival.at)
-  arrival.at > @since and (has_asked or is_last_chance)
+  leaves_service = night.buses[arrival.bus].last_call().expected
+  @since < arrival.at < leaves_service and (has_asked or is_last_chance)
 }
 
 inline fn Driving.step_off(self, at: Minute, time_off: Int) -> Waiting {
