@@ -199,6 +199,35 @@ test "the supervisor's late report changes the cards" {
   })
 }
 
+test "once a takeover has been made, a night can't be deleted until its last bus is in" {
+  with_server(() => {
+    sue = log_in("sue")
+    _ = sue.put(tonight, timetable_json())
+    _ = ask(sue, "ann", ["23:00"])
+
+    set_clock("23:00")
+    expect sue.delete(tonight).status() == 409
+    expect card(sue, "sam").text_at("entries.1.bus") == "N1"
+
+    // N3 is the last bus by the timetable, at 03:10, but N1 will now be out until 03:30.
+    _ = report_n1(sue, 60)
+    set_clock("03:29")
+    expect sue.delete(tonight).text_at("error") == "night_under_way"
+    set_clock("03:30")
+    expect sue.delete(tonight).status() == 204
+  })
+}
+
+test "a wrong timetable can be deleted until its first takeover" {
+  with_server(() => {
+    sue = log_in("sue")
+    _ = sue.put(tonight, timetable_json())
+    _ = ask(sue, "ann", ["23:00"])
+    set_clock("22:59")
+    expect sue.delete(tonight).status() == 204
+  })
+}
+
 test "a driver keeps their break when their bus enters service after the time they asked for" {
   with_server(() => {
     sue = log_in("sue")
