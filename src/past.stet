@@ -16,6 +16,11 @@ pub spec fn is_kept(before: Night, after: Night, moment: Moment) -> Bool {
   gains_nothing(before, after, now) and drops_only_the_absent(before, after, now)
 }
 
+// Nobody is on a bus because of a takeover, since none has been made or every call is past.
+pub spec fn can_be_forgotten(night: Night, now: Int) -> Bool {
+  is_empty(night, now) or every bus in night.buses, call in bus.calls { call.expected <= now }
+}
+
 // What a route owes before it rebooks: the calls that are past have just the reliefs who had taken
 // over at them.
 pub spec fn is_untouched(before: Night, after: Night, moment: Moment) -> Bool {

@@ -74,8 +74,11 @@ spec fn State.is_valid(self) -> Bool {
 
 spec fn State.keeps_past_of(self, before: State, now: Moment) -> Bool {
   every date: time.Date {
-    if before.nights.row(date) is some(previous) and @nights.row(date) is some(night) {
-      identical(previous, night) or past.is_kept(previous, night, now)
+    if before.nights.row(date) is some(previous) {
+      match @nights.row(date) {
+        some(night) => identical(previous, night) or past.is_kept(previous, night, now)
+        none => past.can_be_forgotten(previous, previous.minute_at(now))
+      }
     }
   }
 }
