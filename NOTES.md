@@ -17,7 +17,8 @@
    bus before their break counts.
 4. Any driver who would pass the driving limit is named to the supervisor.
 5. Rebooking changes only the remaining takeovers. One that's been made stands, unless a late report
-   shows that it can't have been: its bus hasn't come yet, or its relief wasn't at the stop.
+   shows that it can't have been: its bus hasn't come yet, or its relief wasn't at the stop. So a
+   night can't be deleted between its first takeover and the end of its last bus.
 6. A driver sees only their own card, and asks only for their own breaks.
 7. A bus makes its calls in the timetable's order, however it's reported late.
 

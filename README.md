@@ -51,7 +51,7 @@ curl -s $night/late-reports -H "$sue" \
 | `GET /nights/:date` | supervisor | The overview: drivers `over_limit`, `unbooked` requests, the `chains`, and who has the `buses` |
 | `POST /nights/:date/late-reports` | supervisor | Makes a bus `minutes_late` from the call that's `due` at `stop` onward. Returns the overview |
 | `GET /nights` | supervisor | Lists the dates, newest first. Pass a page's `next` as `?from=` |
-| `DELETE /nights/:date` | supervisor | Deletes a night |
+| `DELETE /nights/:date` | supervisor | Deletes a night, except between its first takeover and the end of its last bus |
 | `PUT /nights/:date/drivers/:driver/breaks` | that driver, supervisor | Replaces the `times` asked for, and returns the card |
 | `GET /nights/:date/drivers/:driver/card` | that driver, supervisor | The card: each `drive`, `meal_break` and `stand_by`, what became of each request, and any time `over_limit` |
 | `POST /drivers`, `DELETE /drivers/:driver` | supervisor | Adds or removes an account. For a forgotten password, do both |
@@ -78,10 +78,11 @@ src/past.stet):
   both walks, before any takeover that's still to come.
 - No takeover is added to the past. One that's been made goes only if its bus turns out not to have
   come yet, or its relief wasn't at the stop. If no past call's time changes, none goes.
+- No night is deleted once a takeover has been made, while any of its buses has a call to make.
 - So the checks of those rules on saving never refuse a late report, a request or a timetable.
 
-These start from an empty store, and trust the store's own code. They don't stop the supervisor from
-deleting a whole night, and they believe each report.
+These start from an empty store, and trust the store's own code. They believe each report, and the
+server's clock.
 
 **Proved of each step:**
 - A late report about a call in the timetable is accepted. It makes that bus as late as was reported
@@ -105,7 +106,8 @@ that a sum of one driver's minutes fits in 64 bits, and memory and time don't ru
 (src/no_panics.stet).
 
 **Checked on every save,** which is refused if a check fails: a driver changes only their own
-requests. That isn't proved. The proved rules about takeovers are checked again too (src/audit.stet).
+requests. That isn't proved. The proved rules about takeovers are checked again too, for each night
+that's saved (src/audit.stet).
 
 **Only tested:**
 - That booking gives each rested driver the next bus that needs one. The proofs would allow booking no

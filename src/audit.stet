@@ -70,7 +70,7 @@ pub fn keeps_the_past(before: Night, after: Night, moment: Moment) -> Bool {
   claim if is_sound(before) and past.is_kept(before, after, moment) { result }
 
   if not has_same_timetable(before, after) {
-    return not has_made_takeover(before, moment) and not has_made_takeover(after, moment)
+    return not before.has_had_takeover(moment) and not after.has_had_takeover(moment)
   }
 
   now = after.minute_at(moment)
@@ -173,11 +173,6 @@ fn every_call(before: Night, after: Night, rule: fn(Call, Call) -> Bool) -> Bool
 
 fn has_same_past_time(was: Call, call: Call, now: Int) -> Bool {
   call.expected == was.expected or (was.expected > now and call.expected > now)
-}
-
-fn has_made_takeover(night: Night, moment: Moment) -> Bool {
-  now = night.minute_at(moment)
-  night.buses.any(bus => bus.calls.any(call => made_by(call, now) is not none))
 }
 
 // The driver who has taken over at this call by `now`.

@@ -42,6 +42,15 @@ pub fn Night.has_begun(self, now: Moment) -> Bool {
   @buses.any(bus => bus.calls[0].due <= @minute_at(now))
 }
 
+pub fn Night.has_ended(self, now: Moment) -> Bool {
+  @buses.all(bus => bus.last_call().expected <= @minute_at(now))
+}
+
+pub fn Night.has_had_takeover(self, now: Moment) -> Bool {
+  minute = @minute_at(now)
+  @buses.any(bus => bus.calls.any(call => call.expected <= minute and call.relief is not none))
+}
+
 pub fn Night.has_driver(self, driver: Driver) -> Bool {
   @buses.any(bus => bus.first_driver == driver) or @spares.any(spare => spare.driver == driver)
 }

@@ -68,8 +68,15 @@ fn list(_: Staff<Text>, request: Request, wanted: PageWanted) -> NightList {
 }
 
 fn delete(caller: Staff<Text>, request: Request, date: Date) -> Response {
-  database.write(request, caller, (state, _) => {
-    if not state.nights.has(date) { fail error.not_found() }
+  database.write(request, caller, (state, tx) => {
+    night = state.night_of(date)
+    if night.has_had_takeover(tx.now) and not night.has_ended(tx.now) {
+      fail error.conflict(
+        "Drivers have changed buses, so this night can't be deleted until its last bus is in.",
+        code: "night_under_way",
+      )
+    }
+
     state.nights.remove(date)
     http.empty(204)
   })
