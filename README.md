@@ -78,8 +78,9 @@ src/past.stet):
   both walks, before any takeover that's still to come.
 - No takeover is added to the past. One that's been made goes only if its bus turns out not to have
   come yet, or its relief wasn't at the stop. If no past call's time changes, none goes.
-- No night is deleted once a takeover has been made, while any of its buses has a call to make.
 - So the checks of those rules on saving never refuse a late report, a request or a timetable.
+- No night is deleted while it has a past takeover and any of its buses has a call to make.
+- A driver's requests are changed only by that driver or a supervisor.
 
 These start from an empty store, and trust the store's own code. They believe each report, and the
 server's clock.
@@ -105,9 +106,9 @@ return. Applying a report, rebooking and dividing a bus into stints are proved t
 that a sum of one driver's minutes fits in 64 bits, and memory and time don't run out
 (src/no_panics.stet).
 
-**Checked on every save,** which is refused if a check fails: a driver changes only their own
-requests. That isn't proved. The proved rules about takeovers are checked again too, for each night
-that's saved (src/audit.stet).
+**Checked on every save,** which is refused if a check fails: a driver's request leaves the
+timetable and the late reports alone. That isn't proved. The proved rules about requests and
+takeovers are checked again too, for each night that's saved (src/state.stet, src/audit.stet).
 
 **Only tested:**
 - That booking gives each rested driver the next bus that needs one. The proofs would allow booking no

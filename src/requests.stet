@@ -18,6 +18,10 @@ pub data Outcome is Json {
 
 // Replaces the driver's requests.
 pub fn replace_times(edit night: Night, driver: Driver, take times: List<Minute>) {
+  claim every other: Driver {
+    other == driver or night.requests.get(other) == (old night).requests.get(other)
+  }
+
   times.sort()
   times.dedup()
   night.requests[driver] = times

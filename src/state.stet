@@ -1,14 +1,16 @@
 // The stored data, and the rules that every change to it has to pass.
 import error
 import time
+import server/members { Member }
 import server/saved_state { Tx }
 import server/store
 import ./access { supervisor_role }
 import ./audit
 import ./booking
-import ./night { Night }
+import ./clock { Minute }
+import ./night { Driver, Night }
 import ./past
-import ./soundness { is_sound, is_well_formed, reliefs_are_ready }
+import ./soundness { has_same_plan, is_sound, is_well_formed, reliefs_are_ready }
 
 // Each night is kept under the date on which it begins.
 pub type State { pub nights: store.Table<time.Date, Night> = store.Table() }
@@ -22,6 +24,7 @@ pub fn State.night_of(self, date: time.Date) -> Night { error.found(@nights.get(
 // Saves a night, with its remaining takeovers booked afresh.
 pub fn State.book(edit self, date: time.Date, take night: Night, now: Moment) {
   claim @nights.differs_only_at(old @nights, date)
+  claim @nights.row(date) is some(saved) and has_same_plan(old night, saved)
   claim if is_well_formed(old night) {
     @nights.row(date) is some(saved)
       and is_sound(saved)
@@ -62,8 +65,24 @@ pub State is saved_state.Stored {
       proved require if before.is_valid() { after.is_valid() }
       proved require if before.is_valid() { is_faultless }
       proved require if before.is_valid() { after.keeps_past_of(before, tx.now) }
+
+      // Only the supervisor changes someone else's requests.
+      proved require tx.role >= supervisor_role
+        or after.keeps_others_requests(before, tx.members.get(tx.user_id))
     }
   }
+}
+
+spec fn State.keeps_others_requests(self, before: State, caller: Member?) -> Bool {
+  every date: time.Date, driver: Driver {
+    (caller is some(member) and (member.name == driver or member.role >= supervisor_role))
+      or @asked_by(driver, date) == before.asked_by(driver, date)
+  }
+}
+
+spec fn State.asked_by(self, driver: Driver, date: time.Date) -> List<Minute>? {
+  night = @nights.row(date) else return none
+  night.requests.get(driver)
 }
 
 spec fn State.is_valid(self) -> Bool {
