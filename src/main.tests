@@ -7,6 +7,7 @@ import server/scenarios {
   Reply, TestClient, anonymous, as_user, checkpoint, move_clock, stored_rows,
 }
 import server/two_worlds
+import server/verbs { Verbs }
 import ./samples { timetable_json }
 import ./clock
 
@@ -14,9 +15,9 @@ with scenarios
 
 const tonight = "/nights/2027-03-01"
 
-fn with_server(scene: fn()) {
-  scenarios.run(main, settings: ["SUPERVISOR_NAME=sue", "SUPERVISOR_PASSWORD=sue password"], scene)
-}
+const supervisor_settings: List<Text> = ["SUPERVISOR_NAME=sue", "SUPERVISOR_PASSWORD=sue password"]
+
+fn with_server(scene: fn()) { scenarios.run(main, settings: supervisor_settings, scene) }
 
 fn log_in(name: Str) -> TestClient {
   as_user(name)
@@ -113,6 +114,42 @@ test "only the supervisor asks for someone else's break" {
     expect ask(sue, "bo", ["00:00"]).status() == 200
     expect ask(sue, "zed", ["00:00"]).status() == 404
     expect ask(sue, "bo", ["25:00"]).status() == 400
+  })
+}
+
+// The server, with one more route that forgets to ask who is calling.
+fn main_with_careless_route() -> u8 {
+  serve_careless_route() catch e { panic("{e}") }
+  0
+}
+
+fn serve_careless_route() {
+  with saved_state.Store = database.open() {
+    members.add_admin_from_env("SUPERVISOR_NAME", "SUPERVISOR_PASSWORD", database, supervisor_role)
+    http_config = http.Config { staff_role: supervisor_role }
+    http.serve("127.0.0.1", 8090, http_config, sign_in, http.coded_errors, router => {
+      add_routes(edit router)
+      router.write("POST /raise-limit", raise_limit)
+    }, store: database.upkeep())
+  }
+}
+
+fn raise_limit(caller: http.SignedIn<Text>, request: http.Request) -> http.Response {
+  database.write(request, caller, (state, tx) => {
+    var night = state.night_of(samples.date)
+    night.driving_limit = 600
+    state.book(samples.date, night, tx.now)
+    http.empty(204)
+  })
+}
+
+test "a driver's change to the timetable isn't saved, even if a route lets it through" {
+  scenarios.run(main_with_careless_route, settings: supervisor_settings, () => {
+    sue = log_in("sue")
+    _ = sue.put(tonight, timetable_json(driving_limit: 200))
+    expect add_driver(sue, "bo").post("/raise-limit", "").status() == 500
+    expect sue.get(tonight).text_at("over_limit.0.driver") == "bo"
+    expect sue.post("/raise-limit", "").status() == 204
   })
 }
 
