@@ -70,7 +70,7 @@ type Model {
   off_bus: Map<Text, OffBus>,
   driven: Map<Text, Int> = Map(),
   asked: List<Asked> = [],
-  over_limit: Set<Text> = Set(),
+  minutes_over: Map<Text, Int> = Map(),
 }
 
 // Fails the test if a takeover breaks a rule. Returns the model as the night leaves it.
@@ -97,8 +97,10 @@ fn act_out(night: Night, now: Int) -> Model {
   for minute in 0..200 {
     for number, bus in night.buses {
       is_in_service = bus.calls[0].expected <= minute < bus.calls[bus.calls.size - 1].expected
-      for call in bus.calls {
-        if call.expected == minute { model.arrive(number, call, is_in_service) }
+      for index, call in bus.calls {
+        if call.expected == minute {
+          model.arrive(number, call, bus.calls[index + 1..], is_in_service)
+        }
       }
 
       if is_in_service { model.drive(number, minute) }
@@ -108,27 +110,28 @@ fn act_out(night: Night, now: Int) -> Model {
   model
 }
 
-fn Model.arrive(edit self, bus: Int, call: Call, goes_on: Bool) {
+fn Model.arrive(edit self, bus: Int, call: Call, later_calls: [Call], goes_on: Bool) {
   driver = copy @at_wheel[bus]
+  if goes_on or call.relief is not none {
+    @open_requests(driver, @on_duty_since[bus], call.expected)
+  }
+
+  needs_break = goes_on and @needs_break(driver, call, later_calls)
   relief = call.relief else {
-    // A driver who has asked never goes past someone who could have taken over.
-    if goes_on
-        and @outcomes_of(driver).any(outcome => outcome.status is :unbooked)
-        and @night.walks.get(call.stop) is some(walk)
-        and call.expected > @now + walk {
+    // A driver who needs a break never goes past someone who could have taken over.
+    if needs_break and @night.walks.get(call.stop) is some(walk) and call.expected > @now + walk {
       expect not @off_bus.any((_, off) => off.stop == call.stop and @is_rested(off, call.expected))
     }
 
     return
   }
 
-  // Nobody is booked to take a bus that has no driving left, or one whose driver has done none.
-  if call.expected > @now { expect goes_on and (@driven.get(driver) else 0) > 0 }
+  // Nobody is booked to take a bus that has no driving left, or whose driver needs no break.
+  if call.expected > @now { expect needs_break }
 
   expect @night.walks.has(call.stop)
   off = @off_bus.swap_remove(relief) else panic("the relief is on a bus")
   expect off.stop == call.stop and off.since <= call.expected
-  @open_requests(driver, @on_duty_since[bus], call.expected)
   @begin_break(driver, call.expected)
 
   is_rested = @is_rested(off, call.expected)
@@ -143,6 +146,17 @@ fn Model.arrive(edit self, bus: Int, call: Call, goes_on: Bool) {
   @off_bus[driver] = OffBus { stop: call.stop, since: call.expected }
   @at_wheel[bus] = relief
   @on_duty_since[bus] = call.expected
+}
+
+// They've done some driving, and have asked or would pass the limit before they next meet a relief.
+fn Model.needs_break(self, driver: Text, call: Call, later_calls: [Call]) -> Bool {
+  driven = @driven.get(driver) else 0
+  next_chance = later_calls.first_where(later => {
+    @night.spares.any(spare => spare.stop == later.stop and spare.from <= later.expected)
+  }) else later_calls[later_calls.size - 1]
+
+  has_asked = @outcomes_of(driver).any(outcome => outcome.status is :unbooked)
+  driven > 0 and (has_asked or driven + next_chance.expected - call.expected > @night.driving_limit)
 }
 
 // The driver is owed a break for any time that they asked for in these minutes.
@@ -189,7 +203,7 @@ fn Model.is_rested(self, off: OffBus, minute: Int) -> Bool {
 fn Model.drive(edit self, bus: Int, minute: Int) {
   driver = copy @at_wheel[bus]
   @driven.increment(driver)
-  if @driven[driver] > @night.driving_limit { @over_limit.add(driver) }
+  if @driven[driver] > @night.driving_limit { @minutes_over.increment(driver) }
   @open_requests(driver, @on_duty_since[bus], minute)
 }
 
@@ -208,8 +222,12 @@ fn after_each_step(seed: u64, check: fn(Night, Night, Int)) {
 test "every takeover can be acted out, and just those who pass the limit are named" (seed: u64) {
   after_each_step(seed, (_, night, now) => {
     expect night.buses.all(bus => bus.calls.map(call => call.expected).is_sorted())
-    named: List<Text> = overview.of(night).over_limit.map(over => over.driver)
-    expect Set.of(named) == act_out(night, now).over_limit
+    var named = Map<Text, Int>()
+    for over in overview.of(night).over_limit {
+      named.get_or_insert(over.driver, 0) += over.minutes_over
+    }
+
+    expect named == act_out(night, now).minutes_over
   })
 }
 
