@@ -9,6 +9,20 @@
   breaks that count, layovers included. There's no limit on the whole night.
 - **Who goes first when reliefs are short?** The next bus to arrive, as the brief says, even if the
   driver of a later one is nearer the limit. That driver is then named to the supervisor.
+- **Should booking look ahead?** It passes a rested spare if a later stop within the limit has one
+  too, even if that one will be eating or, after a late report, can't walk to the bus in time. The
+  driver is then named. The alternative is to search for an earlier break.
+- **How is a night corrected once it's under way?** After the first takeover, a wrong timetable or a
+  sick spare can't be put right. Nor can a mistyped late report be undone: a past takeover that it
+  dropped doesn't come back. Both would need a way to say who is really on each bus.
+- **When does a bus that catches up make its earlier calls?** Any that would follow the reported call
+  are put in the same minute as it, and a relief may be booked for that minute, though the bus must
+  come sooner. A report about the relief stop itself mends that. The alternative is to guess a time.
+- **Can reports arrive out of order?** One about an earlier call replaces one about a later call,
+  which can take a driver off `over_limit`. The alternative is to keep each call's own report.
+- **Should a finished night be frozen?** A driver can still change its requests, and so its `unbooked`.
+- **How is a supervisor removed?** Starting with a new `SUPERVISOR_NAME` adds another, but neither
+  can remove the other. That would need a higher role.
 
 ## Rules that must always hold
 1. Every bus in service has exactly one driver, and nobody is on two buses at once.

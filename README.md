@@ -111,12 +111,14 @@ timetable and the late reports alone. That isn't proved. The proved rules about 
 takeovers are checked again too, for each night that's saved (src/state.stet, src/audit.stet).
 
 **Only tested:**
-- That booking gives each rested driver the next bus that needs one. The proofs would allow booking no
-  breaks at all.
+- That booking gives each rested driver the next bus that needs one, and leaves them time to walk to
+  it. The proofs would allow booking no breaks at all.
 - Which chain a takeover is in and in what order, what became of each request, and the figures in
   `over_limit`.
-- That each route passes its input to the steps above, that a valid timetable is accepted, reading
-  and writing clock times, and signing in.
+- That each route passes its input to the steps above, that a valid timetable is accepted and stored
+  as it was sent, reading and writing clock times, and signing in.
+- Which minute of the night it is now. The proofs use the program's own answer.
+- That a night can be deleted before its first takeover, and once it's over.
 - That the checks on saving refuse a bad night, and that they and the replies don't panic.
 - That saved changes survive races and crashes.
 
