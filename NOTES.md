@@ -1,28 +1,7 @@
 # Notes
 
 ## Open questions
-- **Should takeovers be confirmed?** Nobody confirms one today. It's taken as made once its time has
-  come, unless a late report shows that it can't have been. A relief who doesn't turn up goes unseen.
-- **When does a shift end?** The brief gives no shifts. Whoever takes a bus keeps it until they're
-  relieved or it leaves service, which may be later than their first bus does.
-- **What does the driving limit cover?** It's taken to be the minutes in charge of a bus between two
-  breaks that count, layovers included. There's no limit on the whole night.
-- **Who goes first when reliefs are short?** The next bus to arrive, as the brief says, even if the
-  driver of a later one is nearer the limit. That driver is then named to the supervisor.
-- **Should booking look ahead?** It passes a rested spare if a later stop within the limit has one
-  too, even if that one will be eating or, after a late report, can't walk to the bus in time. The
-  driver is then named. The alternative is to search for an earlier break.
-- **How is a night corrected once it's under way?** After the first takeover, a wrong timetable or a
-  sick spare can't be put right. Nor can a mistyped late report be undone: a past takeover that it
-  dropped doesn't come back. Both would need a way to say who is really on each bus.
-- **When does a bus that catches up make its earlier calls?** Any that would follow the reported call
-  are put in the same minute as it, and a relief may be booked for that minute, though the bus must
-  come sooner. A report about the relief stop itself mends that. The alternative is to guess a time.
-- **Can reports arrive out of order?** One about an earlier call replaces one about a later call,
-  which can take a driver off `over_limit`. The alternative is to keep each call's own report.
-- **Should a finished night be frozen?** A driver can still change its requests, and so its `unbooked`.
-- **How is a supervisor removed?** Starting with a new `SUPERVISOR_NAME` adds another, but neither
-  can remove the other. That would need a higher role.
+None.
 
 ## Rules that must always hold
 1. Every bus in service has exactly one driver, and nobody is on two buses at once.
@@ -35,8 +14,19 @@
    night can't be deleted between its first takeover and the end of its last bus.
 6. A driver sees only their own card, and asks only for their own breaks.
 7. A bus makes its calls in the timetable's order, however it's reported late.
+8. A supervisor is removed only by one of higher rank. Rank gives nothing else, and a start never
+   changes one.
 
 ## Other rules
+- Nobody confirms a takeover. It's taken as made once its time has come, so a relief who doesn't turn
+  up goes unseen.
+- The driving limit covers the minutes in charge of a bus between two breaks that count, layovers
+  included. There's no limit on the whole night.
+- There are no shifts. Whoever takes a bus keeps it until they're relieved or it leaves service.
+- When reliefs are short, the next bus to arrive goes first, even if the driver of a later one is
+  nearer the limit.
+- Booking doesn't look ahead. It passes a rested spare if a later stop within the limit has one too,
+  even if that one will be eating, or can't walk to the bus in time.
 - A requested time means "not before". The break is booked at the first call from then on where
   someone is rested, and it answers every request that has come due.
 - A request for a time when the driver is off the buses books nothing, and shows as `not_driving`.
@@ -58,5 +48,8 @@
   is one whose relief was still on another bus, or left it only in that minute. A break that it
   shortens stays on record, but doesn't count, so the driver's request is open again.
 - Replacing a timetable keeps its drivers' requests, and drops late reports.
+- A finished night isn't frozen, so its requests can still be changed.
 - A night keeps one UTC offset, so when the clocks change, its times stay on the evening's clock.
 - A timetable may name drivers who have no account, and removing an account leaves the nights alone.
+- A supervisor's name needn't be one that a driver could have. They're removed by that name, in upper
+  or lower case.

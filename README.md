@@ -63,11 +63,13 @@ curl -s $night/late-reports -H "$sue" \
   `utc_offset_minutes` ties them to the server's clock, which decides what's already past.
 - A bus is in service from its first call to its last. `walk_minutes` is one way, and
   `break_minutes` is the least time in the rest room that counts.
+- When a bus catches up, any earlier calls that would follow the reported one are put in the same
+  minute as it. A relief may then be booked too late. Reporting the relief stop itself mends that.
 - A driver's name is also their account's: lower-case letters, digits, `-` and `_`.
 - A timetable may have 2 MB and 500 spares, and a driver may ask for 24 times a night.
 - An error has an `error` code, a `message`, and the `field` if one is at fault.
 
-NOTES.md has the finer rules and the open questions.
+NOTES.md has the finer rules.
 
 ## What's proved, checked and tested
 
