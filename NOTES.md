@@ -53,3 +53,4 @@ None.
 - A timetable may name drivers who have no account, and removing an account leaves the nights alone.
 - A supervisor's name needn't be one that a driver could have. They're removed by that name, in upper
   or lower case.
+- An empty `SUPERVISOR_RANK` stops the start, like any other bad value.

@@ -12,6 +12,22 @@ the driving limit is named to the supervisor.
 
 It listens on `HOST` and `PORT` (127.0.0.1:8080), and saves to the folder `DATA` (data/).
 
+### Removing a supervisor
+
+Only a supervisor of higher rank can remove one. `SUPERVISOR_RANK` is the rank of the supervisor whom
+a start adds: a whole number from 1 to 1000, and 1 if it's unset. A start never changes an existing
+rank, and rank gives nothing else.
+
+1. Stop the server, and start it on the same data with a new name and a higher rank:
+
+       SUPERVISOR_NAME=tom SUPERVISOR_PASSWORD='another long one' SUPERVISOR_RANK=2 tmp/main
+
+2. Sign in as Tom, as below, and remove Sue. That ends her sessions, and leaves the nights alone:
+
+       curl -s -X DELETE $api/drivers/sue -H "Authorization: Bearer $(log_in tom 'another long one')"
+
+A start adds each name only once, so the old settings don't bring her back.
+
 ## A first night
 
 ```sh
@@ -54,7 +70,7 @@ curl -s $night/late-reports -H "$sue" \
 | `DELETE /nights/:date` | supervisor | Deletes a night, except between its first takeover and the end of its last bus |
 | `PUT /nights/:date/drivers/:driver/breaks` | that driver, supervisor | Replaces the `times` asked for, and returns the card |
 | `GET /nights/:date/drivers/:driver/card` | that driver, supervisor | The card: each `drive`, `meal_break` and `stand_by`, what became of each request, and any time `over_limit` |
-| `POST /drivers`, `DELETE /drivers/:driver` | supervisor | Adds or removes an account. For a forgotten password, do both |
+| `POST /drivers`, `DELETE /drivers/:name` | supervisor | Adds or removes a driver's account. For a forgotten password, do both. `DELETE` also removes a supervisor of lower rank |
 | `POST /login`, `POST /logout` | everyone | Starts or ends a session |
 | `POST /password` | everyone | Takes `old_password` and `new_password`, and returns a new token |
 | `GET /healthz` | anyone | Says that the server is up |
@@ -118,7 +134,7 @@ takeovers are checked again too, for each night that's saved (src/state.stet, sr
 - Which chain a takeover is in and in what order, what became of each request, and the figures in
   `over_limit`.
 - That each route passes its input to the steps above, that a valid timetable is accepted and stored
-  as it was sent, reading and writing clock times, and signing in.
+  as it was sent, reading and writing clock times, signing in, and who may remove a supervisor.
 - Which minute of the night it is now. The proofs use the program's own answer.
 - That a night can be deleted before its first takeover, and once it's over.
 - That the checks on saving refuse a bad night, and that they and the replies don't panic.

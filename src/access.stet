@@ -4,7 +4,9 @@ import server/members { Members }
 import ./clock { Minute }
 import ./night { Driver, Night }
 
+// A driver's role is 0, and a supervisor's is their rank. This is the lowest.
 pub const supervisor_role = 1
+pub const highest_rank = 1000
 
 // Fails with 403 unless the caller is this driver or a supervisor.
 pub fn check_may_act_for(driver: Driver, caller_id: Str, accounts: Members) {

@@ -6,12 +6,13 @@ import server/account { Password }
 import server/http { Anyone, NoLimit, Request, Response, SignedIn, Staff }
 import server/members
 import server/verbs { Verbs }
+import ./access { supervisor_role }
 import ./night { Driver }
 import ./state { database }
 
 pub fn add_routes(edit router: http.Router<Text>) {
   router.write("POST /logout", log_out)
-  router.write("DELETE /drivers/:driver", remove_driver)
+  router.write("DELETE /drivers/:name", remove_account)
 
   // These hash a password, so they get a longer time limit.
   router.with(members.slow, group => {
@@ -52,10 +53,14 @@ fn add_driver(caller: Staff<Text>, request: Request, new: NewDriver) -> Response
   })
 }
 
-// This closes only the account. The driver stays on any night that lists them.
-fn remove_driver(caller: Staff<Text>, request: Request, driver: Driver) -> Response {
+// Removes a driver, or a supervisor of lower rank than the caller, and ends their sessions. They
+// stay on any night that lists them.
+fn remove_account(caller: Staff<Text>, request: Request, name: Str) -> Response {
   database.write(request, caller, (_, tx) => {
-    member = error.found(tx.members.by_name(driver))
+    // Accounts ignore case, but a driver's name has only one spelling.
+    member = error.found(tx.members.by_name(name))
+    if member.role < supervisor_role and member.name != name { fail error.not_found() }
+
     members.remove_account(edit tx, member.id, members.as_staff(caller), database)
     http.empty(204)
   })

@@ -11,7 +11,7 @@ import server/config
 import server/http
 import server/members
 import server/saved_state
-import ./access { supervisor_role }
+import ./access { highest_rank, supervisor_role }
 import ./accounts
 import ./cards
 import ./driver_routes
@@ -37,10 +37,20 @@ fn sign_in(request: http.SignInRequest) -> auth.SignIn<Text> {
   members.identify_caller(request, database.members())
 }
 
+fn supervisor_rank() -> Int {
+  // `settings` takes an empty value as unset, but a rank that's given by mistake can't be changed.
+  if Env.get("SUPERVISOR_RANK") is some(given) and given.is_empty() {
+    fail settings.invalid("SUPERVISOR_RANK", "can't be empty")
+  }
+
+  settings.int("SUPERVISOR_RANK", supervisor_role, highest_rank) else supervisor_role
+}
+
 fn main() {
   system.private_file_modes()  // so that this machine's other users can't read what it saves
   host = settings.host("HOST") else "127.0.0.1"
   port = settings.port("PORT") else 8080
+  rank = supervisor_rank()
   http_config = http.Config {
     max_body: 65_536,
     staff_role: supervisor_role,
@@ -50,7 +60,7 @@ fn main() {
   // Check the settings first, since opening the data may upgrade it, and that can't be undone.
   http_config.validate(host)
   with saved_state.Store = database.open() {
-    members.add_admin_from_env("SUPERVISOR_NAME", "SUPERVISOR_PASSWORD", database, supervisor_role)
+    members.add_admin_from_env("SUPERVISOR_NAME", "SUPERVISOR_PASSWORD", database, rank)
     cores.each(config.core_count(port), _ => {
       http.serve(
         host,

@@ -4,7 +4,7 @@ import tasks
 import server/access_test { Customer }
 import server/request_search
 import server/scenarios {
-  Reply, TestClient, anonymous, as_user, checkpoint, move_clock, stored_rows,
+  Reply, TestClient, anonymous, as_user, checkpoint, move_clock, run_command, start, stored_rows,
 }
 import server/two_worlds
 import server/verbs { Verbs }
@@ -38,8 +38,73 @@ test "only the supervisor adds and removes drivers" {
     expect ann.post("/drivers", `{"name":"bo","password":"bo password"}`).status() == 403
     expect ann.delete("/drivers/ann").status() == 403
     expect sue.delete("/drivers/sue").status() == 403
+    expect sue.delete("/drivers/Ann").status() == 404
     expect sue.delete("/drivers/ann").status() == 204
     expect ann.post("/logout", "").status() == 401
+  })
+}
+
+// Restarts the server with settings that add this supervisor, and signs them in.
+fn start_with_supervisor(name: Str, rank: Int) -> TestClient {
+  start(["SUPERVISOR_NAME={name}", "SUPERVISOR_PASSWORD={name} password", "SUPERVISOR_RANK={rank}"])
+  log_in(name)
+}
+
+fn can_log_in(name: Str) -> Bool {
+  anonymous().post("/login", "name={name}&password={name}+password", :form).status() != 401
+}
+
+test "a supervisor of higher rank removes one who has left, and takes on their work" {
+  with_server(() => {
+    sue = log_in("sue")
+    _ = sue.put(tonight, timetable_json())
+    tom = start_with_supervisor("tom", rank: 2)
+    expect sue.delete("/drivers/tom").status() == 403
+    expect tom.delete("/drivers/sue").status() == 204
+    expect sue.get(tonight).status() == 401 and not can_log_in("sue")
+    expect tom.get(tonight).status() == 200 and tom.put(tonight, timetable_json()).status() == 200
+    _ = add_driver(tom, "ann")
+
+    // The settings that first added her don't bring her back.
+    start(supervisor_settings)
+    expect sue.get(tonight).status() == 401 and not can_log_in("sue")
+  })
+}
+
+test "an equal rank can't remove a supervisor, and a start doesn't change a rank" {
+  with_server(() => {
+    tom = start_with_supervisor("tom", rank: 1000)
+    una = start_with_supervisor("una", rank: 1000)
+    expect tom.delete("/drivers/una").status() == 403 and tom.delete("/drivers/tom").status() == 403
+
+    _ = start_with_supervisor("tom", rank: 1)
+    _ = start_with_supervisor("sue", rank: 1000)
+    expect una.delete("/drivers/tom").status() == 403
+    expect tom.delete("/drivers/sue").status() == 204
+  })
+}
+
+test "a supervisor can be removed whatever they're called" {
+  with_server(() => {
+    tom = start_with_supervisor("tom", rank: 2)
+    for name in ["Una", "Una Smith", "una.smith", "una@example.com", "Zoë"] {
+      leaver = start_with_supervisor(name, rank: 1)
+      expect tom.delete("/drivers/{name.percent_encode()}").status() == 204
+      expect leaver.get("/nights").status() == 401
+    }
+  })
+}
+
+test "a bad rank stops the start before any data is saved" {
+  scenarios.run(main, autostart: false, settings: supervisor_settings, () => {
+    for rank in ["0", "-1", "1001", "1.5", "two", ""] {
+      outcome = run_command("DATA=data SUPERVISOR_RANK={rank}")
+      expect outcome.exit_code == 2 and outcome.stderr.contains("SUPERVISOR_RANK")
+    }
+
+    // Sue can be added only once, so none of those starts added her.
+    start(["SUPERVISOR_PASSWORD=another password"])
+    expect not can_log_in("sue")
   })
 }
 
@@ -340,7 +405,7 @@ fn set_up_driver(name: Str) -> Customer {
     people: [driver],
     staff: [sue],
     staff_only: [
-      "/drivers", "/drivers/:driver", "/nights", "/nights/:date", "/nights/:date/late-reports",
+      "/drivers", "/drivers/:name", "/nights", "/nights/:date", "/nights/:date/late-reports",
     ],
   }
 }
