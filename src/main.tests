@@ -8,7 +8,7 @@ import server/scenarios {
 }
 import server/two_worlds
 import server/verbs { Verbs }
-import ./samples { timetable_json }
+import ./samples { timetable_json, two_buses_json }
 import ./clock
 
 with scenarios
@@ -340,6 +340,31 @@ test "a driver keeps their break when their bus enters service after the time th
     expect sue.post("{tonight}/late-reports", report).status() == 200
     expect card(sue, "ann").json_at("requests")
       == `[{"driver":"ann","asked_for":"23:00","status":"booked","break_at":"23:31"}]`
+  })
+}
+
+// Loads a night at 21:00, with any times that Ann asks for, and lets it run until `now`.
+fn with_night(timetable: Str, ann_asks: List<Text>, now: Str, scene: fn(TestClient)) {
+  with_server(() => {
+    sue = log_in("sue")
+    set_clock("21:00")
+    expect sue.put(tonight, timetable).status() == 200
+    expect ask(sue, "ann", ann_asks).status() == 200
+    set_clock(now)
+    scene(sue)
+  })
+}
+
+fn overview_and_cards(supervisor: TestClient) -> List<Text> {
+  [supervisor.get(tonight).body] + ["ann", "bo", "sam"].map(driver => card(supervisor, driver).body)
+}
+
+test "a mistyped report, once it's corrected, leaves everyone on the right bus" {
+  with_night(two_buses_json(), ann_asks: ["23:45"], now: "00:50", sue => {
+    before = overview_and_cards(sue)
+    _ = report_n1(sue, 100)
+    expect report_n1(sue, 0).status() == 200
+    expect overview_and_cards(sue) == before
   })
 }
 

@@ -33,6 +33,32 @@ fn circuit(bus: Str, driver: Str, minutes_behind: Int) -> ListedBus {
   ListedBus { bus, driver, calls }
 }
 
+// A night with a limit of 240 and Sam spare at Market from 23:30. Ann has the first of these
+// routes, as N1, and Bo has any second, as N2. Each call is a stop and its time.
+pub fn small_timetable_json(routes: [List<(Text, Text)>]) -> Text {
+  buses = List.filled_by(routes.size, index => {
+    calls = routes[index].map(((stop, time)) => ListedCall { stop, at: ClockTime(at(time)) })
+    ListedBus { bus: "N{index + 1}", driver: ["ann", "bo"][index], calls }
+  })
+
+  json.encode(Timetable {
+    utc_offset_minutes: 0,
+    driving_limit_minutes: 240,
+    break_minutes: 30,
+    relief_stops: [ListedStop { stop: "Market", walk_minutes: 5 }],
+    buses,
+    spares: [ListedSpare { driver: "sam", stop: "Market", from: ClockTime(at("23:30")) }],
+  })
+}
+
+// README.md's night. If Ann asks for 23:45, Sam takes N1 at 00:00 and she takes N2 at 00:40.
+pub fn two_buses_json() -> Text {
+  small_timetable_json([
+    [("Depot", "22:30"), ("Market", "00:00"), ("Depot", "02:30")],
+    [("Depot", "22:30"), ("Market", "00:40"), ("Depot", "03:00")],
+  ])
+}
+
 pub fn at(text: Str) -> Minute { (ClockTime.read(text) else panic("not a time")).minute }
 
 pub fn load(text: Str) -> Night { json.decode<Timetable>(text).to_night(date) }
