@@ -16,6 +16,18 @@ pub spec fn is_kept(before: Night, after: Night, moment: Moment) -> Bool {
   gains_nothing(before, after, now) and drops_only_the_absent(before, after, now)
 }
 
+// Each takeover that had been made still has its relief, at a minute that has come.
+pub spec fn undoes_nothing(before: Night, after: Night, moment: Moment) -> Bool {
+  every number, bus in before.buses {
+    every index in 0..bus.calls.size { not is_undone(before, after, number, index, moment) }
+  }
+}
+
+pub spec fn is_undone(before: Night, after: Night, bus: Int, index: Int, moment: Moment) -> Bool {
+  made_at(before, bus, index, before.minute_at(moment)) is some(relief)
+    and made_at(after, bus, index, after.minute_at(moment)) != relief
+}
+
 // Nobody is on a bus because of a takeover, since none has been made or every call is past.
 pub spec fn can_be_forgotten(night: Night, now: Int) -> Bool {
   is_empty(night, now) or every bus in night.buses, call in bus.calls { call.expected <= now }

@@ -22,7 +22,18 @@ pub const database = saved_state.Database<State>.new()
 pub fn State.night_of(self, date: time.Date) -> Night { error.found(@nights.get(date)) }
 
 // Saves a night, with its remaining takeovers booked afresh.
-pub fn State.book(edit self, date: time.Date, take night: Night, now: Moment) {
+pub fn State.book(
+  edit self,
+  date: time.Date,
+  take night: Night,
+  now: Moment,
+  undo_takeovers: Bool = false,
+) {
+  // No takeover that's been made is undone, unless the caller asks for that.
+  claim if not undo_takeovers and (old @nights).row(date) is some(previous) {
+    @nights.row(date) is some(saved) and past.undoes_nothing(previous, saved, now)
+  }
+
   claim @nights.differs_only_at(old @nights, date)
   claim @nights.row(date) is some(saved) and has_same_plan(old night, saved)
   claim if is_well_formed(old night) {
