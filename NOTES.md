@@ -10,12 +10,15 @@ None.
    bus before their break counts.
 4. Any driver who would pass the driving limit is named to the supervisor.
 5. Rebooking changes only the remaining takeovers. One that's been made stands, unless a late report
-   shows that it can't have been: its bus hasn't come yet, or its relief wasn't at the stop. So a
-   night can't be deleted between its first takeover and the end of its last bus.
+   says `undo_takeovers` and shows that it can't have been: its bus hasn't come yet, or its relief
+   wasn't at the stop. So a night can't be deleted between its first takeover and the end of its last
+   bus.
 6. A driver sees only their own card, and asks only for their own breaks.
 7. A bus makes its calls in the timetable's order, however it's reported late.
 8. A supervisor is removed only by one of higher rank. Rank gives nothing else, and a start never
    changes one.
+9. A refused report changes nothing. With `undo_takeovers`, every valid report about a call in the
+   timetable is accepted.
 
 ## Other rules
 - Nobody confirms a takeover. It's taken as made once its time has come, so a relief who doesn't turn
@@ -44,9 +47,10 @@ None.
   and 0 means on time. Early running can't be reported.
 - If a bus has caught up, its earlier calls move back to no later than the reported one. It goes on
   without a relief who can't reach the stop by the new time.
-- A report may come after the event. A takeover that it moves into the future is booked again, and so
-  is one whose relief was still on another bus, or left it only in that minute. A break that it
-  shortens stays on record, but doesn't count, so the driver's request is open again.
+- A report may come after the event. With `undo_takeovers`, a takeover that it moves into the future
+  is booked again, and so is one whose relief was still on another bus, or left it only in that
+  minute. A break that a report shortens stays on record, but doesn't count, so the driver's request
+  is open again.
 - Replacing a timetable keeps its drivers' requests, and drops late reports.
 - A finished night isn't frozen, so its requests can still be changed.
 - A night keeps one UTC offset, so when the clocks change, its times stay on the evening's clock.

@@ -87,6 +87,14 @@ curl -s $night/late-reports -H "$sue" \
 
 NOTES.md has the finer rules.
 
+## Late reports
+
+A report that would undo a takeover whose time has come, on any bus, by dropping it or moving it into
+the future, gets 409 `undoes_takeovers` and changes nothing. The message says how many would go, and
+gives the earliest, or in a tie the one whose bus is listed first. If the report is right, send it
+again with `"undo_takeovers": true`. **An undone takeover can't be brought back,** even by correcting
+the report. Moving a takeover to another minute that has come doesn't need the field.
+
 ## What's proved, checked and tested
 
 **Proved of every night that any route saves** (`State.rules`, in the terms of src/soundness.stet and
@@ -107,6 +115,9 @@ server's clock.
 - A late report about a call in the timetable is accepted. It makes that bus as late as was reported
   from that call on, and moves no other bus.
 - Rebooking changes nothing but who takes over.
+- Booking and saving a night (`State.book`) undoes no takeover that's been made, unless it's asked to,
+  and a report asks just when it says `undo_takeovers`. Its check fails exactly when one would be
+  undone. A refusal changes nothing, and there's none if it's asked, or if no past call's time changes.
 - A bus's stints begin and end at its takeovers, and give it exactly one driver in each minute of its
   service. A driver's stints are just their own, once each and in order of time.
 - A break counts exactly when there's time for both walks and the whole break.
@@ -133,6 +144,7 @@ takeovers are checked again too, for each night that's saved (src/state.stet, sr
   it. The proofs would allow booking no breaks at all.
 - Which chain a takeover is in and in what order, what became of each request, and the figures in
   `over_limit`.
+- The count and the takeover that an `undoes_takeovers` message gives.
 - That each route passes its input to the steps above, that a valid timetable is accepted and stored
   as it was sent, reading and writing clock times, signing in, and who may remove a supervisor.
 - Which minute of the night it is now. The proofs use the program's own answer.

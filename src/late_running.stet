@@ -8,7 +8,14 @@ import ./soundness { has_same_plan, has_same_route, is_in_order, is_well_formed 
 
 // The bus is this late for the call that's `due` at `stop` by the timetable, and for all after it.
 // A report names its call because it may come in before the bus gets there, or well after.
-pub data Report is Json { bus: Name, stop: Name, due: ClockTime, minutes_late: Minutes }
+pub data Report is Json {
+  bus: Name,
+  stop: Name,
+  due: ClockTime,
+  minutes_late: Minutes,
+  // The supervisor is sure of it, even if it shows that past takeovers weren't made.
+  undo_takeovers: Bool = false,
+}
 
 // Moves the bus's calls. The night then has to be rebooked.
 pub fn apply(edit night: Night, report: Report, now: Int) {

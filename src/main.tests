@@ -280,8 +280,16 @@ test "nights are listed newest first, until they're deleted" {
 
 // Reports that N1 is late for its call at midnight.
 fn report_n1(client: TestClient, minutes_late: Int) -> Reply {
-  call = json.object().put("bus", "N1").put("stop", "Market").put("due", "00:00")
-  client.post("{tonight}/late-reports", call.put("minutes_late", minutes_late).finish())
+  client.post("{tonight}/late-reports", n1_report("Market", "00:00", minutes_late).finish())
+}
+
+fn report_n1_and_undo(client: TestClient, minutes_late: Int) -> Reply {
+  body = n1_report("Market", "00:00", minutes_late).put("undo_takeovers", true)
+  client.post("{tonight}/late-reports", body.finish())
+}
+
+fn n1_report(stop: Str, due: Str, minutes_late: Int) -> json.Writer {
+  json.object().put("bus", "N1").put("stop", stop).put("due", due).put("minutes_late", minutes_late)
 }
 
 test "the supervisor's late report changes the cards" {
@@ -294,7 +302,7 @@ test "the supervisor's late report changes the cards" {
 
     set_clock("00:02")
     expect report_n1(cy, 10).status() == 403 and report_n1(sue, -1).status() == 400
-    expect report_n1(sue, 10).json_at("buses.0")
+    expect report_n1_and_undo(sue, 10).json_at("buses.0")
       == `{"bus":"N1","minutes_late":10,"drivers":[{"driver":"ann","from":"22:30","until":"00:10"},`
         + `{"driver":"sam","from":"00:10","until":"02:40"}]}`
     expect card(cy, "cy").text_at("entries.1.from") == "01:40"
@@ -365,6 +373,86 @@ test "a mistyped report, once it's corrected, leaves everyone on the right bus" 
     _ = report_n1(sue, 100)
     expect report_n1(sue, 0).status() == 200
     expect overview_and_cards(sue) == before
+  })
+}
+
+// Who has this bus in an overview, as in "ann 22:30-00:00".
+fn drivers_of(overview: Reply, bus: Int) -> List<Text> {
+  List.filled_by(overview.int_at("buses.{bus}.drivers.size"), index => {
+    [driver, from, until] = ["driver", "from", "until"].map(
+      field => overview.text_at("buses.{bus}.drivers.{index}.{field}")
+    ) else panic("three fields")
+    "{driver} {from}-{until}"
+  })
+}
+
+// Who is over the limit in an overview, and their minutes of driving, as in "bo 270".
+fn named_in(overview: Reply) -> List<Text> {
+  List.filled_by(overview.int_at("over_limit.size"), index => {
+    path = "over_limit.{index}"
+    "{overview.text_at("{path}.driver")} {overview.int_at("{path}.driving_minutes")}"
+  })
+}
+
+test "a report that would undo takeovers is refused until the supervisor insists" {
+  with_night(two_buses_json(), ann_asks: ["23:45"], now: "00:50", sue => {
+    (before, rows) = (overview_and_cards(sue), stored_rows("nights"))
+    refused = report_n1(sue, 100)
+    expect refused.status() == 409 and refused.text_at("error") == "undoes_takeovers"
+    expect refused.text_at("message")
+      == "This would undo 2 takeovers. The earliest is at 00:00 on N1, where sam relieves ann. "
+        + `If the report is right, send it again with "undo_takeovers": true.`
+    expect overview_and_cards(sue) == before and stored_rows("nights") == rows
+
+    done = report_n1_and_undo(sue, 100)
+    expect drivers_of(done, 0) == ["ann 22:30-01:40", "sam 01:40-04:10"]
+    expect named_in(done) == ["bo 270"]
+  })
+}
+
+test "a takeover on another bus is protected too, but one may move within the past" {
+  with_night(two_buses_json(), ann_asks: ["23:45"], now: "00:50", sue => {
+    refused = report_n1(sue, 45)
+    expect refused.status() == 409
+    expect refused.contains("1 takeover. The earliest is at 00:40 on N2, where ann relieves bo.")
+
+    moved = report_n1(sue, 5)
+    expect drivers_of(moved, 0) == ["ann 22:30-00:05", "sam 00:05-02:35"]
+    expect drivers_of(moved, 1) == ["bo 22:30-00:40", "ann 00:40-03:00"]
+    expect moved.text_at("unbooked.0.driver") == "ann" and named_in(moved).is_empty()
+  })
+}
+
+test "a takeover is protected from the start of its minute" {
+  with_night(two_buses_json(), ann_asks: ["23:45"], now: "00:00", sue => {
+    expect report_n1(sue, 10).status() == 409
+    report = n1_report("Market", "00:00", 10).put("undo_takeovers", false)
+    expect sue.post("{tonight}/late-reports", report.finish()).status() == 409
+  })
+}
+
+test "undo_takeovers is harmless when nothing would be undone, but has to be true or false" {
+  insists = each(false, true)
+  with_night(two_buses_json(), ann_asks: ["23:45"], now: "23:59", sue => {
+    report = n1_report("Market", "00:00", 10).put("undo_takeovers", "yes")
+    refused = sue.post("{tonight}/late-reports", report.finish())
+    expect refused.status() == 400 and refused.text_at("field") == "undo_takeovers"
+
+    done = if insists { report_n1_and_undo(sue, 10) } else { report_n1(sue, 10) }
+    expect drivers_of(done, 0) == ["ann 22:30-00:10", "sam 00:10-02:40"]
+    expect named_in(done) == ["bo 270"]
+  })
+}
+
+test "the refusal gives the longest names in full, and keeps them out of the log" {
+  (bus, spare) = (`"{message}"`.pad_end(100, 'b'), "s".repeat(64))
+  timetable = two_buses_json().replace(`"N1"`, json.quote(bus)).replace("sam", spare)
+  with_night(timetable, ann_asks: ["23:45"], now: "00:10", sue => {
+    since = checkpoint()
+    report = n1_report("Market", "00:00", 100).finish().replace(`"N1"`, json.quote(bus))
+    message = sue.post("{tonight}/late-reports", report).text_at("message")
+    expect message.contains("on {bus}, where {spare} relieves ann.") and message.ends_with("true.")
+    expect since.places_reached(spare).is_empty()
   })
 }
 

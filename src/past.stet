@@ -90,6 +90,21 @@ pub spec fn has_no_news(before: Night, after: Night, now: Int) -> Bool {
   }
 }
 
+// The past is untouched, and either the timetable is new or there's no news of any past call.
+pub spec fn is_quiet(before: Night, after: Night, moment: Moment) -> Bool {
+  is_untouched(before, after, moment)
+    and (not shares_timetable(before, after) or has_no_news(before, after, after.minute_at(moment)))
+}
+
+pub proof fn quiet_change_undoes_nothing(before: Night, after: Night, moment: Moment) {
+  require is_sound(before), is_kept(before, after, moment)
+  require not shares_timetable(before, after) or has_no_news(before, after, after.minute_at(moment))
+  claim undoes_nothing(before, after, moment)
+
+  now = after.minute_at(moment)
+  if shares_timetable(before, after) { stands_without_news(before, after, now, now + 1) }
+}
+
 // A request, or a report about calls that are still to come, undoes no takeover before `until`.
 pub proof fn stands_without_news(before: Night, after: Night, now: Int, until: Int) {
   require is_sound(before), shares_timetable(before, after), has_no_news(before, after, now)

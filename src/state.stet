@@ -11,6 +11,7 @@ import ./clock { Minute }
 import ./night { Driver, Night }
 import ./past
 import ./soundness { has_same_plan, is_sound, is_well_formed, reliefs_are_ready }
+import ./undoing
 
 // Each night is kept under the date on which it begins.
 pub type State { pub nights: store.Table<time.Date, Night> = store.Table() }
@@ -21,7 +22,8 @@ pub const database = saved_state.Database<State>.new()
 // Fails with 404 if that night hasn't been loaded.
 pub fn State.night_of(self, date: time.Date) -> Night { error.found(@nights.get(date)) }
 
-// Saves a night, with its remaining takeovers booked afresh.
+// Saves a night, with its remaining takeovers booked afresh. Fails with 409 if that would undo one
+// that's been made, unless `undo_takeovers` allows it.
 pub fn State.book(
   edit self,
   date: time.Date,
@@ -34,21 +36,45 @@ pub fn State.book(
     @nights.row(date) is some(saved) and past.undoes_nothing(previous, saved, now)
   }
 
-  claim @nights.differs_only_at(old @nights, date)
-  claim @nights.row(date) is some(saved) and has_same_plan(old night, saved)
+  // A change with no news of the past, such as a request or a timetable, is never refused.
   claim if is_well_formed(old night) {
+    match (old @nights).row(date) {
+      some(previous) =>
+        succeeds or not is_sound(previous) or not past.is_quiet(previous, old night, now)
+      none => succeeds
+    }
+  }
+
+  claim if fails { not undo_takeovers and identical(self, old self) }
+  claim @nights.differs_only_at(old @nights, date)
+  claim if succeeds {
+    @nights.row(date) is some(saved) and has_same_plan(old night, saved)
+  }
+
+  claim if succeeds and is_well_formed(old night) {
     @nights.row(date) is some(saved)
       and is_sound(saved)
       and reliefs_are_ready(saved, saved.minute_at(now))
   }
 
-  claim if is_well_formed(old night)
+  claim if succeeds
+      and is_well_formed(old night)
       and (old @nights).row(date) is some(previous)
       and past.is_untouched(previous, old night, now) {
     @nights.row(date) is some(saved) and past.is_kept(previous, saved, now)
   }
 
   booking.rebook(edit night, night.minute_at(now))
+  if not undo_takeovers and @nights.get(date) is some(previous) {
+    proof if is_well_formed(old night)
+        and is_sound(previous)
+        and past.is_quiet(previous, old night, now) {
+      past.quiet_change_undoes_nothing(previous, night, now)
+    }
+
+    undoing.refuse_any(previous, night, now)
+  }
+
   @nights.put(date, night)
 }
 

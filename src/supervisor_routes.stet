@@ -7,9 +7,10 @@ import server/verbs { Verbs }
 import ./late_running { Report }
 import ./overview { Overview }
 import ./past
-import ./state { database }
+import ./state { database, State }
 import ./timetable { Timetable }
 import ./requests
+import ./undoing
 
 pub fn add_routes(edit router: http.Router<Text>) {
   claim before http.Router.adds(_, route, _) { route.entry is :staff }
@@ -18,7 +19,9 @@ pub fn add_routes(edit router: http.Router<Text>) {
   router.read("GET /nights", list)
   router.read("GET /nights/:date", show)
   router.write("DELETE /nights/:date", delete)
-  router.write("POST /nights/:date/late-reports", report_late)
+  router.with_errors(undoing.explain, group => {
+    group.write("POST /nights/:date/late-reports", report_late)
+  })
 }
 
 fn load(caller: Staff<Text>, request: Request, date: Date, timetable: Timetable) -> Response {
@@ -47,10 +50,12 @@ fn show(_: Staff<Text>, request: Request, date: Date) -> Overview {
 }
 
 fn report_late(caller: Staff<Text>, request: Request, date: Date, report: Report) -> Response {
+  claim before State.book(_, _, _, _, undo_takeovers) { undo_takeovers == report.undo_takeovers }
+
   database.write(request, caller, (state, tx) => {
     var night = state.night_of(date)
     late_running.apply(edit night, report, night.minute_at(tx.now))
-    state.book(date, night, tx.now)
+    state.book(date, night, tx.now, report.undo_takeovers)
     http.json_of(200, overview.of(state.night_of(date)))
   })
 }
