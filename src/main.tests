@@ -4,11 +4,12 @@ import tasks
 import server/access_test { Customer }
 import server/request_search
 import server/scenarios {
-  Reply, TestClient, anonymous, as_user, checkpoint, move_clock, run_command, start, stored_rows,
+  Reply, TestClient, anonymous, as_user, checkpoint, move_clock, power_loss, run_command, start,
+  stored_rows,
 }
 import server/two_worlds
 import server/verbs { Verbs }
-import ./samples { timetable_json, two_buses_json }
+import ./samples { one_bus_json, timetable_json, two_buses_json }
 import ./clock
 
 with scenarios
@@ -453,6 +454,28 @@ test "the refusal gives the longest names in full, and keeps them out of the log
     message = sue.post("{tonight}/late-reports", report).text_at("message")
     expect message.contains("on {bus}, where {spare} relieves ann.") and message.ends_with("true.")
     expect since.places_reached(spare).is_empty()
+  })
+}
+
+fn report_zoo(client: TestClient, minutes_late: Int) -> Reply {
+  client.post("{tonight}/late-reports", n1_report("Zoo", "23:00", minutes_late).finish())
+}
+
+fn report_bridge(client: TestClient, minutes_late: Int) -> Reply {
+  client.post("{tonight}/late-reports", n1_report("Bridge", "00:00", minutes_late).finish())
+}
+
+test "old news leaves a driver over the limit, even after a restart" {
+  with_night(one_bus_json(), ann_asks: [], now: "00:30", sue => {
+    expect named_in(report_bridge(sue, 25)) == ["ann 255"]
+    power_loss()
+    start([])
+
+    old_news = report_zoo(sue, 5)
+    expect named_in(old_news) == ["ann 255"] and drivers_of(old_news, 0) == ["ann 22:30-02:45"]
+
+    corrected = report_bridge(sue, 5)
+    expect named_in(corrected).is_empty() and drivers_of(corrected, 0) == ["ann 22:30-02:25"]
   })
 }
 

@@ -59,6 +59,13 @@ pub fn two_buses_json() -> Text {
   ])
 }
 
+// Ann's N1 alone. It never meets a relief, so she passes the limit if it ends over 10 minutes late.
+pub fn one_bus_json() -> Text {
+  small_timetable_json([
+    [("Depot", "22:30"), ("Zoo", "23:00"), ("Bridge", "00:00"), ("Depot", "02:20")],
+  ])
+}
+
 pub fn at(text: Str) -> Minute { (ClockTime.read(text) else panic("not a time")).minute }
 
 pub fn load(text: Str) -> Night { json.decode<Timetable>(text).to_night(date) }
