@@ -1,3 +1,4 @@
+import random
 import ./booking
 import ./overview
 import ./samples { at, takeovers, with_requests }
@@ -63,4 +64,69 @@ test "a bus that catches up goes on without a relief who can't be there" {
 test "a report has to name a call in the timetable" {
   expect chain().reported("N7", "00:00", 5, now: "23:00") fails error.Error { status: 400, .. }
   expect chain().reported("N1", "00:30", 5, now: "23:00") fails error.Error { status: 400, .. }
+}
+
+// A report as it was sent: the position of its call, and how late the bus is there.
+data Sent { call: Size, minutes_late: Minutes, now: Int }
+
+// Sends random reports about N1, some of them stale and some ahead of time, and calls `check` with
+// each one and the bus's calls after it. Everything is in tens of minutes, so there are many ties.
+fn after_each_report(seed: u64, check: fn(Sent, [Call])) {
+  var rng = random.new(seed), night = chain(), now = at("22:30")
+  for _ in 0..30 {
+    now += 10 * rng.below(4)
+    sent = Sent {
+      call: rng.below(night.buses[0].calls.size),
+      minutes_late: 10 * rng.below(13),
+      now,
+    }
+
+    call = night.buses[0].calls[sent.call]
+    report = Report {
+      bus: "N1",
+      stop: call.stop,
+      due: ClockTime(call.due),
+      minutes_late: sent.minutes_late,
+    }
+
+    apply(edit night, report, now)
+    booking.rebook(edit night, now)
+    check(sent, night.buses[0].calls)
+  }
+}
+
+test "a time at which a bus was seen stands until a report replaces or contradicts it" (seed: u64) {
+  var seen = Map<Size, Int>()
+  after_each_report(seed, (sent, calls) => {
+    reported = calls[sent.call].due + sent.minutes_late
+    seen.retain(
+      (call, time) => (call < sent.call and time <= reported)
+        or (call > sent.call and time >= reported)
+    )
+    if reported <= sent.now { seen[sent.call] = reported }
+    for call, time in seen { expect calls[call].expected == time }
+  })
+}
+
+test "every call's time matches a plain model of the reports" (seed: u64) {
+  due = chain().buses[0].calls.map(call => Int(call.due))
+  var times = copy due, sightings = Set<Size>()
+  after_each_report(seed, (sent, calls) => {
+    (before, reported) = (copy times, due[sent.call] + sent.minutes_late)
+    var stop = sent.call + 1
+    while stop < due.size and not (sightings.has(stop) and times[stop] >= reported) { stop += 1 }
+
+    for call in 0..sent.call {
+      if times[call] > reported { times[call] = reported }
+    }
+
+    for call in sent.call..stop {
+      times[call] = due[call] + sent.minutes_late
+      if stop < due.size and times[call] > times[stop] { times[call] = times[stop] }
+    }
+
+    sightings.retain(call => call != sent.call and times[call] == before[call])
+    if reported <= sent.now { sightings.add(sent.call) }
+    expect calls.map(call => Int(call.expected)) == times
+  })
 }
