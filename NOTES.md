@@ -19,6 +19,8 @@ None.
    changes one.
 9. A refused report changes nothing. With `undo_takeovers`, every valid report about a call in the
    timetable is accepted.
+10. A sighting's time changes only by a report about that call, or by one that can't be true along
+    with it.
 
 ## Other rules
 - Nobody confirms a takeover. It's taken as made once its time has come, so a relief who doesn't turn
@@ -43,8 +45,8 @@ None.
 - The last driver in a chain stands by as the stop's spare. A driver whose bus leaves service is done.
 - A takeover is past from the start of its minute. A new one is booked only if there's still time to
   walk to it from the rest room.
-- `minutes_late` is against the timetable. The latest report replaces earlier ones from its call on,
-  and 0 means on time. Early running can't be reported.
+- `minutes_late` is against the timetable. Reports don't add up, and 0 means on time. Early running
+  can't be reported.
 - If a bus has caught up, its earlier calls move back to no later than the reported one. It goes on
   without a relief who can't reach the stop by the new time.
 - A report may come after the event. With `undo_takeovers`, a takeover that it moves into the future

@@ -65,7 +65,7 @@ curl -s $night/late-reports -H "$sue" \
 |-|-|-|
 | `PUT /nights/:date` | supervisor | Loads a timetable, or replaces one before its first bus is due. Returns the overview |
 | `GET /nights/:date` | supervisor | The overview: drivers `over_limit`, `unbooked` requests, the `chains`, and who has the `buses` |
-| `POST /nights/:date/late-reports` | supervisor | Makes a bus `minutes_late` from the call that's `due` at `stop` onward. Returns the overview |
+| `POST /nights/:date/late-reports` | supervisor | Makes a bus `minutes_late` from the call that's `due` at `stop` onward (see below). Returns the overview |
 | `GET /nights` | supervisor | Lists the dates, newest first. Pass a page's `next` as `?from=` |
 | `DELETE /nights/:date` | supervisor | Deletes a night, except between its first takeover and the end of its last bus |
 | `PUT /nights/:date/drivers/:driver/breaks` | that driver, supervisor | Replaces the `times` asked for, and returns the card |
@@ -79,8 +79,6 @@ curl -s $night/late-reports -H "$sue" \
   `utc_offset_minutes` ties them to the server's clock, which decides what's already past.
 - A bus is in service from its first call to its last. `walk_minutes` is one way, and
   `break_minutes` is the least time in the rest room that counts.
-- When a bus catches up, any earlier calls that would follow the reported one are put in the same
-  minute as it. A relief may then be booked too late. Reporting the relief stop itself mends that.
 - A driver's name is also their account's: lower-case letters, digits, `-` and `_`.
 - A timetable may have 2 MB and 500 spares, and a driver may ask for 24 times a night.
 - An error has an `error` code, a `message`, and the `field` if one is at fault.
@@ -89,11 +87,20 @@ NOTES.md has the finer rules.
 
 ## Late reports
 
+A report is a *sighting* if the time that it gives has come when it's sent, and otherwise a forecast.
+The newest report wins from its call on, but it stops at the first later call whose sighting is no
+earlier than the newly reported time. That call and those after it keep their times, and the calls in
+between are no later than it. A sighting is forgotten when another report names its call or moves it,
+so to correct one, report that call again. Nights that an earlier version saved have none.
+
 A report that would undo a takeover whose time has come, on any bus, by dropping it or moving it into
 the future, gets 409 `undoes_takeovers` and changes nothing. The message says how many would go, and
 gives the earliest, or in a tie the one whose bus is listed first. If the report is right, send it
 again with `"undo_takeovers": true`. **An undone takeover can't be brought back,** even by correcting
 the report. Moving a takeover to another minute that has come doesn't need the field.
+
+When a bus catches up, any earlier calls that would follow the reported one are put in the same minute
+as it. A relief may then be booked too late. Reporting the relief stop itself mends that.
 
 ## What's proved, checked and tested
 
@@ -112,8 +119,10 @@ These start from an empty store, and trust the store's own code. They believe ea
 server's clock.
 
 **Proved of each step:**
-- A late report about a call in the timetable is accepted. It makes that bus as late as was reported
-  from that call on, and moves no other bus.
+- A late report about a call in the timetable can always be applied. It makes that bus as late as was
+  reported from that call on, up to any sighting that stops it, and moves no other bus.
+- Sightings are recorded and forgotten as described above. One's time changes only by a report about
+  that call, or by one that would put the two calls in the wrong order.
 - Rebooking changes nothing but who takes over.
 - Booking and saving a night (`State.book`) undoes no takeover that's been made, unless it's asked to,
   and a report asks just when it says `undo_takeovers`. Its check fails exactly when one would be
@@ -152,5 +161,5 @@ takeovers are checked again too, for each night that's saved (src/state.stet, sr
 - That the checks on saving refuse a bad night, and that they and the replies don't panic.
 - That saved changes survive races and crashes.
 
-Random nights are compared with a minute-by-minute model, and the largest night is run through the
-built server.
+Random nights are compared with a minute-by-minute model, and random reports with a model of their
+own. The largest night is run through the built server.

@@ -41,7 +41,7 @@ pub spec fn is_rebooking_of(before: Night, after: Night, now: Int) -> Bool {
     every index, was in bus.calls {
       call = after.buses[number].calls[index]
       call == was
-        or (call.expected == was.expected
+        or (call == Call { ..was, relief: call.relief }
           and before.walks.has(was.stop)
           and index < bus.calls.size - 1
           and (was.expected > now or call.relief is none))

@@ -6,8 +6,9 @@ import ./night { Bus, Call, Name, Night }
 import ./past
 import ./soundness { has_same_plan, has_same_route, is_in_order, is_well_formed }
 
-// The bus is this late for the call that's `due` at `stop` by the timetable, and for all after it.
-// A report names its call because it may come in before the bus gets there, or well after.
+// The bus is this late for the call that's `due` at `stop` by the timetable, and for those after
+// it. A report names its call because it may come in before the bus gets there, or well after. It's
+// a sighting if the time that it gives has come, and otherwise a forecast.
 pub data Report is Json {
   bus: Name,
   stop: Name,
@@ -37,11 +38,15 @@ pub fn apply(edit night: Night, report: Report, now: Int) {
     bus.name == report.bus or night.buses[number] == bus
   }
 
-  // The bus is as late as was reported, from the call that was named to its last.
+  // The bus is as late as was reported, from the call that was named until a sighting says
+  // otherwise.
   claim if succeeds {
-    any bus in night.buses {
-      bus.name == report.bus and any first, named in bus.calls {
-        report.names(named) and is_late_from(bus, first, report.minutes_late)
+    any number, was in (old night).buses {
+      was.name == report.bus and any first, named in was.calls {
+        report.names(named)
+          and is_late_from(was, night.buses[number], first, report.minutes_late)
+          and has_sightings(was, night.buses[number], first, now)
+          and keeps_what_was_seen(was, night.buses[number], first)
       }
     }
   }
@@ -64,11 +69,51 @@ pub fn apply(edit night: Night, report: Report, now: Int) {
 
 spec fn Report.names(self, call: Call) -> Bool { call.stop == @stop and call.due == @due.minute }
 
-spec fn is_late_from(bus: Bus, first: Int, minutes: Int) -> Bool {
-  every index, call in bus.calls { index < first or call.expected == call.due + minutes }
+// The call at `first` is this late, and so are those after it, up to any sighting that stops the
+// report. None is later than that sighting, and from there on the calls keep their times.
+spec fn is_late_from(before: Bus, after: Bus, first: Int, minutes: Int) -> Bool {
+  named = before.calls.get(first) else return false
+  stop = range_list(first + 1, before.calls.size).first_where(
+    later => before.calls[later].is_sighted and before.calls[later].expected >= named.due + minutes
+  )
+
+  every index, was in before.calls {
+    index < first
+      or after.calls.get(index) is some(call)
+        and call.expected == match stop {
+          none => was.due + minutes
+          some(at) if index < at => min(was.due + minutes, before.calls[at].expected)
+          some(_) => was.expected
+        }
+  }
 }
 
-// Only the calls' times differ, apart from bookings that those have overtaken.
+// The named call is sighted if its new time has come. Any other stays sighted unless it has moved.
+spec fn has_sightings(before: Bus, after: Bus, named: Int, now: Int) -> Bool {
+  every index, call in after.calls {
+    before.calls.get(index) is some(was)
+      and call.is_sighted
+        == if index == named {
+          call.expected <= now
+        } else {
+          was.is_sighted and call.expected == was.expected
+        }
+  }
+}
+
+// Another call's sighting goes only if the bus would have made the two calls in the wrong order.
+spec fn keeps_what_was_seen(before: Bus, after: Bus, named: Int) -> Bool {
+  reported = after.calls.get(named) else return false
+  every index, was in before.calls {
+    if was.is_sighted
+        and ((index < named and was.expected <= reported.expected)
+          or (index > named and was.expected >= reported.expected)) {
+      after.calls.get(index) is some(call) and call.is_sighted and call.expected == was.expected
+    }
+  }
+}
+
+// Only the calls' times and sightings differ, apart from bookings that those have overtaken.
 pub spec fn is_retiming_of(before: Night, after: Night, now: Int) -> Bool {
   has_same_plan(before, after) and every number, bus in before.buses {
     every index, was in bus.calls {
@@ -84,7 +129,9 @@ pub spec fn is_retimed(was: Call, call: Call, walks: Map<Name, Minutes>, now: In
 }
 
 fn delay(edit bus: Bus, first_late: Size, minutes: Minutes, walks: Map<Name, Minutes>, now: Int) {
-  claim has_same_route(old bus, bus) and is_late_from(bus, first_late, minutes)
+  claim has_same_route(old bus, bus) and is_late_from(old bus, bus, first_late, minutes)
+  claim has_sightings(old bus, bus, first_late, now)
+    and keeps_what_was_seen(old bus, bus, first_late)
   claim if is_in_order(old bus) { is_in_order(bus) }
   claim every index, was in (old bus).calls { is_retimed(was, bus.calls[index], walks, now) }
 
@@ -95,11 +142,33 @@ fn delay(edit bus: Bus, first_late: Size, minutes: Minutes, walks: Map<Name, Min
   }
 
   reported = bus.calls[first_late].due + minutes
-  for index, edit call in bus.calls {
+
+  // A later sighting that can be true along with the report is newer news, so the report stops
+  // there.
+  later = bus.calls[first_late + 1..]
+  stop = first_late
+    + 1
+    + (later.find_where(call => call.is_sighted and call.expected >= reported) else later.size)
+  sighted_at = bus.calls.get(stop)?.expected
+
+  for index, edit call in bus.calls[..stop] {
     // If the bus has caught up, the calls before the reported one can't come after it.
-    expected = if index < first_late { min(call.expected, reported) } else { call.due + minutes }
+    expected = if index < first_late {
+      min(call.expected, reported)
+    } else if sighted_at is some(latest) {
+      min(call.due + minutes, latest)
+    } else {
+      call.due + minutes
+    }
+
     if walks.get(call.stop) is some(walk) and outruns_relief(call, expected, walk, now) {
       call.relief = none
+    }
+
+    call.is_sighted = if index == first_late {
+      reported <= now
+    } else {
+      call.is_sighted and expected == call.expected
     }
 
     call.expected = expected

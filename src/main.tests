@@ -479,6 +479,57 @@ test "old news leaves a driver over the limit, even after a restart" {
   })
 }
 
+test "a forecast gives way to the newest report" {
+  with_night(one_bus_json(), ann_asks: [], now: "22:45", sue => {
+    expect named_in(report_bridge(sue, 25)) == ["ann 255"]
+    set_clock("00:30")
+    newest = report_zoo(sue, 5)
+    expect named_in(newest).is_empty() and drivers_of(newest, 0) == ["ann 22:30-02:25"]
+  })
+}
+
+test "a sighting is overruled and forgotten only if the new report can't be true along with it" {
+  with_night(one_bus_json(), ann_asks: [], now: "00:30", sue => {
+    _ = report_bridge(sue, 25)
+    expect drivers_of(report_zoo(sue, 85), 0) == ["ann 22:30-02:45"]
+
+    overruled = report_zoo(sue, 86)
+    expect named_in(overruled) == ["ann 316"] and drivers_of(overruled, 0) == ["ann 22:30-03:46"]
+    expect drivers_of(report_zoo(sue, 5), 0) == ["ann 22:30-02:25"]
+  })
+}
+
+test "a takeover between a report and a sighting is no later than the sighting" {
+  timetable = samples.small_timetable_json([
+    [
+      ("Depot", "22:30"),
+      ("Zoo", "23:00"),
+      ("Market", "23:50"),
+      ("Bridge", "00:00"),
+      ("Depot", "02:20"),
+    ],
+  ])
+
+  with_night(timetable, ann_asks: ["23:45"], now: "00:30", sue => {
+    expect drivers_of(report_bridge(sue, 10), 0) == ["ann 22:30-23:50", "sam 23:50-02:30"]
+    expect drivers_of(report_zoo(sue, 30), 0) == ["ann 22:30-00:10", "sam 00:10-02:30"]
+  })
+}
+
+test "two sightings that arrive together give the same night in either order" {
+  with_night(one_bus_json(), ann_asks: [], now: "00:30", sue => {
+    replies = simulate(only: [], () => {
+      tasks.map_index(2, index => if index == 0 {
+        report_bridge(sue, 25)
+      } else {
+        report_zoo(sue, 5)
+      })
+    })
+
+    expect replies.all(reply => reply.status() == 200) and named_in(sue.get(tonight)) == ["ann 255"]
+  })
+}
+
 // Three drivers' requests and a late report, all sent at once.
 fn send_together(supervisor: TestClient) -> List<Reply> {
   drivers = ["ann", "bo", "cy"]

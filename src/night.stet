@@ -13,8 +13,15 @@ fn is_driver_name(text: Str) -> Bool {
 }
 
 // A bus's arrival at a stop. It's `due` by the timetable, and `expected` allows for late running.
-// `relief` is the driver who takes the wheel here.
-pub data Call { stop: Name, due: Minute, expected: Minute, relief: Driver? = none }
+// `relief` is the driver who takes the wheel here. `is_sighted` means that a report gave `expected`
+// for this very call, once that time had come.
+pub data Call {
+  stop: Name,
+  due: Minute,
+  expected: Minute,
+  relief: Driver? = none,
+  is_sighted: Bool = false,
+}
 
 // A bus is in service from its first call to its last.
 pub data Bus { name: Name, first_driver: Driver, calls: List<Call> } where calls.size >= 2

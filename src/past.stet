@@ -117,7 +117,7 @@ pub proof fn stands_without_news(before: Night, after: Night, now: Int, until: I
     stands_without_news(before, after, now, until - 1)
     prove every number in 0..after.buses.size, index in 0..after.buses[number].calls.size {
       call = after.buses[number].calls[index]
-      if call.expected == until - 1 { call_at(before, number, index) == call }
+      if call.expected == until - 1 { stands(before, number, index, call) }
     } by {
       next_call_stands(before, after, now, number, index)
     }
@@ -127,9 +127,14 @@ pub proof fn stands_without_news(before: Night, after: Night, now: Int, until: I
 pub spec fn is_same_until(before: Night, after: Night, until: Int) -> Bool {
   every number, bus in after.buses {
     every index, call in bus.calls {
-      call.expected >= until or call_at(before, number, index) == call
+      call.expected >= until or stands(before, number, index, call)
     }
   }
+}
+
+// The call is as it was, though it may have been sighted since.
+pub spec fn stands(before: Night, bus: Int, index: Int, call: Call) -> Bool {
+  call_at(before, bus, index) is some(was) and call == Call { ..was, is_sighted: call.is_sighted }
 }
 
 proof fn next_call_stands(before: Night, after: Night, now: Int, number: Int, index: Int) {
@@ -138,7 +143,7 @@ proof fn next_call_stands(before: Night, after: Night, now: Int, number: Int, in
   claim if call_at(after, number, index) is some(call)
       and call.expected <= now
       and is_same_until(before, after, call.expected) {
-    call_at(before, number, index) == call
+    stands(before, number, index, call)
   }
 
   if call_at(after, number, index) is some(call)
@@ -153,7 +158,7 @@ proof fn next_call_stands(before: Night, after: Night, now: Int, number: Int, in
 
     prove every other in 0..before.buses.size, position in 0..before.buses[other].calls.size {
       if before.buses[other].calls[position].expected < call.expected {
-        after.buses[other].calls[position] == before.buses[other].calls[position]
+        stands(before, other, position, after.buses[other].calls[position])
           and driver_into(after.buses[other], position)
             == driver_into(before.buses[other], position)
       }

@@ -271,7 +271,7 @@ test "no step invents a past takeover, and news of the future undoes none" (seed
       ((was, call)) => call.expected > now or call.relief is none or call.relief == was.relief
     )
     if past.all(((was, call)) => was.expected == call.expected) {
-      expect past.all(((was, call)) => was == call)
+      expect past.all(((was, call)) => call == Call { ..was, is_sighted: call.is_sighted })
     }
   })
 }

@@ -70,7 +70,7 @@ pub spec fn driver_into(bus: Bus, index: Int) -> Driver {
   previous.relief else driver_into(bus, index - 1)
 }
 
-// The nights differ in nothing but their calls' expected times and reliefs.
+// The nights differ in nothing but their calls' expected times, reliefs and sightings.
 pub spec fn has_same_plan(before: Night, after: Night) -> Bool {
   identical(after, Night { ..before, buses: after.buses })
     and after.buses.size == before.buses.size
@@ -82,7 +82,8 @@ pub spec fn has_same_route(before: Bus, after: Bus) -> Bool {
     and after.calls.size == before.calls.size
     and every index, was in before.calls {
       call = after.calls[index]
-      call == Call { ..was, expected: call.expected, relief: call.relief }
+      call
+        == Call { ..was, expected: call.expected, relief: call.relief, is_sighted: call.is_sighted }
     }
 }
 
