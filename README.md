@@ -91,7 +91,8 @@ A report is a *sighting* if the time that it gives has come when it's sent, and 
 The newest report wins from its call on, but it stops at the first later call whose sighting is no
 earlier than the newly reported time. That call and those after it keep their times, and the calls in
 between are no later than it. A sighting is forgotten when another report names its call or moves it,
-so to correct one, report that call again. Nights that an earlier version saved have none.
+so to correct one, report that call again. Nights that an earlier version saved have none, and that
+version won't start on data that has one.
 
 A report that would undo a takeover whose time has come, on any bus, by dropping it or moving it into
 the future, gets 409 `undoes_takeovers` and changes nothing. The message says how many would go, and

@@ -10,6 +10,7 @@ import time
 import urllib.request
 
 NIGHT = "/nights/2099-01-01"
+PAST_NIGHT = "/nights/2001-01-01"
 MAX_BODY = 2_000_000
 LOGIN = {"name": "sue", "password": "a long password"}
 
@@ -67,11 +68,19 @@ try:
     [overrun] = rebooked["over_limit"]
     assert overrun["minutes_over"] == 1440
 
+    call(sue, "PUT", PAST_NIGHT, timetable)
+    sighting = {"bus": "N0", "stop": "M", "due": "11:58", "minutes_late": 25}
+    call(sue, "POST", f"{PAST_NIGHT}/late-reports", sighting)
+
     server.kill()
     server.wait()
     server = start()
     assert call(sue, "GET", NIGHT) == rebooked
     assert call(sue, "GET", f"{NIGHT}/drivers/{overrun['driver']}/card")["over_limit"] == [overrun]
+
+    old_news = sighting | {"due": "12:00", "minutes_late": 5}
+    [n0, *_] = call(sue, "POST", f"{PAST_NIGHT}/late-reports", old_news)["buses"]
+    assert n0["minutes_late"] == 25 and n0["drivers"][0]["from"] == "12:05"
 
     server.terminate()
     assert server.wait(timeout=30) == 0
