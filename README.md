@@ -127,7 +127,7 @@ server's clock.
 - Rebooking changes nothing but who takes over.
 - Booking and saving a night (`State.book`) undoes no takeover that's been made, unless it's asked to,
   and a report asks just when it says `undo_takeovers`. Its check fails exactly when one would be
-  undone. A refusal changes nothing, and there's none if it's asked, or if no past call's time changes.
+  undone. A refusal changes nothing, and there's none if it's asked, or if the past calls are left alone.
 - A bus's stints begin and end at its takeovers, and give it exactly one driver in each minute of its
   service. A driver's stints are just their own, once each and in order of time.
 - A break counts exactly when there's time for both walks and the whole break.

@@ -168,6 +168,7 @@ proof fn next_call_stands(before: Night, after: Night, now: Int, number: Int, in
   }
 }
 
+// The driver who brings a bus to a call depends only on the takeovers before it.
 proof fn same_reliefs_same_driver(before: Bus, after: Bus, count: Int) {
   require has_same_route(before, after), 0 <= count <= before.calls.size
   require every index in 0..count { after.calls[index].relief == before.calls[index].relief }
