@@ -4,6 +4,8 @@
 None.
 
 ## Rules that must always hold
+Each holds whether or not the night is planned ahead.
+
 1. Every bus in service has exactly one driver, and nobody is on two buses at once.
 2. Drivers change only at permitted stops, and only with someone who is at that stop.
 3. A break counts only after the walk there and back is subtracted, and nobody is booked to take a
@@ -21,28 +23,27 @@ None.
    timetable is accepted.
 10. A sighting's time changes only by a report about that call, or by one that can't be true along
     with it.
+11. No takeover still to come is at or after its relief's shift end, and everyone who would drive
+    past theirs is named.
+12. By README.md's order, a plan is never worse than ordinary booking would be at that moment, nor
+    than the standing bookings if they can all still be kept.
+13. A plan doesn't vary from run to run, or with how busy the machine is.
 
 ## Other rules
 - Nobody confirms a takeover. It's taken as made once its time has come, so a relief who doesn't turn
   up goes unseen.
 - The driving limit covers the minutes in charge of a bus between two breaks that count, layovers
   included. There's no limit on the whole night.
-- There are no shifts. Whoever takes a bus keeps it until they're relieved or it leaves service.
-- When reliefs are short, the next bus to arrive goes first, even if the driver of a later one is
-  nearer the limit.
-- Booking doesn't look ahead. It passes a rested spare if a later stop within the limit has one too,
-  even if that one will be eating, or can't walk to the bus in time.
-- A requested time means "not before". The break is booked at the first call from then on where
-  someone is rested, and it answers every request that has come due.
-- A request for a time when the driver is off the buses books nothing, and shows as `not_driving`.
-  But if their first bus was due by then, and enters service late, the request waits for it.
-- A driver who hasn't asked is still relieved at their last chance within the limit, or as soon as
-  someone is rested after that. Booking doesn't search for an earlier slot, but a request can pick one.
-- Of several rested drivers, the one who has been ready longest goes. Of buses that arrive in the
-  same minute, the one listed first is served first.
+- Whoever takes a bus keeps it until they're relieved or it leaves service, even after their shift end.
+- A driver is due to start at their bus's first call by the timetable, or at a spare's `from`.
+- A meal break is on the card in full, even if the driver's shift ends during it.
+- A break answers every request that has come due since the driver's last one.
+- A request for a time when the driver is off the buses shows as `not_driving`. But if their first
+  bus was due by then, and enters service late, the request waits for it.
 - Nobody moves between stops except by driving, so a relief stop without a spare has no takeovers.
 - No takeover is booked in the minute that a driver takes the wheel, or that a bus leaves service.
-- The last driver in a chain stands by as the stop's spare. A driver whose bus leaves service is done.
+- The last driver in a chain stands by as the stop's spare, until any shift end. A driver whose bus
+  leaves service is done.
 - A takeover is past from the start of its minute. A new one is booked only if there's still time to
   walk to it from the rest room.
 - `minutes_late` is against the timetable. Reports don't add up, and 0 means on time. Early running
@@ -60,3 +61,23 @@ None.
 - A supervisor's name needn't be one that a driver could have. They're removed by that name, in upper
   or lower case.
 - An empty `SUPERVISOR_RANK` stops the start, like any other bad value.
+
+### Ordinary booking
+- When reliefs are short, the next bus to arrive goes first, even if the driver of a later one is
+  nearer the limit.
+- It doesn't look ahead. It passes a rested spare if a later stop within the limit has one too, even
+  if that one will be eating or have gone home, or can't walk to the bus in time.
+- A requested time means "not before". The break is booked at the first call from then on where
+  someone is rested. A request for a time off the buses books nothing.
+- A driver who hasn't asked is still relieved at their last chance within the limit, or as soon as
+  someone is rested after that. Booking doesn't search for an earlier slot, but a request can pick one.
+- Nobody is relieved because their shift is ending.
+- Of several rested drivers whose shifts haven't ended, the one who has been ready longest goes. Of
+  buses that arrive in the same minute, the one listed first is served first.
+
+### Planning ahead
+- A night has begun once its first bus is due by the timetable, even if that bus is late.
+- When a timetable is replaced by one with `plan_ahead`, a booking still stands if the same bus is due
+  at the same stop at the same time.
+- A load, request or report that changes nothing doesn't search a large night again, so sending one
+  twice leaves the plan as it is.
