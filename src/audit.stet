@@ -5,6 +5,7 @@ import ./night { Bus, Call, Driver, Night }
 import ./past
 import ./soundness {
   call_at, is_waiting, takes_no_other, is_sound, is_well_formed, reliefs_are_ready,
+  reliefs_are_on_shift,
 }
 
 pub type Fault =
@@ -12,19 +13,24 @@ pub type Fault =
   | on_two_buses
   | relief_absent
   | relief_unrested
+  | relief_gone_home
   | past_changed
 
 pub fn first_fault(previous: Night?, night: Night, now: Moment) -> Fault? {
   claim if is_sound(night)
       and reliefs_are_ready(night, night.minute_at(now))
+      and reliefs_are_on_shift(night, night.minute_at(now))
       and (if previous is some(was) { is_sound(was) and past.is_kept(was, night, now) }) {
     result is none
   }
+
+  claim if result is none { reliefs_are_on_shift(night, night.minute_at(now)) }
 
   if not changes_only_at_relief_stops(night) { return :away_from_relief_stop }
   if not nobody_is_on_two_buses(night) { return :on_two_buses }
   if not reliefs_are_at_their_stops(night) { return :relief_absent }
   if not reliefs_will_be_rested(night, night.minute_at(now)) { return :relief_unrested }
+  if not reliefs_will_be_on_shift(night, night.minute_at(now)) { return :relief_gone_home }
   if previous is some(before) and not keeps_the_past(before, night, now) { return :past_changed }
   none
 }
@@ -62,6 +68,18 @@ pub fn reliefs_will_be_rested(night: Night, now: Int) -> Bool {
     later.start <= now
       or (night.walks.has(earlier.end_stop) and duties.break_counts(night, earlier, later.start))
   })
+}
+
+// A late report can also move a takeover that's been made to after its relief's shift end.
+pub fn reliefs_will_be_on_shift(night: Night, now: Int) -> Bool {
+  claim result == reliefs_are_on_shift(night, now)
+
+  not night.buses.any(bus => bus.calls.any(call => {
+    call.expected > now
+      and call.relief is some(relief)
+      and night.shift_ends.get(relief) is some(end)
+      and end <= call.expected
+  }))
 }
 
 // No takeover is added to the past. One that's been made stands, unless news of when the buses ran

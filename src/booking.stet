@@ -9,7 +9,7 @@ import ./night { Bus, Call, Driver, Name, Night, Spare }
 import ./soundness {
   call_at, driver_into, is_waiting, takes_no_other, drops_only_the_absent, has_ready_relief,
   is_kept_unless_absent, reliefs_are_ready, has_distinct_names, has_same_plan, is_sound,
-  is_spare_at, is_well_formed, time_off,
+  is_spare_at, is_well_formed, time_off, is_on_shift, reliefs_are_on_shift,
 }
 
 // Keeps the takeovers that have been made by `now`, and books the rest afresh.
@@ -19,6 +19,8 @@ pub fn rebook(edit night: Night, now: Int) {
 
   // Each relief is at the stop, and is rested if the takeover is still to come.
   claim if is_well_formed(old night) { reliefs_are_ready(night, now) }
+
+  claim if is_well_formed(old night) { reliefs_are_on_shift(night, now) }
 
   // A takeover that's been made stands, unless its relief wasn't there.
   claim if is_well_formed(old night) { drops_only_the_absent(old night, night, now) }
@@ -59,8 +61,9 @@ data Spell { start: Minute, minutes: Int = 0 }
 // A driver at the wheel, and their `spell` as it was when they took it.
 data Driving { driver: Driver, since: Minute, spell: Spell }
 
-// A driver at a relief stop. They could take a bus from `free_at`, but shouldn't until `rested_at`.
-data Waiting { driver: Driver, free_at: Int, rested_at: Int, spell: Spell }
+// A driver at a relief stop. They could take a bus from `free_at`, but shouldn't until `rested_at`,
+// nor from `off_duty_at` on.
+data Waiting { driver: Driver, free_at: Int, rested_at: Int, off_duty_at: Int, spell: Spell }
 
 // What happens at an arrival. `driver` brings the bus in, and any `relief` takes it on.
 data Visit { arrival: Arrival, stop: Name, driver: Driver, relief: Driver? }
@@ -122,6 +125,7 @@ inline fn Crew.choose(self, night: Night, arrival: Arrival, call: Call, now: Int
         minutes_off = if call.expected > now { time_off(night, call.stop) } else { 1 }
         relief.free_at <= call.expected
           and is_left_at(night, @visits, relief.driver, call.stop, call.expected, minutes_off)
+          and (call.expected <= now or is_on_shift(night, relief.driver, call.expected))
       }
   }
 
@@ -150,7 +154,7 @@ inline fn Crew.change_drivers(edit self, night: Night, arrival: Arrival, stop: N
   edit queue = @queues[stop]
   edit wheel = @wheels[arrival.bus]
   relief = queue.remove(index)
-  queue.push(wheel.step_off(arrival.at, night.time_off_at(stop)))
+  queue.push(wheel.step_off(night, stop, arrival.at))
   @visits.push(Visit { arrival, stop, driver: wheel.driver, relief: relief.driver })
   wheel = relief.step_on(arrival.at)
   proof if (old self).keeps_track(night) and relief.free_at <= arrival.at {
@@ -184,9 +188,15 @@ fn Driving.needs_break(self, night: Night, arrival: Arrival) -> Bool {
   @since < arrival.at < leaves_service and (has_asked or is_last_chance)
 }
 
-inline fn Driving.step_off(self, at: Minute, time_off: Int) -> Waiting {
+inline fn Driving.step_off(self, night: Night, stop: Name, at: Minute) -> Waiting {
   spell = Spell { start: @spell.start, minutes: @minutes_by(at) }
-  Waiting { driver: @driver, free_at: at + 1, rested_at: at + time_off, spell }
+  Waiting {
+    driver: @driver,
+    free_at: at + 1,
+    rested_at: at + night.time_off_at(stop),
+    off_duty_at: night.off_duty_at(@driver),
+    spell,
+  }
 }
 
 fn Waiting.step_on(self, at: Minute) -> Driving {
@@ -199,37 +209,47 @@ fn who_took_over(queue: [Waiting], call: Call) -> Size? {
   queue.find_where(waiting => call.relief == waiting.driver and waiting.free_at <= call.expected)
 }
 
-// Chooses whoever has been rested longest. Someone who hears of a new booking now, in the rest
-// room, doesn't reach the stop until after `walked_by`.
+// Chooses whoever has been rested longest, of those still on duty. Someone who hears of a new
+// booking now, in the rest room, doesn't reach the stop until after `walked_by`.
 fn choose_relief(queue: [Waiting], call: Call, walked_by: Int) -> Size? {
   claim if result is some(chosen) {
-    chosen < queue.size and queue[chosen].rested_at <= call.expected
+    chosen < queue.size and queue[chosen].rested_at <= call.expected < queue[chosen].off_duty_at
   }
 
   claim if result is none and call.expected > walked_by {
-    every waiting in queue { waiting.rested_at > call.expected }
+    every waiting in queue {
+      waiting.rested_at > call.expected or waiting.off_duty_at <= call.expected
+    }
   }
 
   if call.expected <= walked_by {
-    return queue.find_where(
-      waiting => call.relief == waiting.driver and waiting.is_rested_for(call)
-    )
+    return queue.find_where(waiting => call.relief == waiting.driver and waiting.is_ready_for(call))
   }
 
-  first = try queue.find_min_by(waiting => waiting.rested_at)
-  if queue[first].is_rested_for(call) { first } else { none }
+  first = try queue.find_min_by(waiting => {
+    if call.expected < waiting.off_duty_at { waiting.rested_at } else { Int.max_value() }
+  })
+
+  if queue[first].is_ready_for(call) { first } else { none }
 }
 
-fn Waiting.is_rested_for(self, call: Call) -> Bool { @rested_at <= call.expected }
+fn Waiting.is_ready_for(self, call: Call) -> Bool { @rested_at <= call.expected < @off_duty_at }
 
 fn spares_by_stop(night: Night) -> Map<Name, List<Waiting>> {
-  claim holds_spares(result, night.spares)
+  claim holds_spares(result, night, night.spares)
 
   var queues = Map<Name, List<Waiting>>()
   for done, Spare { driver, stop, from } in night.spares {
-    invariant holds_spares(queues, night.spares[..done])
+    invariant holds_spares(queues, night, night.spares[..done])
 
-    waiting = Waiting { driver, free_at: from, rested_at: from, spell: Spell { start: from } }
+    waiting = Waiting {
+      driver,
+      free_at: from,
+      rested_at: from,
+      off_duty_at: night.off_duty_at(driver),
+      spell: Spell { start: from },
+    }
+
     queues.get_or_insert(stop, []).push(waiting)
   }
 

@@ -69,3 +69,20 @@ test "a spare isn't spent on a bus that leaves service in the same minute" {
   night.buses[0].calls[8] = Call { stop: "Depot", due: at("02:00"), expected: at("02:00") }
   expect booked(night) == ["02:20 N2 sam"]
 }
+
+test "a driver whose shift has ended is passed over, though they've been ready longest" {
+  var night = with_requests([("ann", "23:00")])
+  night.spares.push(Spare { driver: "zoe", stop: "Market", from: at("22:00") })
+  night.shift_ends["zoe"] = at("23:01")
+  expect booked(night) == ["23:00 N1 zoe"]
+
+  night.shift_ends["zoe"] = at("23:00")
+  expect booked(night) == ["23:00 N1 sam"]
+}
+
+test "a booking at its relief's shift end is dropped, unless it's been made" {
+  var night = with_reliefs([(0, "01:00", "sam")], driving_limit: 200)
+  night.shift_ends["sam"] = at("01:00")
+  expect booked(night, now: "00:59").is_empty()
+  expect booked(night, now: "01:00")[0] == "01:00 N1 sam"
+}

@@ -9,7 +9,7 @@ import server/scenarios {
 }
 import server/two_worlds
 import server/verbs { Verbs }
-import ./samples { one_bus_json, timetable_json, two_buses_json }
+import ./samples { one_bus_json, timetable_json, two_buses_json, with_shift_ends }
 import ./clock
 
 with scenarios
@@ -581,10 +581,8 @@ fn set_up_driver(name: Str) -> Customer {
   sue = log_in("sue")
   driver = add_driver(sue, name)
   path = if name == access_test.names[0] { "/nights/2027-03-01" } else { "/nights/2027-03-02" }
-  _ = sue.put(
-    path,
-    timetable_json().replace(`"ann"`, json.quote(name)).replace("Depot", "{name} depot"),
-  )
+  timetable = with_shift_ends(timetable_json(), [("ann", "02:00"), ("sam", "04:00")])
+  _ = sue.put(path, timetable.replace(`"ann"`, json.quote(name)).replace("Depot", "{name} depot"))
   _ = driver.put("{path}/drivers/{name}/breaks", `{"times":["23:45"]}`)
   _ = sue.post("{path}/late-reports", `{"bus":"N1","stop":"Market","due":"00:00","minutes_late":5}`)
   _ = driver.get("{path}/drivers/{name}/card")

@@ -41,6 +41,8 @@ pub data Night {
   spares: List<Spare>,
   // The times at which each driver would like a break.
   requests: Map<Driver, List<Minute>> = Map(),
+  // When each driver should go home. Those who aren't listed have no shift end.
+  shift_ends: Map<Driver, Minute> = Map(),
 }
 
 pub fn Night.minute_at(self, now: Moment) -> Int { clock.minute_at(now, @noon) }
@@ -60,6 +62,11 @@ pub fn Night.has_had_takeover(self, now: Moment) -> Bool {
 
 pub fn Night.has_driver(self, driver: Driver) -> Bool {
   @buses.any(bus => bus.first_driver == driver) or @spares.any(spare => spare.driver == driver)
+}
+
+// Nobody is booked to take a bus at or after this minute. With no shift end, it's after every call.
+pub fn Night.off_duty_at(self, driver: Driver) -> Int {
+  @shift_ends.get(driver) else (2 * clock.minutes_per_day)
 }
 
 pub fn Night.walk_at(self, relief_stop: Name) -> Minutes {

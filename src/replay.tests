@@ -6,14 +6,14 @@ import ./booking
 import ./cards
 import ./clock { ClockTime }
 import ./late_running { Report }
-import ./night { Bus, Call, Night, Spare }
+import ./night { Bus, Call, Driver, Night, Spare }
 import ./overview
 import ./requests { Outcome }
 
 const stops: List<Text> = ["Market", "Zoo", "Bridge"]  // Bridge isn't a relief stop.
 
 fn random_night(edit rng: Rng) -> Night {
-  Night {
+  var night = Night {
     noon: Moment.epoch(),
     driving_limit: 10 + rng.below(50),
     shortest_break: 1 + rng.below(10),
@@ -23,6 +23,18 @@ fn random_night(edit rng: Rng) -> Night {
       Spare { driver: "spare{number}", stop: stops[rng.below(2)], from: rng.below(40) }
     }),
   }
+
+  // A third of the nights have no shift ends, and a third have one for everybody.
+  share = rng.below(3)
+  for driver in drivers_on(night) {
+    if rng.below(2) < share { night.shift_ends[driver] = 40 + rng.below(50) }
+  }
+
+  night
+}
+
+fn drivers_on(night: Night) -> List<Driver> {
+  night.buses.map(bus => bus.first_driver) + night.spares.map(spare => spare.driver)
 }
 
 fn random_bus(edit rng: Rng, number: Int) -> Bus {
@@ -37,7 +49,7 @@ fn random_bus(edit rng: Rng, number: Int) -> Bus {
 
 fn take_random_step(edit night: Night, edit rng: Rng, now: Int) {
   if rng.below(2) == 0 {
-    drivers = night.buses.map(bus => bus.first_driver) + night.spares.map(spare => spare.driver)
+    drivers = drivers_on(night)
     night.requests[drivers[rng.below(drivers.size)]] =
       List.filled_by(rng.below(4), _ => rng.below(90))
   } else {
@@ -120,14 +132,18 @@ fn Model.arrive(edit self, bus: Int, call: Call, later_calls: [Call], goes_on: B
   relief = call.relief else {
     // A driver who needs a break never goes past someone who could have taken over.
     if needs_break and @night.walks.get(call.stop) is some(walk) and call.expected > @now + walk {
-      expect not @off_bus.any((_, off) => off.stop == call.stop and @is_rested(off, call.expected))
+      expect not @off_bus.any((name, off) => {
+        off.stop == call.stop
+          and @is_rested(off, call.expected)
+          and @is_on_shift(name, call.expected)
+      })
     }
 
     return
   }
 
   // Nobody is booked to take a bus that has no driving left, or whose driver needs no break.
-  if call.expected > @now { expect needs_break }
+  if call.expected > @now { expect needs_break and @is_on_shift(relief, call.expected) }
 
   expect @night.walks.has(call.stop)
   off = @off_bus.swap_remove(relief) else panic("the relief is on a bus")
@@ -200,6 +216,10 @@ fn Model.is_rested(self, off: OffBus, minute: Int) -> Bool {
   gets_up - sits_down >= @night.shortest_break
 }
 
+fn Model.is_on_shift(self, driver: Text, minute: Int) -> Bool {
+  not (@night.shift_ends.get(driver) is some(end) and end <= minute)
+}
+
 fn Model.drive(edit self, bus: Int, minute: Int) {
   driver = copy @at_wheel[bus]
   @driven.increment(driver)
@@ -247,6 +267,7 @@ test "whatever is booked passes the audit" (seed: u64) {
   after_each_step(seed, (before, night, now) => {
     expect audit.changes_only_at_relief_stops(night) and audit.nobody_is_on_two_buses(night)
     expect audit.reliefs_are_at_their_stops(night) and audit.reliefs_will_be_rested(night, now)
+    expect audit.reliefs_will_be_on_shift(night, now)
     expect audit.keeps_the_past(before, night, night.noon + 1m * now)
   })
 }

@@ -5,7 +5,7 @@ import ./booking
 import ./clock { ClockTime, Minute }
 import ./duties
 import ./night { Night }
-import ./timetable { ListedBus, ListedCall, ListedSpare, ListedStop, Timetable }
+import ./timetable { ListedBus, ListedCall, ListedShiftEnd, ListedSpare, ListedStop, Timetable }
 
 // Scenario tests start at 09:00 UTC on this day.
 pub const date = time.Date { year: 2027, month: 3, day: 1 }
@@ -64,6 +64,16 @@ pub fn one_bus_json() -> Text {
   small_timetable_json([
     [("Depot", "22:30"), ("Zoo", "23:00"), ("Bridge", "00:00"), ("Depot", "02:20")],
   ])
+}
+
+// The same timetable, with these drivers' shifts ending at these times.
+pub fn with_shift_ends(timetable: Str, ends: [(Str, Str)]) -> Text {
+  shift_ends = ends.map(((driver, time)) => ListedShiftEnd { driver, at: ClockTime(at(time)) })
+  json.encode(Timetable { ..parse(timetable), shift_ends })
+}
+
+fn parse(text: Str) -> Timetable {
+  json.try_decode<Timetable>(text) else panic("not a timetable")
 }
 
 pub fn at(text: Str) -> Minute { (ClockTime.read(text) else panic("not a time")).minute }

@@ -136,6 +136,17 @@ pub spec fn has_ready_relief(night: Night, bus: Int, index: Int, now: Int) -> Bo
   }
 }
 
+// No takeover that's still to come is at or after its relief's shift end.
+pub spec fn reliefs_are_on_shift(night: Night, now: Int) -> Bool {
+  every bus in night.buses, call in bus.calls {
+    call.expected <= now or is_on_shift(night, call.relief, call.expected)
+  }
+}
+
+pub spec fn is_on_shift(night: Night, relief: Driver?, at: Int) -> Bool {
+  if relief is some(driver) and night.shift_ends.get(driver) is some(end) { at < end }
+}
+
 pub spec fn drops_only_the_absent(before: Night, after: Night, now: Int) -> Bool {
   every number, bus in after.buses {
     every index in 0..bus.calls.size { is_kept_unless_absent(before, after, number, index, now) }

@@ -10,7 +10,9 @@ import ./booking
 import ./clock { Minute }
 import ./night { Driver, Night }
 import ./past
-import ./soundness { has_same_plan, is_sound, is_well_formed, reliefs_are_ready }
+import ./soundness {
+  has_same_plan, is_sound, is_well_formed, reliefs_are_on_shift, reliefs_are_ready,
+}
 import ./undoing
 
 // Each night is kept under the date on which it begins.
@@ -55,6 +57,7 @@ pub fn State.book(
     @nights.row(date) is some(saved)
       and is_sound(saved)
       and reliefs_are_ready(saved, saved.minute_at(now))
+      and reliefs_are_on_shift(saved, saved.minute_at(now))
   }
 
   claim if succeeds
@@ -162,6 +165,7 @@ fn name_fault(before: State, after: State, edit tx: Tx) {
     :on_two_buses => tx.guard_rule("nobody is on two buses at once", false)
     :relief_absent => tx.guard_rule("each relief is at the stop", false)
     :relief_unrested => tx.guard_rule("each relief will have had a break", false)
+    :relief_gone_home => tx.guard_rule("each relief will be on shift", false)
     :past_changed => tx.guard_rule("past takeovers stand", false)
   }
 }

@@ -55,6 +55,16 @@ test "a short break can be on record, but can't be booked" {
   expect broken_rule(night, previous: none, now: "00:20") is none
 }
 
+test "a takeover at its relief's shift end can be on record, but can't be booked" {
+  var night = chain()
+  night.shift_ends["ann"] = at("00:40")
+  expect broken_rule(night, previous: none, now: "00:39") == "each relief will be on shift"
+  expect broken_rule(night, previous: none, now: "00:40") is none
+
+  night.shift_ends["ann"] = at("00:41")
+  expect broken_rule(night) is none
+}
+
 test "a takeover can't be added to the past, or taken from it" {
   expect broken_rule(chain(), now: "00:00") == "past takeovers stand"
   expect broken_rule(with_reliefs([]), previous: chain(), now: "00:00") == "past takeovers stand"

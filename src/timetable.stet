@@ -2,7 +2,7 @@
 import error
 import json { Json }
 import time
-import ./clock { ClockTime, Minutes, PositiveMinutes }
+import ./clock { ClockTime, Minute, Minutes, PositiveMinutes }
 import ./night { Bus, Call, Driver, Name, Night, Spare }
 import ./soundness { is_in_order, is_unbooked, is_well_formed }
 
@@ -10,6 +10,7 @@ pub data ListedStop { stop: Name, walk_minutes: Minutes }
 pub data ListedCall { stop: Name, at: ClockTime }
 pub data ListedBus { bus: Name, driver: Driver, calls: List<ListedCall> }
 pub data ListedSpare { driver: Driver, stop: Name, from: ClockTime }
+pub data ListedShiftEnd { driver: Driver, at: ClockTime }
 
 // Booking looks through a stop's waiting drivers at each call, so their number is limited.
 type Spares = List<ListedSpare> where it.size <= 500
@@ -21,6 +22,7 @@ pub data Timetable is Json {
   relief_stops: List<ListedStop>,
   buses: List<ListedBus>,
   spares: Spares,
+  shift_ends: List<ListedShiftEnd> = [],
 }
 
 // Returns the night with nothing booked, or fails with a 400 that names the field at fault.
@@ -43,6 +45,7 @@ pub fn Timetable.to_night(self, date: time.Date) -> Night {
     spares.push(Spare { driver: listed.driver, stop: listed.stop, from: listed.from.minute })
   }
 
+  shift_ends = read_shift_ends(@shift_ends, buses, spares)
   Night {
     noon: clock.noon(date, @utc_offset_minutes),
     driving_limit: @driving_limit_minutes,
@@ -50,7 +53,24 @@ pub fn Timetable.to_night(self, date: time.Date) -> Night {
     walks,
     buses,
     spares,
+    shift_ends,
   }
+}
+
+fn read_shift_ends(ends: [ListedShiftEnd], buses: [Bus], spares: [Spare]) -> Map<Driver, Minute> {
+  refuse_repeats("shift_ends", "driver", ends.map(listed => listed.driver))
+
+  var starts = Map.of(buses, bus => (bus.first_driver, bus.calls[0].due))
+  for spare in spares { starts[spare.driver] = spare.from }
+  for index, listed in ends {
+    start = starts.get(listed.driver)
+      else fail invalid("shift_ends[{index}].driver", "isn't working that night")
+    if listed.at.minute <= start {
+      fail invalid("shift_ends[{index}].at", "must be after the driver is due to start")
+    }
+  }
+
+  Map.of(ends, listed => (listed.driver, listed.at.minute))
 }
 
 fn ListedBus.to_bus(self, path: Str) -> Bus {

@@ -38,6 +38,19 @@ test "a bus has at least two calls, in order, which may share a minute" {
   expect refusal(`"00:00"`, `"23:30"`) == "accepted"
 }
 
+fn shift_end_refusal(ends: [(Str, Str)]) -> Text {
+  refusal(timetable_json(), samples.with_shift_ends(timetable_json(), ends))
+}
+
+test "a shift end is for someone who is working, once, and after they're due to start" {
+  expect shift_end_refusal([("zed", "03:00")]) == "shift_ends[0].driver: isn't working that night"
+  expect shift_end_refusal([("ann", "03:00"), ("ann", "03:00")])
+    == "shift_ends[1].driver: is listed twice"
+  expect shift_end_refusal([("bo", "03:00"), each(("ann", "22:30"), ("sam", "22:45"))])
+    == "shift_ends[1].at: must be after the driver is due to start"
+  expect shift_end_refusal([("ann", "22:31"), ("sam", "22:46")]) == "accepted"
+}
+
 test "a night has at most 500 spares" {
   extra =
     List.filled_by(500, number => `{"stop":"Market","from":"22:00","driver":` + "\"s{number}\"},")

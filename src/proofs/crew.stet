@@ -40,7 +40,7 @@ spec fn Waiting.is_explained(self, night: Night, visits: [Visit], stop: Name) ->
   takes_no_bus_from(visits, @driver, @free_at)
     and ((any visit in visits { @came_by(night, visit) and visit.stop == stop })
       or (takes_no_bus_from(visits, @driver, 0)
-        and any spare in night.spares { @is_spare(spare) and spare.stop == stop }))
+        and any spare in night.spares { @is_spare(night, spare) and spare.stop == stop }))
 }
 
 spec fn Waiting.came_by(self, night: Night, visit: Visit) -> Bool {
@@ -48,10 +48,14 @@ spec fn Waiting.came_by(self, night: Night, visit: Visit) -> Bool {
     and @driver == visit.driver
     and @free_at == visit.arrival.at + 1
     and @rested_at == visit.arrival.at + time_off(night, visit.stop)
+    and @off_duty_at == night.off_duty_at(@driver)
 }
 
-spec fn Waiting.is_spare(self, spare: Spare) -> Bool {
-  @driver == spare.driver and @free_at == spare.from and @rested_at == spare.from
+spec fn Waiting.is_spare(self, night: Night, spare: Spare) -> Bool {
+  @driver == spare.driver
+    and @free_at == spare.from
+    and @rested_at == spare.from
+    and @off_duty_at == night.off_duty_at(@driver)
 }
 
 spec fn Crew.has_all_those_waiting(self, night: Night) -> Bool {
@@ -68,14 +72,14 @@ spec fn Crew.has_all_those_waiting(self, night: Night) -> Bool {
     }
 }
 
-spec fn holds_spares(queues: Map<Name, List<Waiting>>, spares: [Spare]) -> Bool {
+spec fn holds_spares(queues: Map<Name, List<Waiting>>, night: Night, spares: [Spare]) -> Bool {
   (every spare in spares { is_queued(queues, spare.stop, spare.driver, spare.from) })
     and every stop, queue in queues {
       (if spares.all_distinct(spare => spare.driver) {
         queue.all_distinct(waiting => waiting.driver)
       })
         and every waiting in queue {
-          any spare in spares { waiting.is_spare(spare) and spare.stop == stop }
+          any spare in spares { waiting.is_spare(night, spare) and spare.stop == stop }
         }
     }
 }
@@ -108,25 +112,27 @@ spec fn is_left_at(
     }
 }
 
-// Any relief is at the stop, and is rested unless it's too late to choose. A takeover that's past
-// is given up only if its relief wasn't there.
+// Any relief is at the stop, and is rested and on shift unless it's too late to choose. A takeover
+// that's past is given up only if its relief wasn't there.
 spec fn Visit.can_follow(self, earlier: [Visit], night: Night, now: Int) -> Bool {
   at = @arrival.at
-  at_wheel(night, earlier, @arrival.bus) == @driver and match @relief {
-    some(relief) => is_left_at(
-      night,
-      earlier,
-      relief,
-      @stop,
-      at,
-      if at > now { time_off(night, @stop) } else { 1 },
-    )
-    none => if at <= now and call_at(night, @arrival.bus, @arrival.call)?.relief is some(booked) {
-      not is_left_at(night, earlier, booked, @stop, at, 1)
-    } else {
-      true
+  at_wheel(night, earlier, @arrival.bus) == @driver
+    and (at <= now or is_on_shift(night, @relief, at))
+    and match @relief {
+      some(relief) => is_left_at(
+        night,
+        earlier,
+        relief,
+        @stop,
+        at,
+        if at > now { time_off(night, @stop) } else { 1 },
+      )
+      none => if at <= now and call_at(night, @arrival.bus, @arrival.call)?.relief is some(booked) {
+        not is_left_at(night, earlier, booked, @stop, at, 1)
+      } else {
+        true
+      }
     }
-  }
 }
 
 spec fn can_be_played(visits: [Visit], night: Night, now: Int) -> Bool {

@@ -12,6 +12,7 @@ proof fn rebooking_is_sound(
   require lists_arrivals(order, before), follows(visits, order, before, now)
   require can_be_played(visits, before, now)
   claim reliefs_are_ready(after, now)
+  claim reliefs_are_on_shift(after, now)
   claim drops_only_the_absent(before, after, now)
 
   visits_are_recorded(before, after, order, visits, now)
