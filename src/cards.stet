@@ -4,12 +4,15 @@ import ./clock { ClockTime, Minutes }
 import ./duties { Stint }
 import ./night { Driver, Name, Night }
 import ./requests { Outcome }
+import ./soundness { is_on_shift, time_off }
 
 pub data Card is Json {
   driver: Driver,
+  shift_ends: ClockTime?,
   entries: List<Entry>,
   requests: List<Outcome>,
   over_limit: List<Overrun>,
+  past_shift: List<Overtime>,
 }
 
 pub type Entry = drive(Drive) | meal_break(MealBreak) | stand_by(StandBy)
@@ -46,6 +49,9 @@ pub data Overrun {
   minutes_over: Int,
 }
 
+// A driver who would last leave the wheel after their shift end.
+pub data Overtime { driver: Driver, shift_ends: ClockTime, until: ClockTime, minutes_over: Int }
+
 // Returns none if the driver isn't working on this night.
 pub fn card_for(night: Night, driver: Driver) -> Card? {
   claim (result is not none) == duties.is_working(night, duties.in_order(night), driver)
@@ -58,8 +64,15 @@ pub fn card_for(night: Night, driver: Driver) -> Card? {
       and card.over_limit.is_empty() == not duties.passes_limit(night, own, own.size)
   }
 
+  // It gives their shift end, and warns them if they would drive past it.
+  claim if result is some(card) {
+    card.shift_ends == night.shift_ends.get(driver).map(end => ClockTime(end))
+      and card.past_shift == overtime(night, driver, duties.own(duties.in_order(night), driver))
+  }
+
   all_duties = duties.by_driver(night)
   stints = try all_duties.get(driver)
+  shift_end = night.shift_ends.get(driver)
 
   var entries = List<Entry>()
   if night.spares.first_where(spare => spare.driver == driver) is some(spare) {
@@ -68,7 +81,7 @@ pub fn card_for(night: Night, driver: Driver) -> Card? {
 
   spec opening = entries
   for index, stint in stints {
-    invariant entries.size == opening.size + entry_count(stints, index)
+    invariant entries.size == opening.size + entry_count(night, stints, index)
     invariant opening.is_empty() or entries[0] == opening[0]
     invariant every done in 0..index {
       shows_stint(entries, opening.size + 2 * done, night, stints, done)
@@ -78,18 +91,22 @@ pub fn card_for(night: Night, driver: Driver) -> Card? {
     if stints.get(index + 1) is some(next) {
       entries.push(meal_break(night, stint, until: next.start))
     } else if stint.relieved_by is not none {
-      // The last driver in a chain eats, and is then the stop's spare.
+      // The last driver in a chain eats, and is then the stop's spare, unless it's time to go home.
       rested_at = stint.end + night.time_off_at(stint.end_stop)
       entries.push(meal_break(night, stint, until: rested_at))
-      entries.push(:stand_by(StandBy { stop: stint.end_stop, from: ClockTime(rested_at) }))
+      if not (shift_end is some(end) and end <= rested_at) {
+        entries.push(:stand_by(StandBy { stop: stint.end_stop, from: ClockTime(rested_at) }))
+      }
     }
   }
 
   Card {
     driver,
+    shift_ends: shift_end.map(end => ClockTime(end)),
     entries,
     requests: requests.outcomes(night, driver, stints),
     over_limit: overruns(night, driver, stints),
+    past_shift: overtime(night, driver, stints),
   }
 }
 
@@ -97,7 +114,7 @@ pub fn card_for(night: Night, driver: Driver) -> Card? {
 pub spec fn shows_duty(entries: [Entry], night: Night, driver: Driver, stints: [Stint]) -> Bool {
   listed = night.spares.first_where(spare => spare.driver == driver)
   first = if listed is none { 0 } else { 1 }
-  entries.size == first + entry_count(stints, stints.size)
+  entries.size == first + entry_count(night, stints, stints.size)
     and (if listed is some(spare) { shows_stand_by(entries.get(0), spare.stop, spare.from) })
     and every index in 0..stints.size {
       shows_stint(entries, first + 2 * index, night, stints, index)
@@ -105,18 +122,25 @@ pub spec fn shows_duty(entries: [Entry], night: Night, driver: Driver, stints: [
 }
 
 // How many entries the first `done` stints have.
-pub spec fn entry_count(stints: [Stint], done: Int) -> Int {
+pub spec fn entry_count(night: Night, stints: [Stint], done: Int) -> Int {
   final = stints.last() else return 0
   if done < stints.size {
     2 * done
   } else if final.relieved_by is none {
     2 * done - 1
-  } else {
+  } else if stands_by_after(night, final) {
     2 * done + 1
+  } else {
+    2 * done
   }
 }
 
-// The entry at `at` is this stint. A break follows, until the next stint or the driver stands by.
+// Whether the driver's shift goes on after the break that follows this stint.
+pub spec fn stands_by_after(night: Night, stint: Stint) -> Bool {
+  is_on_shift(night, stint.driver, stint.end + time_off(night, stint.end_stop))
+}
+
+// The entry at `at` is this stint. A break follows, until the next stint or the driver is rested.
 pub spec fn shows_stint(
   entries: [Entry],
   at: Int,
@@ -134,7 +158,9 @@ pub spec fn shows_stint(
   walk = night.walks.get(stint.end_stop) else return false
   rested_at = stint.end + walk + night.shortest_break + walk
   shows_break(entries.get(at + 1), night, stint, rested_at)
-    and shows_stand_by(entries.get(at + 2), stint.end_stop, rested_at)
+    and if stands_by_after(night, stint) {
+      shows_stand_by(entries.get(at + 2), stint.end_stop, rested_at)
+    }
 }
 
 pub spec fn shows_drive(entry: Entry?, stint: Stint) -> Bool {
@@ -173,6 +199,33 @@ pub fn overruns(night: Night, driver: Driver, stints: [Stint]) -> List<Overrun> 
     driving_minutes: spell.minutes,
     minutes_over: spell.minutes - night.driving_limit,
   })
+}
+
+// Names the driver if they would drive past their shift end, and is otherwise empty.
+pub fn overtime(night: Night, driver: Driver, stints: [Stint]) -> List<Overtime> {
+  claim if duties.passes_shift_end(night, driver, stints) {
+    result is [named]
+      and named.driver == driver
+      and night.shift_ends.get(driver) is some(end)
+      and stints.last() is some(final)
+      and named.shift_ends.shows(end)
+      and named.until.shows(final.end)
+      and named.minutes_over == final.end - end
+  } else {
+    result.is_empty()
+  }
+
+  end = night.shift_ends.get(driver) else return []
+  final = stints.last() else return []
+  if final.end <= end { return [] }
+  [
+    Overtime {
+      driver,
+      shift_ends: ClockTime(end),
+      until: ClockTime(final.end),
+      minutes_over: final.end - end,
+    },
+  ]
 }
 
 fn drive(stint: Stint) -> Entry {

@@ -1,4 +1,4 @@
-import ./samples { with_reliefs }
+import ./samples { at, with_reliefs }
 
 fn entries(night: Night, driver: Driver) -> List<Text> {
   (card_for(night, driver) else panic("no card")).entries.map(entry => json.encode(entry))
@@ -21,6 +21,25 @@ test "a spare stands by first, and the last driver in a chain stands by after ea
   expect entries(chain(), "sam")[0] == `{"type":"stand_by","stop":"Market","from":"22:45"}`
   expect entries(chain(), "bo")[1].ends_with(`"rest_minutes":30,"counts":true}`)
   expect entries(chain(), "bo")[2] == `{"type":"stand_by","stop":"Market","from":"02:00"}`
+}
+
+test "a stand-by that would begin at the shift end is left out, but the break before it isn't" {
+  var night = chain()
+  night.shift_ends["bo"] = at("02:01")
+  expect entries(night, "bo") == entries(chain(), "bo")
+
+  night.shift_ends["bo"] = at(each("02:00", "01:30", "01:00"))
+  expect entries(night, "bo") == entries(chain(), "bo")[..2]
+}
+
+test "driving until exactly the shift end doesn't pass it" {
+  var night = chain()
+  night.shift_ends["ann"] = at("02:50")
+  expect card_for(night, "ann") is some(card) and card.past_shift.is_empty()
+
+  night.shift_ends["ann"] = at("02:49")
+  expect card_for(night, "ann") is some(card)
+    and card.past_shift.map(over => over.minutes_over) == [1]
 }
 
 test "a card says when a break was too short, and warns of the limit" {

@@ -285,3 +285,8 @@ pub spec fn driven(night: Night, stints: [Stint], done: Int) -> Int {
     and latest.start - earlier.end - 2 * walk >= night.shortest_break
   latest.end - latest.start + if had_break { 0 } else { driven(night, stints, done - 1) }
 }
+
+// Whether the driver last leaves the wheel after their shift end.
+pub spec fn passes_shift_end(night: Night, driver: Driver, stints: [Stint]) -> Bool {
+  night.shift_ends.get(driver) is some(end) and stints.last() is some(final) and final.end > end
+}

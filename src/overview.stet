@@ -1,13 +1,15 @@
 // The supervisor's view of a night: what needs attention, the chains, and who has each bus.
 import json { Json }
-import ./cards { Overrun }
+import ./cards { Overrun, Overtime }
 import ./clock { ClockTime }
 import ./duties { Stint }
 import ./night { Bus, Driver, Name, Night }
 import ./requests { Outcome }
+import ./soundness { is_sound }
 
 pub data Overview is Json {
   over_limit: List<Overrun>,
+  past_shift: List<Overtime>,
   unbooked: List<Outcome>,
   chains: List<Chain>,
   buses: List<Running>,
@@ -36,20 +38,42 @@ pub fn of(night: Night) -> Overview {
       == duties.passes_limit(night, stints, stints.size)
   }
 
+  // Just those who would last leave the wheel after their shift end are named for that.
+  claim every driver: Driver {
+    result.past_shift.any(over => over.driver == driver)
+      == duties.passes_shift_end(night, driver, duties.own(duties.in_order(night), driver))
+  }
+
+  // So nobody is at the wheel of any bus after their shift end without being named.
+  claim if is_sound(night) {
+    every stint in duties.in_order(night) {
+      if night.shift_ends.get(stint.driver) is some(end) and stint.end > end {
+        result.past_shift.any(over => over.driver == stint.driver)
+      }
+    }
+  }
+
   // Each bus is listed with just its own stints.
   claim result.buses.size == night.buses.size
     and every number, bus in night.buses { result.buses[number].shows(bus, duties.stints_of(bus)) }
 
   claim shows_takeovers(result.chains, night, duties.in_order(night))
 
-  var over_limit = List<Overrun>(), unbooked = List<Outcome>()
+  var over_limit = List<Overrun>(), past_shift = List<Overtime>(), unbooked = List<Outcome>()
   for driver, stints in duties.by_driver(night) {
     over_limit += cards.overruns(night, driver, stints)
+    past_shift += cards.overtime(night, driver, stints)
     unbooked += requests.outcomes(night, driver, stints)
       .filter(outcome => outcome.status is :unbooked)
   }
 
-  Overview { over_limit, unbooked, chains: chains(night), buses: night.buses.map(running) }
+  Overview {
+    over_limit,
+    past_shift,
+    unbooked,
+    chains: chains(night),
+    buses: night.buses.map(running),
+  }
 }
 
 pub spec fn Running.shows(self, bus: Bus, stints: [Stint]) -> Bool {

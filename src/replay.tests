@@ -3,7 +3,7 @@
 import random { Rng }
 import ./audit
 import ./booking
-import ./cards
+import ./cards { Overtime }
 import ./clock { ClockTime }
 import ./late_running { Report }
 import ./night { Bus, Call, Driver, Night, Spare }
@@ -83,6 +83,7 @@ type Model {
   driven: Map<Text, Int> = Map(),
   asked: List<Asked> = [],
   minutes_over: Map<Text, Int> = Map(),
+  left_wheel_at: Map<Text, Int> = Map(),
 }
 
 // Fails the test if a takeover breaks a rule. Returns the model as the night leaves it.
@@ -116,6 +117,9 @@ fn act_out(night: Night, now: Int) -> Model {
       }
 
       if is_in_service { model.drive(number, minute) }
+      if minute == bus.calls[bus.calls.size - 1].expected {
+        model.left_wheel_at[model.at_wheel[number]] = minute
+      }
     }
   }
 
@@ -160,6 +164,7 @@ fn Model.arrive(edit self, bus: Int, call: Call, later_calls: [Call], goes_on: B
   }
 
   @off_bus[driver] = OffBus { stop: call.stop, since: call.expected }
+  @left_wheel_at[driver] = call.expected
   @at_wheel[bus] = relief
   @on_duty_since[bus] = call.expected
 }
@@ -248,6 +253,28 @@ test "every takeover can be acted out, and just those who pass the limit are nam
     }
 
     expect named == act_out(night, now).minutes_over
+  })
+}
+
+test "just those who drive past their shift ends are named for it" (seed: u64) {
+  after_each_step(seed, (_, night, now) => {
+    (model, named) = (act_out(night, now), overview.of(night).past_shift)
+    for driver in drivers_on(night) {
+      var expected = List<Overtime>()
+      if night.shift_ends.get(driver) is some(end)
+          and model.left_wheel_at.get(driver) is some(left)
+          and left > end {
+        expected.push(Overtime {
+          driver,
+          shift_ends: ClockTime(end),
+          until: ClockTime(left),
+          minutes_over: left - end,
+        })
+      }
+
+      expect named.filter(over => over.driver == driver) == expected
+      expect cards.card_for(night, driver)?.past_shift == expected
+    }
   })
 }
 
