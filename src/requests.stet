@@ -5,9 +5,12 @@ import ./duties { Spell, Stint }
 import ./night { Driver, Night }
 import ./soundness { is_well_formed }
 
-// `:unbooked` means that nobody can relieve the driver before their bus leaves service.
+// `:unbooked` means that nobody relieves the driver before their bus leaves service.
 // `:not_driving` means that they're off the buses at that time anyway.
 pub type Status = booked | unbooked | not_driving
+
+// The same, with the minute at which a booked break begins.
+pub type Answer = booked(Minute) | unbooked | not_driving
 
 pub data Outcome is Json {
   driver: Driver,
@@ -40,7 +43,17 @@ pub fn carry_over(previous: Night, edit night: Night) {
 pub fn outcomes(night: Night, driver: Driver, stints: [Stint]) -> List<Outcome> {
   times = night.requests.get(driver) else return []
   spells = duties.spells_of(night, stints)
-  times.map(time => outcome(driver, ClockTime(time), comes_due_at(time, stints), spells))
+  times.map(time => outcome(driver, ClockTime(time), answer(time, stints, spells)))
+}
+
+// What becomes of a request for this time, by a driver with these stints and spells.
+pub fn answer(asked_for: Minute, stints: [Stint], spells: [Spell]) -> Answer {
+  time = comes_due_at(asked_for, stints)
+  match spells.first_where(spell => spell.start <= time <= spell.end) {
+    some(spell) if spell.is_relieved => :booked(spell.end)
+    some(spell) if time < spell.end => :unbooked
+    else => :not_driving
+  }
 }
 
 // If the driver is waiting for a bus that enters service late, their request waits with them.
@@ -49,15 +62,10 @@ fn comes_due_at(time: Minute, stints: [Stint]) -> Minute {
   if first.relieves is none and first.due <= time < first.start { first.start } else { time }
 }
 
-fn outcome(driver: Driver, asked_for: ClockTime, time: Minute, spells: [Spell]) -> Outcome {
-  match spells.first_where(spell => spell.start <= time <= spell.end) {
-    some(spell) if spell.is_relieved => Outcome {
-      driver,
-      asked_for,
-      status: :booked,
-      break_at: ClockTime(spell.end),
-    }
-    some(spell) if time < spell.end => Outcome { driver, asked_for, status: :unbooked }
-    else => Outcome { driver, asked_for, status: :not_driving }
+fn outcome(driver: Driver, asked_for: ClockTime, given: Answer) -> Outcome {
+  match given {
+    :booked(at) => Outcome { driver, asked_for, status: :booked, break_at: ClockTime(at) }
+    :unbooked => Outcome { driver, asked_for, status: :unbooked }
+    :not_driving => Outcome { driver, asked_for, status: :not_driving }
   }
 }
