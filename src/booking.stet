@@ -12,8 +12,12 @@ import ./soundness {
   is_spare_at, is_well_formed, time_off, is_on_shift, reliefs_are_on_shift,
 }
 
-// Keeps the takeovers that have been made by `now`, and books the rest afresh.
-pub fn rebook(edit night: Night, now: Int) {
+// The reliefs that a plan would like, each under the positions of its bus and its call.
+pub type Proposal = Map<(Size, Size), Driver>
+
+// Keeps the takeovers that have been made by `now`, and books the rest afresh. With a proposal, it
+// books just those of its takeovers that the rules allow, and otherwise it's ordinary booking.
+pub fn rebook(edit night: Night, now: Int, proposal: Proposal? = none) {
   claim is_rebooking_of(old night, night, now)
   claim if is_well_formed(old night) { is_sound(night) }
 
@@ -26,7 +30,7 @@ pub fn rebook(edit night: Night, now: Int) {
   claim if is_well_formed(old night) { drops_only_the_absent(old night, night, now) }
 
   order = arrivals(night)
-  visits = play(night, order, now)
+  visits = play(night, order, now, proposal)
   for done, visit in visits {
     invariant is_rebooking_of(old night, night, now) and is_written(visits[..done], night)
 
@@ -71,7 +75,7 @@ data Visit { arrival: Arrival, stop: Name, driver: Driver, relief: Driver? }
 // Where everyone is after the `visits` so far.
 data Crew { wheels: List<Driving>, queues: Map<Name, List<Waiting>>, visits: List<Visit> = [] }
 
-fn play(night: Night, order: [Arrival], now: Int) -> List<Visit> {
+fn play(night: Night, order: [Arrival], now: Int, proposal: Proposal?) -> List<Visit> {
   proved require lists_arrivals(order, night)
   claim follows(result, order, night, now)
   claim if has_distinct_names(night) { can_be_played(result, night, now) }
@@ -83,7 +87,7 @@ fn play(night: Night, order: [Arrival], now: Int) -> List<Visit> {
       crew.keeps_track(night) and can_be_played(crew.visits, night, now)
     }
 
-    crew.meet(night, arrival, now)
+    crew.meet(night, arrival, now, proposal)
   }
 
   crew.visits
@@ -96,7 +100,7 @@ fn Crew.at_start(night: Night) -> Crew {
   Crew { wheels: night.buses.map(bus => Driving.into_service(bus)), queues: spares_by_stop(night) }
 }
 
-fn Crew.meet(edit self, night: Night, arrival: Arrival, now: Int) {
+fn Crew.meet(edit self, night: Night, arrival: Arrival, now: Int, proposal: Proposal?) {
   proved require arrival.is_at_relief_stop(night), @is_no_later_than(arrival)
   proved require @wheels.size == night.buses.size
   claim never panics except [Driving.minutes_by]
@@ -109,14 +113,21 @@ fn Crew.meet(edit self, night: Night, arrival: Arrival, now: Int) {
     }
 
   call = night.buses[arrival.bus].calls[arrival.call]
-  match @choose(night, arrival, call, now) {
+  match @choose(night, arrival, call, now, proposal) {
     some(index) => @change_drivers(night, arrival, call.stop, index)
     none => @drive_on(arrival, call.stop)
   }
 }
 
 // The position in the stop's queue of whoever takes the bus over.
-inline fn Crew.choose(self, night: Night, arrival: Arrival, call: Call, now: Int) -> Size? {
+inline fn Crew.choose(
+  self,
+  night: Night,
+  arrival: Arrival,
+  call: Call,
+  now: Int,
+  proposal: Proposal?,
+) -> Size? {
   claim if result is some(index) {
     @queues.get(call.stop) is some(waiting)
       and waiting.get(index) is some(relief)
@@ -138,8 +149,19 @@ inline fn Crew.choose(self, night: Night, arrival: Arrival, call: Call, now: Int
 
   queue = try @queues.get(call.stop)
   if call.expected <= now { return who_took_over(queue, call) }
-  if not @wheels[arrival.bus].needs_break(night, arrival) { return none }
-  choose_relief(queue, call, now + night.walk_at(call.stop))
+
+  wheel = @wheels[arrival.bus]
+  if not wheel.can_hand_over(night, arrival) { return none }
+
+  // Someone who hears of a new booking now, in the rest room, can't walk to an imminent call.
+  is_imminent = call.expected <= now + night.walk_at(call.stop)
+  if proposal is some(reliefs) {
+    named = try reliefs.get((arrival.bus, arrival.call))
+    return if is_imminent and call.relief != named { none } else { find_ready(queue, named, call) }
+  }
+
+  if not wheel.needs_break(night, arrival) { return none }
+  if is_imminent { find_ready(queue, try call.relief, call) } else { longest_ready(queue, call) }
 }
 
 inline fn Crew.change_drivers(edit self, night: Night, arrival: Arrival, stop: Name, index: Size) {
@@ -180,12 +202,15 @@ fn Driving.into_service(bus: Bus) -> Driving {
 
 fn Driving.minutes_by(self, at: Minute) -> Int { @spell.minutes + at - @since }
 
+fn Driving.can_hand_over(self, night: Night, arrival: Arrival) -> Bool {
+  @since < arrival.at < night.buses[arrival.bus].last_call().expected
+}
+
 fn Driving.needs_break(self, night: Night, arrival: Arrival) -> Bool {
   is_last_chance = @minutes_by(arrival.next_chance) > night.driving_limit
   has_asked = night.requests.get(@driver) is some(times)
     and times.any(time => @spell.start <= time <= arrival.at)
-  leaves_service = night.buses[arrival.bus].last_call().expected
-  @since < arrival.at < leaves_service and (has_asked or is_last_chance)
+  has_asked or is_last_chance
 }
 
 inline fn Driving.step_off(self, night: Night, stop: Name, at: Minute) -> Waiting {
@@ -209,21 +234,20 @@ fn who_took_over(queue: [Waiting], call: Call) -> Size? {
   queue.find_where(waiting => call.relief == waiting.driver and waiting.free_at <= call.expected)
 }
 
-// Chooses whoever has been rested longest, of those still on duty. Someone who hears of a new
-// booking now, in the rest room, doesn't reach the stop until after `walked_by`.
-fn choose_relief(queue: [Waiting], call: Call, walked_by: Int) -> Size? {
+fn find_ready(queue: [Waiting], driver: Driver, call: Call) -> Size? {
+  queue.find_where(waiting => waiting.driver == driver and waiting.is_ready_for(call))
+}
+
+// Chooses whoever has been rested longest, of those still on duty.
+fn longest_ready(queue: [Waiting], call: Call) -> Size? {
   claim if result is some(chosen) {
     chosen < queue.size and queue[chosen].rested_at <= call.expected < queue[chosen].off_duty_at
   }
 
-  claim if result is none and call.expected > walked_by {
+  claim if result is none {
     every waiting in queue {
       waiting.rested_at > call.expected or waiting.off_duty_at <= call.expected
     }
-  }
-
-  if call.expected <= walked_by {
-    return queue.find_where(waiting => call.relief == waiting.driver and waiting.is_ready_for(call))
   }
 
   first = try queue.find_min_by(waiting => {

@@ -86,3 +86,37 @@ test "a booking at its relief's shift end is dropped, unless it's been made" {
   expect booked(night, now: "00:59").is_empty()
   expect booked(night, now: "01:00")[0] == "01:00 N1 sam"
 }
+
+// What's booked when these reliefs are proposed. Each has its bus's position and its call's time.
+fn granted(take night: Night, reliefs: [(Size, Str, Str)], now: Str = "21:00") -> List<Text> {
+  var proposal = Proposal()
+  for (bus, due, driver) in reliefs {
+    call = night.buses[bus].calls.find_where(call => call.due == at(due)) else panic("no such call")
+    proposal[(bus, call)] = driver
+  }
+
+  rebook(edit night, at(now), proposal)
+  takeovers(night)
+}
+
+test "a proposal may relieve anyone, and nothing else is booked" {
+  expect granted(with_requests([("bo", "23:00")]), [(0, "00:00", "sam"), (2, "00:40", "ann")])
+    == ["00:00 N1 sam", "00:40 N3 ann"]
+}
+
+test "a proposal can't book someone who is eating, driving, elsewhere, unknown or gone home" {
+  var night = with_reliefs([])
+  night.walks["Zoo"] = 0
+  night.shift_ends["ann"] = at("01:20")
+  (due, driver) =
+    each(("00:20", "ann"), ("01:20", "cy"), ("00:50", "ann"), ("01:20", "zed"), ("01:20", "ann"))
+  expect granted(night, [(0, "00:00", "sam"), (1, due, driver)]) == ["00:00 N1 sam"]
+}
+
+test "a proposal leaves time to walk to a new booking, and can't change the past" {
+  (unbooked, standing) = (with_reliefs([]), with_reliefs([(0, "00:00", "sam")]))
+  expect granted(unbooked, [(0, "00:00", "sam")], now: "23:54") == ["00:00 N1 sam"]
+  expect granted(unbooked, [(0, "00:00", "sam")], now: each("23:55", "00:00")).is_empty()
+  expect granted(standing, [(0, "00:00", "sam")], now: "23:59") == ["00:00 N1 sam"]
+  expect granted(standing, [], now: "00:00") == ["00:00 N1 sam"]
+}
