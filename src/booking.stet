@@ -57,23 +57,23 @@ pub spec fn is_rebooking_of(before: Night, after: Night, now: Int) -> Bool {
 
 // A call at a relief stop, by its position in the night. `next_chance` is when its driver could
 // next leave the wheel.
-data Arrival { at: Minute, bus: Size, call: Size, next_chance: Minute }
+pub data Arrival { at: Minute, bus: Size, call: Size, next_chance: Minute }
 
 // The driving that someone has done since their last break that counts.
-data Spell { start: Minute, minutes: Int = 0 }
+pub data Spell { start: Minute, minutes: Int = 0 }
 
 // A driver at the wheel, and their `spell` as it was when they took it.
-data Driving { driver: Driver, since: Minute, spell: Spell }
+pub data Driving { driver: Driver, since: Minute, spell: Spell }
 
 // A driver at a relief stop. They could take a bus from `free_at`, but shouldn't until `rested_at`,
 // nor from `off_duty_at` on.
-data Waiting { driver: Driver, free_at: Int, rested_at: Int, off_duty_at: Int, spell: Spell }
+pub data Waiting { driver: Driver, free_at: Int, rested_at: Int, off_duty_at: Int, spell: Spell }
 
 // What happens at an arrival. `driver` brings the bus in, and any `relief` takes it on.
-data Visit { arrival: Arrival, stop: Name, driver: Driver, relief: Driver? }
+pub data Visit { arrival: Arrival, stop: Name, driver: Driver, relief: Driver? }
 
 // Where everyone is after the `visits` so far.
-data Crew { wheels: List<Driving>, queues: Map<Name, List<Waiting>>, visits: List<Visit> = [] }
+pub data Crew { wheels: List<Driving>, queues: Map<Name, List<Waiting>>, visits: List<Visit> = [] }
 
 fn play(night: Night, order: [Arrival], now: Int, proposal: Proposal?) -> List<Visit> {
   proved require lists_arrivals(order, night)
@@ -91,6 +91,19 @@ fn play(night: Night, order: [Arrival], now: Int, proposal: Proposal?) -> List<V
   }
 
   crew.visits
+}
+
+// Returns where everyone is at `now`, and the arrivals that are still to come.
+pub fn play_past(night: Night, now: Int) -> (Crew, List<Arrival>) {
+  var order = arrivals(night), crew = Crew.at_start(night)
+  past = order.partition_point(arrival => arrival.at <= now)
+  for done, arrival in order[..past] {
+    invariant follows(crew.visits, order[..done], night, now)
+
+    crew.meet(night, arrival, now, none)
+  }
+
+  (crew, order.split_off(past))
 }
 
 fn Crew.at_start(night: Night) -> Crew {
@@ -152,16 +165,20 @@ inline fn Crew.choose(
 
   wheel = @wheels[arrival.bus]
   if not wheel.can_hand_over(night, arrival) { return none }
-
-  // Someone who hears of a new booking now, in the rest room, can't walk to an imminent call.
-  is_imminent = call.expected <= now + night.walk_at(call.stop)
+  is_too_soon = is_imminent(night, call, now)
   if proposal is some(reliefs) {
     named = try reliefs.get((arrival.bus, arrival.call))
-    return if is_imminent and call.relief != named { none } else { find_ready(queue, named, call) }
+    return if is_too_soon and call.relief != named { none } else { find_ready(queue, named, call) }
   }
 
   if not wheel.needs_break(night, arrival) { return none }
-  if is_imminent { find_ready(queue, try call.relief, call) } else { longest_ready(queue, call) }
+  if is_too_soon { find_ready(queue, try call.relief, call) } else { longest_ready(queue, call) }
+}
+
+// Whether someone who hears of a new booking now, in the rest room, has no time to walk to the
+// call.
+pub fn is_imminent(night: Night, call: Call, now: Int) -> Bool {
+  call.expected <= now + night.walk_at(call.stop)
 }
 
 inline fn Crew.change_drivers(edit self, night: Night, arrival: Arrival, stop: Name, index: Size) {

@@ -1,0 +1,58 @@
+import random { Rng }
+import ./random_nights { after_each_change }
+
+fn random_plan(choices: Choices, edit rng: Rng) -> List<Takeover> {
+  var plan = List<Takeover>()
+  for index, slot in choices.slots {
+    if rng.below(3) == 0 {
+      plan.push(Takeover { slot: index, chain: slot.first_chain + rng.below(slot.chain_count) })
+    }
+  }
+
+  plan
+}
+
+fn Score.lines(self) -> [Int; 7] {
+  [
+    @minutes_over_limit,
+    @minutes_past_shift,
+    @unbooked_requests,
+    @late_breaks,
+    @changed_bookings,
+    @unasked_takeovers,
+    @minutes_from_asked,
+  ]
+}
+
+test "a plan that's been played is booked whole, and scores as its night does" (seed: u64) {
+  var rng = random.new(seed)
+  after_each_change(seed, (night, now) => {
+    moment = night.noon + 1m * now
+    choices = of(night, moment)
+    var position = copy choices.start
+    gaps = List.filled_by(4, _ => {
+      var plan = random_plan(choices, edit rng), booked = copy night
+      quick = choices.play(edit plan, edit position).lines()
+      booking.rebook(edit booked, now, choices.to_proposal(plan))
+      expect choices.plan_in(booked) == plan
+
+      full = ranking.score(booked, night, moment).lines()
+      List.filled_by(full.size, line => full[line] - quick[line])
+    })
+
+    expect gaps.all(gap => gap == gaps[0])
+  })
+}
+
+test "the choices allow whatever ordinary booking does" (seed: u64) {
+  after_each_change(seed, (night, now) => {
+    choices = of(night, night.noon + 1m * now)
+    var ordinary = copy night, again = copy night, position = copy choices.start
+    booking.rebook(edit ordinary, now)
+
+    var plan = choices.plan_in(ordinary)
+    _ = choices.play(edit plan, edit position)
+    booking.rebook(edit again, now, choices.to_proposal(plan))
+    expect again == ordinary
+  })
+}

@@ -1,0 +1,85 @@
+// Random nights, with random requests and reports as they go on.
+import random { Rng }
+import ./booking
+import ./clock { ClockTime }
+import ./late_running { Report }
+import ./night { Bus, Call, Driver, Night, Spare }
+
+const stops: List<Text> = ["Market", "Zoo", "Bridge"]  // Bridge isn't a relief stop.
+
+fn random_night(edit rng: Rng) -> Night {
+  var night = Night {
+    noon: Moment.epoch(),
+    driving_limit: 10 + rng.below(50),
+    shortest_break: 1 + rng.below(10),
+    walks: Map.of_pairs([("Market", rng.below(4)), ("Zoo", rng.below(4))]),
+    buses: List.filled_by(1 + rng.below(5), number => random_bus(edit rng, number)),
+    spares: List.filled_by(rng.below(4), number => {
+      Spare { driver: "spare{number}", stop: stops[rng.below(2)], from: rng.below(40) }
+    }),
+  }
+
+  // A third of the nights have no shift ends, and a third have one for everybody.
+  share = rng.below(3)
+  for driver in drivers_on(night) {
+    if rng.below(2) < share { night.shift_ends[driver] = 40 + rng.below(50) }
+  }
+
+  night
+}
+
+pub fn drivers_on(night: Night) -> List<Driver> {
+  night.buses.map(bus => bus.first_driver) + night.spares.map(spare => spare.driver)
+}
+
+fn random_bus(edit rng: Rng, number: Int) -> Bus {
+  var due = rng.below(20)
+  calls = List.filled_by(2 + rng.below(20), _ => {
+    due += rng.below(8)
+    Call { stop: stops[rng.below(3)], due, expected: due }
+  })
+
+  Bus { name: "N{number}", first_driver: "driver{number}", calls }
+}
+
+fn make_random_change(edit night: Night, edit rng: Rng, now: Int) {
+  if rng.below(2) == 0 {
+    drivers = drivers_on(night)
+    night.requests[drivers[rng.below(drivers.size)]] =
+      List.filled_by(rng.below(4), _ => rng.below(90))
+  } else {
+    bus = night.buses[rng.below(night.buses.size)]
+    call = bus.calls[rng.below(bus.calls.size)]
+    report = Report {
+      bus: bus.name,
+      stop: call.stop,
+      due: ClockTime(call.due),
+      minutes_late: rng.below(20),
+    }
+
+    late_running.apply(edit night, report, now)
+  }
+}
+
+// Calls `check` with the night before and after each of a series of steps, and the time.
+pub fn after_each_step(seed: u64, check: fn(Night, Night, Int)) {
+  take_steps(seed, (before, _, after, now) => check(before, after, now))
+}
+
+// Calls `check` with the night as each step has changed it, before it's rebooked, and the time.
+pub fn after_each_change(seed: u64, check: fn(Night, Int)) {
+  take_steps(seed, (_, changed, _, now) => check(changed, now))
+}
+
+fn take_steps(seed: u64, check: fn(Night, Night, Night, Int)) {
+  var rng = random.new(seed), night = random_night(edit rng), now = -5
+  booking.rebook(edit night, now)
+  for _ in 0..15 {
+    before = copy night
+    now += rng.below(12)
+    make_random_change(edit night, edit rng, now)
+    changed = copy night
+    booking.rebook(edit night, now)
+    check(before, changed, night, now)
+  }
+}
