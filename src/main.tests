@@ -9,7 +9,10 @@ import server/scenarios {
 }
 import server/two_worlds
 import server/verbs { Verbs }
-import ./samples { one_bus_json, timetable_json, two_buses_json, with_shift_ends }
+import ./samples {
+  one_bus_json, planned, tight_chain_json, timetable_json, two_buses_json, two_chances_json,
+  with_shift_ends,
+}
 import ./clock
 
 with scenarios
@@ -550,6 +553,149 @@ test "a driver who would drive past their shift end is named, and on their own c
     expect sue.get(tonight).json_at("past_shift") == named
     expect card(sue, "ann").json_at("past_shift") == named
     expect card(sue, "bo").json_at("past_shift") == "[]"
+  })
+}
+
+// Every takeover in an overview, chain by chain, as in "01:00 N1 sam".
+fn takeovers_in(overview: Reply) -> List<Text> {
+  var found = List<Text>()
+  for chain in 0..overview.int_at("chains.size") {
+    for link in 0..overview.int_at("chains.{chain}.takeovers.size") {
+      fields = ["at", "bus", "driver"].map(
+        field => overview.text_at("chains.{chain}.takeovers.{link}.{field}")
+      )
+      found.push(fields.join(" "))
+    }
+  }
+
+  found
+}
+
+// Who is past their shift end in an overview or on a card, and by how much, as in "ann 110".
+fn past_shift_in(reply: Reply) -> List<Text> {
+  List.filled_by(reply.int_at("past_shift.size"), index => {
+    path = "past_shift.{index}"
+    "{reply.text_at("{path}.driver")} {reply.int_at("{path}.minutes_over")}"
+  })
+}
+
+// Starts a scene at 21:00, with the supervisor signed in.
+fn with_evening(scene: fn(TestClient)) {
+  with_server(() => {
+    sue = log_in("sue")
+    set_clock("21:00")
+    scene(sue)
+  })
+}
+
+const whole_chain: List<Text> = ["01:00 N1 sam", "02:10 N2 ann"]
+
+test "a plan relieves a driver early so that she can relieve another, even after a restart" {
+  with_evening(sue => {
+    ordinary = sue.put(tonight, tight_chain_json())
+    expect takeovers_in(ordinary) == ["02:00 N1 sam"] and named_in(ordinary) == ["bo 330"]
+
+    plan = sue.put(tonight, planned(tight_chain_json()))
+    expect takeovers_in(plan) == whole_chain
+    expect named_in(plan).is_empty() and past_shift_in(plan).is_empty()
+
+    power_loss()
+    start([])
+    expect ask(sue, "ann", ["01:45"]).text_at("requests.0.status") == "not_driving"
+    expect takeovers_in(sue.get(tonight)) == whole_chain
+  })
+}
+
+test "a plan keeps a driver past her shift end to keep to the limit, but can't book her at it" {
+  with_evening(sue => {
+    plan = sue.put(tonight, planned(with_shift_ends(tight_chain_json(), [("ann", "02:11")])))
+    named = `[{"driver":"ann","shift_ends":"02:11","until":"04:00","minutes_over":109}]`
+    expect takeovers_in(plan) == whole_chain and plan.json_at("past_shift") == named
+    expect card(sue, "ann").json_at("past_shift") == named
+    expect card(sue, "bo").json_at("past_shift") == "[]"
+
+    too_late = sue.put(tonight, planned(with_shift_ends(tight_chain_json(), [("ann", "02:10")])))
+    expect takeovers_in(too_late) is ["01:00 N1 sam"] | ["02:00 N1 sam"]
+    expect named_in(too_late) == ["bo 330"] and past_shift_in(too_late).is_empty()
+  })
+}
+
+test "a faulty shift end or plan_ahead is refused, and the field is named" {
+  with_evening(sue => {
+    night = planned(tight_chain_json())
+    for (timetable, field) in [
+      (with_shift_ends(night, [("zed", "03:00")]), "shift_ends[0].driver"),
+      (with_shift_ends(night, [("ann", "02:11"), ("ann", "03:00")]), "shift_ends[1].driver"),
+      (with_shift_ends(night, [("ann", "22:30")]), "shift_ends[0].at"),
+      (with_shift_ends(night, [("sam", "23:30")]), "shift_ends[0].at"),
+      (night.replace("true", `"yes"`), "plan_ahead"),
+    ] {
+      reply = sue.put(tonight, timetable)
+      expect reply.status() == 400 and reply.text_at("field") == field
+    }
+  })
+}
+
+test "the limit comes before a shift end and a request" {
+  timetable = planned(with_shift_ends(two_buses_json(), [("ann", "00:40")]))
+  with_night(timetable, ann_asks: ["23:45"], now: "21:00", sue => {
+    plan = sue.get(tonight)
+    expect takeovers_in(plan) == ["00:40 N2 sam"] and named_in(plan).is_empty()
+    expect plan.text_at("unbooked.0.driver") == "ann" and past_shift_in(plan) == ["ann 110"]
+  })
+}
+
+test "a plan gets a driver home on time, with the spare who can finish her bus" {
+  timetable = with_shift_ends(two_chances_json(), [("ann", "00:45"), ("sam", "02:00")])
+    .replace(`"23:30"}`, `"23:30"},{"driver":"tia","stop":"Market","from":"23:45"}`)
+  with_evening(sue => {
+    plan = sue.put(tonight, planned(timetable))
+    expect takeovers_in(plan) == ["00:00 N1 tia"] and past_shift_in(plan).is_empty()
+
+    ordinary = sue.put(tonight, timetable)
+    expect takeovers_in(ordinary).is_empty() and past_shift_in(ordinary) == ["ann 95"]
+  })
+}
+
+test "a plan has a takeover only while a request calls for it, and as near the time as it can" {
+  with_evening(sue => {
+    expect takeovers_in(sue.put(tonight, planned(two_chances_json()))).is_empty()
+    for (time, status) in [("00:30", "booked"), ("01:10", "not_driving")] {
+      expect ask(sue, "ann", [time]).text_at("requests.0.status") == status
+      expect takeovers_in(sue.get(tonight)) == ["01:00 N1 sam"]
+    }
+
+    _ = ask(sue, "ann", [])
+    expect takeovers_in(sue.get(tonight)).is_empty()
+  })
+}
+
+test "once the night has begun, a booking moves only if its break would be over an hour late" {
+  with_night(planned(two_chances_json()), ann_asks: ["00:05"], now: "23:00", sue => {
+    expect takeovers_in(sue.get(tonight)) == ["01:00 N1 sam"]
+    expect takeovers_in(report_n1(sue, 5)) == ["01:05 N1 sam"]
+    expect takeovers_in(report_n1(sue, 6)) == ["00:06 N1 sam"]
+  })
+}
+
+test "before the night begins, a booking moves to the call that's nearest the time asked" {
+  with_night(planned(two_chances_json()), ann_asks: ["00:05"], now: "22:00", sue => {
+    expect takeovers_in(report_n1(sue, 5)) == ["00:05 N1 sam"]
+  })
+}
+
+test "a planned takeover that's been made stands, even if it moves past its relief's shift end" {
+  timetable = planned(with_shift_ends(tight_chain_json(), [("sam", "01:05")]))
+  with_night(timetable, ann_asks: [], now: "01:20", sue => {
+    before = sue.get(tonight)
+    expect takeovers_in(before) == whole_chain and past_shift_in(before) == ["sam 175"]
+
+    moved = sue.post("{tonight}/late-reports", n1_report("Market", "01:00", 10).finish())
+    expect moved.status() == 200 and takeovers_in(moved) == ["01:10 N1 sam", "02:10 N2 ann"]
+    expect past_shift_in(moved) == ["sam 185"]
+
+    refused = sue.post("{tonight}/late-reports", n1_report("Market", "01:00", 40).finish())
+    expect refused.status() == 409 and refused.text_at("error") == "undoes_takeovers"
   })
 }
 

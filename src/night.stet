@@ -43,6 +43,8 @@ pub data Night {
   requests: Map<Driver, List<Minute>> = Map(),
   // When each driver should go home. Those who aren't listed have no shift end.
   shift_ends: Map<Driver, Minute> = Map(),
+  // Whether the remaining takeovers are chosen together, and not as each bus comes.
+  plans_ahead: Bool = false,
 }
 
 pub fn Night.minute_at(self, now: Moment) -> Int { clock.minute_at(now, @noon) }

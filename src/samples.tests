@@ -59,6 +59,21 @@ pub fn two_buses_json() -> Text {
   ])
 }
 
+// Ann and Bo both pass the limit unless Sam takes N1 at 01:00, so that she can take N2 at 02:10.
+pub fn tight_chain_json() -> Text {
+  small_timetable_json([
+    [("Depot", "22:30"), ("Market", "01:00"), ("Market", "02:00"), ("Depot", "04:00")],
+    [("Depot", "22:30"), ("Market", "02:10"), ("Depot", "04:00")],
+  ])
+}
+
+// Ann's N1 alone, which is within the limit, and passes Market twice.
+pub fn two_chances_json() -> Text {
+  small_timetable_json([
+    [("Depot", "22:30"), ("Market", "00:00"), ("Market", "01:00"), ("Depot", "02:20")],
+  ])
+}
+
 // Ann's N1 alone. It never meets a relief, so she passes the limit if it ends over 10 minutes late.
 pub fn one_bus_json() -> Text {
   small_timetable_json([
@@ -70,6 +85,11 @@ pub fn one_bus_json() -> Text {
 pub fn with_shift_ends(timetable: Str, ends: [(Str, Str)]) -> Text {
   shift_ends = ends.map(((driver, time)) => ListedShiftEnd { driver, at: ClockTime(at(time)) })
   json.encode(Timetable { ..parse(timetable), shift_ends })
+}
+
+// The same timetable, with `plan_ahead`.
+pub fn planned(timetable: Str) -> Text {
+  json.encode(Timetable { ..parse(timetable), plan_ahead: true })
 }
 
 fn parse(text: Str) -> Timetable {

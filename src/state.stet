@@ -6,10 +6,10 @@ import server/saved_state { Tx }
 import server/store
 import ./access { supervisor_role }
 import ./audit
-import ./booking
 import ./clock { Minute }
 import ./night { Driver, Night }
 import ./past
+import ./planning
 import ./soundness {
   has_same_plan, is_sound, is_well_formed, reliefs_are_on_shift, reliefs_are_ready,
 }
@@ -67,7 +67,7 @@ pub fn State.book(
     @nights.row(date) is some(saved) and past.is_kept(previous, saved, now)
   }
 
-  booking.rebook(edit night, night.minute_at(now))
+  planning.rebook(edit night, now)
   if not undo_takeovers and @nights.get(date) is some(previous) {
     proof if is_well_formed(old night)
         and is_sound(previous)

@@ -23,6 +23,7 @@ pub data Timetable is Json {
   buses: List<ListedBus>,
   spares: Spares,
   shift_ends: List<ListedShiftEnd> = [],
+  plan_ahead: Bool = false,
 }
 
 // Returns the night with nothing booked, or fails with a 400 that names the field at fault.
@@ -54,6 +55,7 @@ pub fn Timetable.to_night(self, date: time.Date) -> Night {
     buses,
     spares,
     shift_ends,
+    plans_ahead: @plan_ahead,
   }
 }
 

@@ -1,0 +1,83 @@
+// Rebooks a night in the way that its timetable asks for.
+//
+// To plan ahead, a search proposes takeovers, `booking` makes those that the rules allow, and
+// `ranking` decides whether they're an improvement. So a slip in the search can't book a takeover
+// that breaks a rule, or leave a worse plan than there would be without it.
+import ./booking { Proposal, is_rebooking_of }
+import ./choices
+import ./night { Night }
+import ./ranking { Score, score }
+import ./search
+import ./soundness {
+  drops_only_the_absent, is_sound, is_well_formed, reliefs_are_on_shift, reliefs_are_ready,
+}
+
+// Keeps the takeovers that have been made by this moment, and books the rest afresh.
+pub fn rebook(edit night: Night, moment: Moment) {
+  claim is_rebooked(old night, night, (old night).minute_at(moment))
+
+  if night.plans_ahead {
+    night = plan(night, moment)
+  } else {
+    booking.rebook(edit night, night.minute_at(moment))
+  }
+}
+
+// All that `booking.rebook` promises, whatever is proposed.
+pub spec fn is_rebooked(before: Night, after: Night, now: Int) -> Bool {
+  is_rebooking_of(before, after, now)
+    and if is_well_formed(before) {
+      is_sound(after)
+        and reliefs_are_ready(after, now)
+        and reliefs_are_on_shift(after, now)
+        and drops_only_the_absent(before, after, now)
+    }
+}
+
+fn plan(night: Night, moment: Moment) -> Night {
+  claim is_rebooked(night, result, night.minute_at(moment))
+
+  // It's no worse than ordinary booking.
+  claim score(result, night, moment) <= score(booked(night, moment, none), night, moment)
+
+  // The standing bookings stay, as far as they can be kept, unless it's better than they are.
+  claim identical(result, booked(night, moment, standing_bookings(night)))
+    or score(result, night, moment)
+      < score(booked(night, moment, standing_bookings(night)), night, moment)
+
+  kept = Scored.of(night, moment, standing_bookings(night))
+  start = kept.unless_beaten_by(Scored.of(night, moment, none))
+
+  left = choices.of(night, moment)
+  found = left.to_proposal(search.improve(left, left.plan_in(start.night)))
+  start.unless_beaten_by(Scored.of(night, moment, found)).night
+}
+
+data Scored { night: Night, score: Score }
+
+fn Scored.of(night: Night, moment: Moment, proposal: Proposal?) -> Scored {
+  rebooked = booked(copy night, moment, proposal)
+  Scored { score: score(rebooked, night, moment), night: rebooked }
+}
+
+fn Scored.unless_beaten_by(take self, take rival: Scored) -> Scored {
+  if rival.score < @score { rival } else { self }
+}
+
+fn booked(take night: Night, moment: Moment, proposal: Proposal?) -> Night {
+  claim is_rebooked(old night, result, (old night).minute_at(moment))
+
+  booking.rebook(edit night, night.minute_at(moment), proposal)
+  night
+}
+
+fn standing_bookings(night: Night) -> Proposal {
+  var bookings = Proposal()
+  for number, bus in night.buses {
+    for index, call in bus.calls {
+      if call.relief is some(relief) { bookings[(number, index)] = relief }
+    }
+  }
+
+  bookings
+}
