@@ -1,23 +1,34 @@
 // Random nights, with random requests and reports as they go on.
 import random { Rng }
-import ./booking
 import ./clock { ClockTime }
 import ./late_running { Report }
 import ./night { Bus, Call, Driver, Night, Spare }
+import ./planning
 
 const stops: List<Text> = ["Market", "Zoo", "Bridge"]  // Bridge isn't a relief stop.
 
-fn random_night(edit rng: Rng) -> Night {
+// A bus makes fewer than `calls` calls between its first and its last, less than `gap` minutes
+// apart. A small night has at most 8 calls at relief stops from which a bus goes on.
+pub table Kind  | calls: Int | gap: Int {
+  ordinary      | 20         | 8
+  small_planned | 5          | 25
+  large_planned | 20         | 8
+}
+
+fn random_night(edit rng: Rng, kind: Kind) -> Night {
   var night = Night {
     noon: Moment.epoch(),
     driving_limit: 10 + rng.below(50),
     shortest_break: 1 + rng.below(10),
     walks: Map.of_pairs([("Market", rng.below(4)), ("Zoo", rng.below(4))]),
-    buses: List.filled_by(1 + rng.below(5), number => random_bus(edit rng, number)),
+    buses: List.filled_by(1 + rng.below(5), number => random_bus(edit rng, kind, number)),
     spares: List.filled_by(rng.below(4), number => {
       Spare { driver: "spare{number}", stop: stops[rng.below(2)], from: rng.below(40) }
     }),
+    plans_ahead: kind is not :ordinary,
   }
+
+  while kind is :small_planned and night.buses.sum(relief_calls) > 8 { _ = night.buses.pop() }
 
   // A third of the nights have no shift ends, and a third have one for everybody.
   share = rng.below(3)
@@ -28,14 +39,18 @@ fn random_night(edit rng: Rng) -> Night {
   night
 }
 
+fn relief_calls(bus: Bus) -> Int {
+  bus.calls[..bus.calls.size - 1].count(call => call.stop != "Bridge")
+}
+
 pub fn drivers_on(night: Night) -> List<Driver> {
   night.buses.map(bus => bus.first_driver) + night.spares.map(spare => spare.driver)
 }
 
-fn random_bus(edit rng: Rng, number: Int) -> Bus {
+fn random_bus(edit rng: Rng, kind: Kind, number: Int) -> Bus {
   var due = rng.below(20)
-  calls = List.filled_by(2 + rng.below(20), _ => {
-    due += rng.below(8)
+  calls = List.filled_by(2 + rng.below(kind.calls), _ => {
+    due += rng.below(kind.gap)
     Call { stop: stops[rng.below(3)], due, expected: due }
   })
 
@@ -61,25 +76,30 @@ fn make_random_change(edit night: Night, edit rng: Rng, now: Int) {
   }
 }
 
-// Calls `check` with the night before and after each of a series of steps, and the time.
+// Calls `check` with a night of each kind before and after each of a series of steps, and the time.
 pub fn after_each_step(seed: u64, check: fn(Night, Night, Int)) {
-  take_steps(seed, (before, _, after, now) => check(before, after, now))
+  for kind in Kind.all {
+    take_steps(seed, kind, (before, _, after, now) => check(before, after, now))
+  }
 }
 
-// Calls `check` with the night as each step has changed it, before it's rebooked, and the time.
+// Calls `check` with such a night as each step has changed it, before it's rebooked, and the time.
 pub fn after_each_change(seed: u64, check: fn(Night, Int)) {
-  take_steps(seed, (_, changed, _, now) => check(changed, now))
+  for kind in Kind.all {
+    take_steps(seed, kind, (_, changed, _, now) => check(changed, now))
+  }
 }
 
-fn take_steps(seed: u64, check: fn(Night, Night, Night, Int)) {
-  var rng = random.new(seed), night = random_night(edit rng), now = -5
-  booking.rebook(edit night, now)
+// Calls `check` with the night before each step, once it's changed and once it's rebooked.
+pub fn take_steps(seed: u64, kind: Kind, check: fn(Night, Night, Night, Int)) {
+  var rng = random.new(seed), night = random_night(edit rng, kind), now = -5
+  planning.rebook(edit night, night.noon + 1m * now)
   for _ in 0..15 {
     before = copy night
     now += rng.below(12)
     make_random_change(edit night, edit rng, now)
     changed = copy night
-    booking.rebook(edit night, now)
+    planning.rebook(edit night, night.noon + 1m * now)
     check(before, changed, night, now)
   }
 }

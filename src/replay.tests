@@ -6,7 +6,8 @@ import ./cards { Overtime }
 import ./clock { ClockTime }
 import ./night { Call, Night }
 import ./overview
-import ./random_nights { after_each_step, drivers_on }
+import ./random_nights { after_each_step, drivers_on, take_steps }
+import ./ranking { Score }
 import ./requests { Outcome }
 
 // Someone at a stop. A spare needs no break before their first bus.
@@ -25,6 +26,7 @@ type Model {
   asked: List<Asked> = [],
   minutes_over: Map<Text, Int> = Map(),
   left_wheel_at: Map<Text, Int> = Map(),
+  reliefs: List<(Text, Int)> = [],
 }
 
 // Fails the test if a takeover breaks a rule. Returns the model as the night leaves it.
@@ -74,9 +76,13 @@ fn Model.arrive(edit self, bus: Int, call: Call, later_calls: [Call], goes_on: B
   }
 
   needs_break = goes_on and @needs_break(driver, call, later_calls)
+  is_ordinary = not @night.plans_ahead
   relief = call.relief else {
-    // A driver who needs a break never goes past someone who could have taken over.
-    if needs_break and @night.walks.get(call.stop) is some(walk) and call.expected > @now + walk {
+    // In ordinary booking, a driver who needs a break never passes someone who could take over.
+    if is_ordinary
+        and needs_break
+        and @night.walks.get(call.stop) is some(walk)
+        and call.expected > @now + walk {
       expect not @off_bus.any((name, off) => {
         off.stop == call.stop
           and @is_rested(off, call.expected)
@@ -87,8 +93,12 @@ fn Model.arrive(edit self, bus: Int, call: Call, later_calls: [Call], goes_on: B
     return
   }
 
-  // Nobody is booked to take a bus that has no driving left, or whose driver needs no break.
-  if call.expected > @now { expect needs_break and @is_on_shift(relief, call.expected) }
+  // Nobody is booked to take a bus that has no driving left, and only a plan may relieve a
+  // driver who needs no break.
+  if call.expected > @now {
+    expect if is_ordinary { needs_break } else { goes_on }
+    expect @is_on_shift(relief, call.expected)
+  }
 
   expect @night.walks.has(call.stop)
   off = @off_bus.swap_remove(relief) else panic("the relief is on a bus")
@@ -106,6 +116,7 @@ fn Model.arrive(edit self, bus: Int, call: Call, later_calls: [Call], goes_on: B
 
   @off_bus[driver] = OffBus { stop: call.stop, since: call.expected }
   @left_wheel_at[driver] = call.expected
+  @reliefs.push((driver, call.expected))
   @at_wheel[bus] = relief
   @on_duty_since[bus] = call.expected
 }
@@ -219,6 +230,30 @@ test "a request for a time on duty gets a break, or else the supervisor is told"
   })
 }
 
+test "a night's score adds up what happens when it's acted out" (seed: u64) {
+  after_each_step(seed, (_, night, now) => {
+    model = act_out(night, now)
+    outcomes = model.asked.map(asked => asked.outcome)
+    expect ranking.score(night, night, night.noon + 1m * now) == Score {
+      minutes_over_limit: model.minutes_over.values().sum(),
+      minutes_past_shift: night.shift_ends
+        .map((driver, end) => max((model.left_wheel_at.get(driver) else end) - end, 0))
+        .sum(),
+      unbooked_requests: outcomes.count(outcome => outcome.status is :unbooked),
+      late_breaks: outcomes.count(
+        outcome => outcome.break_at is some(at) and at.minute - outcome.asked_for.minute > 60
+      ),
+      unasked_takeovers: model.reliefs.count(((driver, at)) => {
+        not model.outcomes_of(driver).any(outcome => outcome.break_at == ClockTime(at))
+      }),
+      minutes_from_asked: outcomes.sum(outcome => {
+        own = model.reliefs.filter(((driver, _)) => driver == outcome.driver)
+        own.map(((_, at)) => (at - outcome.asked_for.minute).abs()).min() else 0
+      }),
+    }
+  })
+}
+
 test "whatever is booked passes the audit" (seed: u64) {
   after_each_step(seed, (before, night, now) => {
     expect audit.changes_only_at_relief_stops(night) and audit.nobody_is_on_two_buses(night)
@@ -229,7 +264,7 @@ test "whatever is booked passes the audit" (seed: u64) {
 }
 
 test "rebooking later, with no news, changes nobody's card" (seed: u64) {
-  after_each_step(seed, (_, night, now) => {
+  take_steps(seed, :ordinary, (_, _, night, now) => {
     for later in [0, 1, 3, 20] {
       var again = copy night
       booking.rebook(edit again, now + later)
