@@ -47,6 +47,7 @@ pub type Choices {
   pub readonly start: Position = Position {},
   workers: List<Worker> = [],
   numbers: Map<Driver, Size> = Map(),
+  request_count: Int = 0,
   driving_limit: Int,
   has_begun: Bool,
 }
@@ -125,6 +126,7 @@ fn Choices.number_of(edit self, night: Night, name: Driver) -> Size {
     requests: night.requests.get(name) else [],
   })
 
+  @request_count += @workers[number].requests.size
   @start.relieved_at.push(none)
   number
 }
@@ -146,6 +148,13 @@ pub fn Choices.play(self, edit plan: List<Takeover>, edit position: Position) ->
 
   @score_finish(position, edit score)
   score
+}
+
+// Roughly how many steps it takes to play a plan. Each driver's requests are read whenever they
+// leave a bus, at about four a step.
+pub fn Choices.steps_to_play(self, plan: [Takeover]) -> Int {
+  stints = plan.size + @start.wheels.size
+  @workers.size + stints + (@request_count + stints * @request_count / @workers.size) / 4
 }
 
 inline fn Choices.allows(self, takeover: Takeover, position: Position) -> Bool {

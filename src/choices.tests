@@ -12,18 +12,6 @@ fn random_plan(choices: Choices, edit rng: Rng) -> List<Takeover> {
   plan
 }
 
-fn Score.lines(self) -> [Int; 7] {
-  [
-    @minutes_over_limit,
-    @minutes_past_shift,
-    @unbooked_requests,
-    @late_breaks,
-    @changed_bookings,
-    @unasked_takeovers,
-    @minutes_from_asked,
-  ]
-}
-
 test "a plan that's been played is booked whole, and scores as its night does" (seed: u64) {
   var rng = random.new(seed)
   after_each_change(seed, (night, now) => {

@@ -12,12 +12,13 @@ import ./soundness {
   drops_only_the_absent, is_sound, is_well_formed, reliefs_are_on_shift, reliefs_are_ready,
 }
 
-// Keeps the takeovers that have been made by this moment, and books the rest afresh.
-pub fn rebook(edit night: Night, moment: Moment) {
+// Keeps the takeovers that have been made by this moment, and books the rest afresh. `effort`
+// limits the search on a night that's too large to try every plan.
+pub fn rebook(edit night: Night, moment: Moment, effort: Int = search.full_effort) {
   claim is_rebooked(old night, night, (old night).minute_at(moment))
 
   if night.plans_ahead {
-    night = plan(night, moment)
+    night = plan(night, moment, effort)
   } else {
     booking.rebook(edit night, night.minute_at(moment))
   }
@@ -34,7 +35,7 @@ pub spec fn is_rebooked(before: Night, after: Night, now: Int) -> Bool {
     }
 }
 
-fn plan(night: Night, moment: Moment) -> Night {
+fn plan(night: Night, moment: Moment, effort: Int) -> Night {
   claim is_rebooked(night, result, night.minute_at(moment))
 
   // It's no worse than ordinary booking.
@@ -49,7 +50,7 @@ fn plan(night: Night, moment: Moment) -> Night {
   start = kept.unless_beaten_by(Scored.of(night, moment, none))
 
   left = choices.of(night, moment)
-  found = left.to_proposal(search.improve(left, left.plan_in(start.night)))
+  found = left.to_proposal(search.improve(left, left.plan_in(start.night), effort))
   start.unless_beaten_by(Scored.of(night, moment, found)).night
 }
 

@@ -1,7 +1,9 @@
 // Compares the plans for random nights with plans that are found in the plainest way.
 import ./duties
 import ./night { Call, Driver }
+import ./overview
 import ./random_nights { drivers_on, take_steps }
+import ./samples { at, load, planned, twelve_buses_json }
 
 // The positions of the relief-stop calls still to come from which a bus goes on, in order of time.
 fn calls_to_come(night: Night, now: Int) -> List<(Size, Size)> {
@@ -116,4 +118,25 @@ test "planning a small night again later, with no news, changes nobody's card" (
       expect again == plan
     }
   })
+}
+
+fn booked_at_nine(take night: Night, effort: Int = search.full_effort) -> Night {
+  rebook(edit night, night.noon + 1m * at("21:00"), effort)
+  night
+}
+
+test "a plan clears twelve buses on which ordinary booking leaves six drivers over the limit" {
+  set_time_limit(120s)
+  ordinary = overview.of(booked_at_nine(load(twelve_buses_json())))
+  expect ordinary.over_limit.size == 6 and ordinary.over_limit.sum(over => over.minutes_over) == 340
+  expect ordinary.past_shift.size == 3 and ordinary.past_shift.sum(over => over.minutes_over) == 65
+
+  plan = overview.of(booked_at_nine(load(planned(twelve_buses_json()))))
+  expect plan.over_limit.is_empty() and plan.past_shift.is_empty()
+}
+
+test "the search gives the same plan each time" {
+  night = load(planned(twelve_buses_json()))
+  plan = booked_at_nine(night, effort: 100_000)
+  expect plan == booked_at_nine(night, effort: 100_000) and plan != booked_at_nine(night, effort: 0)
 }

@@ -5,6 +5,8 @@ import ./late_running { Report }
 import ./night { Bus, Call, Driver, Night, Spare }
 import ./planning
 
+const effort = 3000  // This is enough for the search to find some improvements.
+
 const stops: List<Text> = ["Market", "Zoo", "Bridge"]  // Bridge isn't a relief stop.
 
 // A bus makes fewer than `calls` calls between its first and its last, less than `gap` minutes
@@ -93,13 +95,13 @@ pub fn after_each_change(seed: u64, check: fn(Night, Int)) {
 // Calls `check` with the night before each step, once it's changed and once it's rebooked.
 pub fn take_steps(seed: u64, kind: Kind, check: fn(Night, Night, Night, Int)) {
   var rng = random.new(seed), night = random_night(edit rng, kind), now = -5
-  planning.rebook(edit night, night.noon + 1m * now)
+  planning.rebook(edit night, night.noon + 1m * now, effort)
   for _ in 0..15 {
     before = copy night
     now += rng.below(12)
     make_random_change(edit night, edit rng, now)
     changed = copy night
-    planning.rebook(edit night, night.noon + 1m * now)
+    planning.rebook(edit night, night.noon + 1m * now, effort)
     check(before, changed, night, now)
   }
 }

@@ -21,6 +21,18 @@ pub data Score {
 
 pub Score is Ordered
 
+pub fn Score.lines(self) -> [Int; 7] {
+  [
+    @minutes_over_limit,
+    @minutes_past_shift,
+    @unbooked_requests,
+    @late_breaks,
+    @changed_bookings,
+    @unasked_takeovers,
+    @minutes_from_asked,
+  ]
+}
+
 // Scores `plan` as a replacement for `standing`, which is the same night with other takeovers.
 pub fn score(plan: Night, standing: Night, now: Moment) -> Score {
   var total = Score {}

@@ -74,6 +74,37 @@ pub fn two_chances_json() -> Text {
   ])
 }
 
+// Twelve buses and three spares. Each first driver's shift ends 15 minutes after their bus does.
+pub fn twelve_buses_json() -> Text {
+  buses = List.filled_by(12, k => {
+    (start, count, gap) = (at("22:30") + 5 * k, 8 - k % 3, 50 + 10 * (k % 3))
+    market = List.filled_by(count, index => ListedCall {
+      stop: "Market",
+      at: ClockTime(start + 15 + gap * index),
+    })
+
+    first = ListedCall { stop: "Depot", at: ClockTime(start) }
+    last = ListedCall { stop: "Depot", at: ClockTime(start + 30 + gap * (count - 1)) }
+    ListedBus { bus: "N{k}", driver: "d{k}", calls: [first] + market + [last] }
+  })
+
+  json.encode(Timetable {
+    ..parse(small_timetable_json([])),
+    buses,
+    spares: List.filled_by(3, k => ListedSpare {
+      driver: "s{k}",
+      stop: "Market",
+      from: ClockTime(at("23:30")),
+    }),
+    shift_ends: buses.map(bus => {
+      ListedShiftEnd {
+        driver: bus.driver,
+        at: ClockTime(bus.calls[bus.calls.size - 1].at.minute + 15),
+      }
+    }),
+  })
+}
+
 // Ann's N1 alone. It never meets a relief, so she passes the limit if it ends over 10 minutes late.
 pub fn one_bus_json() -> Text {
   small_timetable_json([

@@ -1,16 +1,25 @@
-// Looks for the best plan.
+// Looks for the best plan. On a small night it tries them all, and on a larger one it uses
+// simulated annealing. That counts its steps and has a fixed seed, so a night always gets the same
+// plan.
+import random { Rng }
 import ./choices { Choices, Position, Slot, Takeover }
 import ./ranking { Score }
+import ./variations { Varier }
 
 // Each of 8 calls may go to one of 3 chains, or to none.
 const most_plans_to_try = 4.pow(8)
 
+// The most steps to spend on a larger night. They take about a quarter of a second, and other
+// writes wait meanwhile. A night with few slots needs fewer.
+pub const full_effort = 24_000_000
+const effort_per_pair_of_slots = 4000
+
 // Returns a plan that's at least as good as `start`. On a small night, none is better.
-pub fn improve(choices: Choices, take start: List<Takeover>) -> List<Takeover> {
+pub fn improve(choices: Choices, take start: List<Takeover>, effort: Int) -> List<Takeover> {
   var position = copy choices.start
   best_score = choices.play(edit start, edit position)
   var search = Search { choices, position, best: start, best_score }
-  if is_small(choices) { search.try_every_plan() }
+  if is_small(choices) { search.try_every_plan() } else { search.anneal(effort) }
   search.best
 }
 
@@ -41,6 +50,9 @@ fn Search.try_every_plan(edit self) {
 
 // Tries every way of adding takeovers to this plan at the slots from `first` on.
 fn Search.try_every_addition(edit self, edit plan: List<Takeover>, first: Size) {
+  claim terminates
+  decreases max(@choices.slots.size - first, 0)
+
   size = plan.size
   for slot in first..@choices.slots.size {
     Slot { first_chain, chain_count, .. } = @choices.slots[slot]
@@ -52,4 +64,58 @@ fn Search.try_every_addition(edit self, edit plan: List<Takeover>, first: Size) 
       plan.truncate(size)
     }
   }
+}
+
+// What one unit of each line of the score costs, in the order of `Score.lines`. These only steer
+// the search, and the best plan is always judged by the score itself.
+type Weights = [Int; 7]
+
+// Low weights let a round pass through bad plans to reach a very different one, and high ones keep
+// it close to the best so far. So the first round looks for a small repair, the next ones roam, and
+// the last ones settle the lower lines. They were tuned on nights like test/lifelike_nights.py's.
+const rounds: List<Weights> = [
+  [2000, 1000, 20_000, 6000, 2000, 1000, 10],
+  [200, 100, 2000, 300, 100, 100, 1],
+  [200, 100, 2000, 300, 100, 100, 1],
+  [200, 100, 2000, 300, 100, 100, 1],
+  [300, 150, 3000, 800, 400, 100, 1],
+  [400, 200, 4000, 1500, 1000, 200, 2],
+  [2000, 1000, 20_000, 6000, 2000, 1000, 10],
+  [8000, 4000, 40_000, 20_000, 8000, 4000, 50],
+]
+
+// A change that costs as much as the temperature is kept about one time in three.
+const first_temperature = 1500.0
+const last_temperature = 200.0
+
+fn Search.anneal(edit self, effort: Int) {
+  var rng = random.new(0), varier = Varier(@choices, random.new(1))
+  steps = min(effort, effort_per_pair_of_slots * @choices.slots.size.pow(2)) / rounds.size
+  for weights in rounds { @run_round(weights, steps, edit varier, edit rng) }
+}
+
+// Wanders from the best plan so far, and grows less willing to take a change for the worse.
+fn Search.run_round(edit self, weights: Weights, steps: Int, edit varier: Varier, edit rng: Rng) {
+  var plan = copy @best, cost = weigh(@best_score, weights), varied = List<Takeover>(), spent = 0
+  while spent < steps {
+    varied.clear()
+    varied.extend(plan)
+    varier.vary(edit varied)
+    spent += @choices.steps_to_play(varied)
+
+    rise = weigh(@try_plan(edit varied), weights) - cost
+    progress = F64(min(spent, steps)) / F64(steps)
+    temperature = first_temperature + (last_temperature - first_temperature) * progress
+    if rise <= 0 or rng.float() < (-F64(rise) / temperature).exp() {
+      swap(edit plan, edit varied)
+      cost += rise
+    }
+  }
+}
+
+fn weigh(score: Score, weights: Weights) -> Int {
+  lines = score.lines()
+  var total = 0
+  for index, weight in weights { total += weight * lines[index] }
+  total
 }
