@@ -699,6 +699,28 @@ test "a planned takeover that's been made stands, even if it moves past its reli
   })
 }
 
+test "bookings that tie for best stay when the timetable is replaced" {
+  // Either of N1's calls will do, until Ann's request settles it.
+  timetable = planned(with_shift_ends(tight_chain_json(), [("ann", "02:10")]))
+  time = each("01:00", "02:00")
+  with_night(timetable, ann_asks: [time], now: "22:00", sue => {
+    _ = ask(sue, "ann", [])
+    expect takeovers_in(sue.get(tonight)) == ["{time} N1 sam"]
+    expect takeovers_in(sue.put(tonight, timetable.replace("N2", "N9"))) == ["{time} N1 sam"]
+  })
+}
+
+test "a planned night's requests and report may arrive together" {
+  with_server(() => {
+    sue = log_in("sue")
+    _ = sue.put(tonight, planned(timetable_json()))
+    expect simulate(only: [], () => send_together(sue)).all(reply => reply.status() == 200)
+    expect sue.get(tonight).int_at("buses.0.minutes_late") == 10
+    for driver in ["ann", "bo", "cy"] { expect card(sue, driver).int_at("requests.size") == 1 }
+    expect takeovers_in(sue.get(tonight)) == ["23:40 N3 sam", "00:20 N2 cy", "01:10 N1 bo"]
+  })
+}
+
 // Three drivers' requests and a late report, all sent at once.
 fn send_together(supervisor: TestClient) -> List<Reply> {
   drivers = ["ann", "bo", "cy"]

@@ -2,7 +2,7 @@
 import ./night { Bus, Call, Driver, Night }
 import ./soundness {
   call_at, driver_into, drops_only_the_absent, end_of_night, has_ready_relief, has_same_route,
-  is_sound, is_unbooked, is_waiting, made_at, takes_no_other,
+  is_sound, is_waiting, made_at, takes_no_other,
 }
 
 // No takeover is added to the past, and one that's been made goes only if its bus hasn't come or
@@ -74,9 +74,9 @@ pub spec fn gains_nothing(before: Night, after: Night, now: Int) -> Bool {
   }
 }
 
-// A timetable that hasn't begun has no past, and nor does a new one.
+// A timetable that hasn't begun has no past, and nor does a new one with no past takeover.
 pub proof fn replacing_touches_nothing(before: Night, after: Night, moment: Moment) {
-  require every bus in after.buses { is_unbooked(bus) }
+  require is_empty(after, after.minute_at(moment))
   claim if is_sound(before) and not before.has_begun(moment) { is_untouched(before, after, moment) }
 }
 

@@ -5,11 +5,14 @@
 // that breaks a rule, or leave a worse plan than there would be without it.
 import ./booking { Proposal, is_rebooking_of }
 import ./choices
-import ./night { Night }
+import ./clock { Minute }
+import ./night { Call, Driver, Name, Night }
+import ./past
 import ./ranking { Score, score }
 import ./search
 import ./soundness {
-  drops_only_the_absent, is_sound, is_well_formed, reliefs_are_on_shift, reliefs_are_ready,
+  drops_only_the_absent, has_same_plan, is_sound, is_well_formed, reliefs_are_on_shift,
+  reliefs_are_ready,
 }
 
 // Keeps the takeovers that have been made by this moment, and books the rest afresh. `effort`
@@ -81,4 +84,35 @@ fn standing_bookings(night: Night) -> Proposal {
   }
 
   bookings
+}
+
+// Gives a planned night the bookings of the one that it replaces, wherever the same bus is due at
+// the same stop at the same time. It then has to be rebooked.
+pub fn carry_over(previous: Night, edit night: Night, moment: Moment) {
+  spec now = (old night).minute_at(moment)
+  claim has_same_plan(old night, night)
+  claim if is_well_formed(old night) { is_well_formed(night) }
+  claim if past.is_empty(old night, now) { past.is_empty(night, now) }
+
+  if not night.plans_ahead { return }
+
+  var booked_calls = Map<(Name, Name, Minute), Call>()
+  for bus in previous.buses {
+    for call in bus.calls {
+      if call.relief is not none { booked_calls[(bus.name, call.stop, call.due)] = call }
+    }
+  }
+
+  minute = night.minute_at(moment)
+  for edit bus in night.buses {
+    last = bus.calls.size - 1
+    for edit call in bus.calls[..last] {
+      was = booked_calls.swap_remove((bus.name, call.stop, call.due)) else continue
+      walk = night.walks.get(call.stop) else continue
+
+      // If the call has moved, its relief needs time to walk to it.
+      has_moved = night.noon != previous.noon or call.expected != was.expected
+      if call.expected > minute + (if has_moved { walk } else { 0 }) { call.relief = was.relief }
+    }
+  }
 }

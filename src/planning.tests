@@ -3,7 +3,7 @@ import ./duties
 import ./night { Call, Driver }
 import ./overview
 import ./random_nights { drivers_on, take_steps }
-import ./samples { at, load, planned, twelve_buses_json }
+import ./samples { at, load, planned, takeovers, twelve_buses_json, with_reliefs }
 
 // The positions of the relief-stop calls still to come from which a bus goes on, in order of time.
 fn calls_to_come(night: Night, now: Int) -> List<(Size, Size)> {
@@ -139,4 +139,25 @@ test "the search gives the same plan each time" {
   night = load(planned(twelve_buses_json()))
   plan = booked_at_nine(night, effort: 100_000)
   expect plan == booked_at_nine(night, effort: 100_000) and plan != booked_at_nine(night, effort: 0)
+}
+
+// The bookings that the sample night takes from `previous` when it replaces it at this time.
+fn carried(previous: Night, now: Str, plans_ahead: Bool = true) -> List<Text> {
+  var night = Night { ..with_reliefs([]), plans_ahead }
+  carry_over(previous, edit night, night.noon + 1m * at(now))
+  takeovers(night)
+}
+
+test "only a planned night takes on bookings, and only at calls that are still to come" {
+  previous = with_reliefs([(0, "00:00", "sam"), (0, "00:30", "ann")])
+  expect carried(previous, now: "23:59") == ["00:00 N1 sam"]
+  expect carried(previous, now: "00:00").is_empty()
+  expect carried(previous, now: "21:00", plans_ahead: false).is_empty()
+}
+
+test "a booking whose call has moved is taken on only if there's time to walk to it" {
+  var previous = with_reliefs([(0, "00:00", "sam")])
+  if each(true, false) { previous.noon += 1h } else { previous.buses[0].calls[3].expected += 10 }
+  expect carried(previous, now: "23:54") == ["00:00 N1 sam"]
+  expect carried(previous, now: "23:55").is_empty()
 }

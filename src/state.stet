@@ -10,6 +10,7 @@ import ./clock { Minute }
 import ./night { Driver, Night }
 import ./past
 import ./planning
+import ./search
 import ./soundness {
   has_same_plan, is_sound, is_well_formed, reliefs_are_on_shift, reliefs_are_ready,
 }
@@ -67,8 +68,11 @@ pub fn State.book(
     @nights.row(date) is some(saved) and past.is_kept(previous, saved, now)
   }
 
-  planning.rebook(edit night, now)
-  if not undo_takeovers and @nights.get(date) is some(previous) {
+  // Another search might find another plan, but sending a change twice should move nobody.
+  stored = @nights.get(date)
+  planning.rebook(edit night, now, effort: if stored == night { 0 } else { search.full_effort })
+
+  if not undo_takeovers and stored is some(previous) {
     proof if is_well_formed(old night)
         and is_sound(previous)
         and past.is_quiet(previous, old night, now) {

@@ -7,6 +7,7 @@ import server/verbs { Verbs }
 import ./late_running { Report }
 import ./overview { Overview }
 import ./past
+import ./planning
 import ./state { database, State }
 import ./timetable { Timetable }
 import ./requests
@@ -37,6 +38,7 @@ fn load(caller: Staff<Text>, request: Request, date: Date, timetable: Timetable)
       }
 
       requests.carry_over(previous, edit night)
+      planning.carry_over(previous, edit night, tx.now)
       proof past.replacing_touches_nothing(previous, night, tx.now)
     }
 
