@@ -82,6 +82,15 @@ try:
     [n0, *_] = call(sue, "POST", f"{PAST_NIGHT}/late-reports", old_news)["buses"]
     assert n0["minutes_late"] == 25 and n0["drivers"][0]["from"] == "12:05"
 
+    # Planned ahead, with half of the spares going home early.
+    shift_ends = [{"driver": f"s{n}", "at": "02:00"} for n in range(250)]
+    planned = timetable | {"plan_ahead": True, "shift_ends": shift_ends}
+    assert len(encode(planned)) <= MAX_BODY
+    assert call(sue, "PUT", NIGHT, planned)["over_limit"] == []
+    call(sue, "PUT", f"{NIGHT}/drivers/d1/breaks", {"times": [f"{h:02}:30" for h in range(24)]})
+    [overrun] = call(sue, "POST", f"{NIGHT}/late-reports", report)["over_limit"]
+    assert overrun["minutes_over"] == 1440
+
     server.terminate()
     assert server.wait(timeout=30) == 0
 finally:
