@@ -104,9 +104,14 @@ pub fn carry_over(previous: Night, edit night: Night, moment: Moment) {
   }
 
   minute = night.minute_at(moment)
-  for edit bus in night.buses {
-    last = bus.calls.size - 1
-    for edit call in bus.calls[..last] {
+  for number in 0..night.buses.size {
+    invariant is_rebooking_of(old night, night, now)
+
+    for index in 0..night.buses[number].calls.size - 1 {
+      invariant is_rebooking_of(old night, night, now)
+
+      edit bus = night.buses[number]
+      edit call = bus.calls[index]
       was = booked_calls.swap_remove((bus.name, call.stop, call.due)) else continue
       walk = night.walks.get(call.stop) else continue
 

@@ -49,6 +49,7 @@ fn Search.try_every_plan(edit self) {
 }
 
 // Tries every way of adding takeovers to this plan at the slots from `first` on.
+// allow(deep-input): it goes one level deeper for each slot, and a small night has at most 16.
 fn Search.try_every_addition(edit self, edit plan: List<Takeover>, first: Size) {
   claim terminates
   decreases max(@choices.slots.size - first, 0)
