@@ -1,5 +1,6 @@
 import random { Rng }
 import ./random_nights { after_each_change }
+import ./samples { at, with_reliefs }
 
 fn random_plan(choices: Choices, edit rng: Rng) -> List<Takeover> {
   var plan = List<Takeover>()
@@ -43,4 +44,12 @@ test "the choices allow whatever ordinary booking does" (seed: u64) {
     booking.rebook(edit again, now, choices.to_proposal(plan))
     expect again == ordinary
   })
+}
+
+test "the driving before a break that was too short still counts toward the limit" {
+  // Ann drives for 90 minutes and then 150, and Cy for 240.
+  night = with_reliefs([(0, "00:00", "sam"), (1, "00:20", "ann")], driving_limit: 200)
+  choices = of(night, night.noon + 1m * at("00:30"))
+  var plan = List<Takeover>(), position = copy choices.start
+  expect choices.play(edit plan, edit position).minutes_over_limit == 40 + 40
 }

@@ -6,7 +6,7 @@
 import ./booking { Proposal, is_rebooking_of }
 import ./choices
 import ./clock { Minute }
-import ./night { Call, Driver, Name, Night }
+import ./night { Call, Name, Night }
 import ./past
 import ./ranking { Score, score }
 import ./search
@@ -19,6 +19,18 @@ import ./soundness {
 // limits the search on a night that's too large to try every plan.
 pub fn rebook(edit night: Night, moment: Moment, effort: Int = search.full_effort) {
   claim is_rebooked(old night, night, (old night).minute_at(moment))
+
+  // A plan is no worse than ordinary booking.
+  claim if night.plans_ahead {
+    score(night, old night, moment) <= score(booked(old night, moment, none), old night, moment)
+  }
+
+  // The standing bookings stay, as far as they can be kept, unless the plan is better than they
+  // are.
+  claim if night.plans_ahead {
+    kept = booked(old night, moment, standing_bookings(old night))
+    identical(night, kept) or score(night, old night, moment) < score(kept, old night, moment)
+  }
 
   if night.plans_ahead {
     night = plan(night, moment, effort)
@@ -40,14 +52,6 @@ pub spec fn is_rebooked(before: Night, after: Night, now: Int) -> Bool {
 
 fn plan(night: Night, moment: Moment, effort: Int) -> Night {
   claim is_rebooked(night, result, night.minute_at(moment))
-
-  // It's no worse than ordinary booking.
-  claim score(result, night, moment) <= score(booked(night, moment, none), night, moment)
-
-  // The standing bookings stay, as far as they can be kept, unless it's better than they are.
-  claim identical(result, booked(night, moment, standing_bookings(night)))
-    or score(result, night, moment)
-      < score(booked(night, moment, standing_bookings(night)), night, moment)
 
   kept = Scored.of(night, moment, standing_bookings(night))
   start = kept.unless_beaten_by(Scored.of(night, moment, none))
