@@ -77,7 +77,7 @@ Each holds whether or not the night is planned ahead.
 
 ### Planning ahead
 - A night has begun once its first bus is due by the timetable, even if that bus is late.
-- When a timetable is replaced by one with `plan_ahead`, a booking still stands if the same bus is due
-  at the same stop at the same time.
+- When a timetable is replaced by one with `plan_ahead`, a booking counts as standing if the same bus
+  is due at the same stop at the same time. If that call has moved, there must be time to walk to it.
 - A load, request or report that changes nothing doesn't search a large night again, so sending one
   twice leaves the plan as it is.

@@ -3,7 +3,8 @@
 An HTTP service that books night bus drivers' meal breaks as chains of takeovers. A spare takes the
 wheel at a relief stop, the driver eats and then takes the next bus whose driver needs a break, and
 so on. Late reports rebook what's left, each driver has a personal card, and anyone who would pass
-the driving limit is named to the supervisor.
+the driving limit or their shift end is named to the supervisor. Booking takes each bus as it comes,
+unless the timetable asks for the whole night to be planned ahead.
 
 ## Running it
 
@@ -64,12 +65,12 @@ curl -s $night/late-reports -H "$sue" \
 | Route | Who | What it does |
 |-|-|-|
 | `PUT /nights/:date` | supervisor | Loads a timetable, or replaces one before its first bus is due. Returns the overview |
-| `GET /nights/:date` | supervisor | The overview: drivers `over_limit`, `unbooked` requests, the `chains`, and who has the `buses` |
+| `GET /nights/:date` | supervisor | The overview: drivers `over_limit` and `past_shift`, `unbooked` requests, the `chains`, and who has the `buses` |
 | `POST /nights/:date/late-reports` | supervisor | Makes a bus `minutes_late` from the call that's `due` at `stop` onward (see below). Returns the overview |
 | `GET /nights` | supervisor | Lists the dates, newest first. Pass a page's `next` as `?from=` |
 | `DELETE /nights/:date` | supervisor | Deletes a night, except between its first takeover and the end of its last bus |
 | `PUT /nights/:date/drivers/:driver/breaks` | that driver, supervisor | Replaces the `times` asked for, and returns the card |
-| `GET /nights/:date/drivers/:driver/card` | that driver, supervisor | The card: each `drive`, `meal_break` and `stand_by`, what became of each request, and any time `over_limit` |
+| `GET /nights/:date/drivers/:driver/card` | that driver, supervisor | The card: each `drive`, `meal_break` and `stand_by`, what became of each request, any time `over_limit` or `past_shift`, and when their `shift_ends` |
 | `POST /drivers`, `DELETE /drivers/:name` | supervisor | Adds or removes a driver's account. For a forgotten password, do both. `DELETE` also removes a supervisor of lower rank |
 | `POST /login`, `POST /logout` | everyone | Starts or ends a session |
 | `POST /password` | everyone | Takes `old_password` and `new_password`, and returns a new token |
@@ -84,6 +85,59 @@ curl -s $night/late-reports -H "$sue" \
 - An error has an `error` code, a `message`, and the `field` if one is at fault.
 
 NOTES.md has the finer rules.
+
+## Shift ends
+
+A timetable may have `"shift_ends": [{"driver": "ann", "at": "03:30"}]`. Unlisted drivers have none.
+It gets 400 if a driver isn't working that night, is listed twice, or would end no later than they're
+due to start.
+
+Nobody is booked to take a bus at or after their shift end, and a card leaves out a stand-by that
+would begin then or later. A driver at the wheel drives on until relieved. Anyone who would last leave
+the wheel after their shift end is in `past_shift`, in the overview and on their own card:
+
+    {"driver": "ann", "shift_ends": "02:11", "until": "04:00", "minutes_over": 109}
+
+## Planning ahead
+
+With `"plan_ahead": true` in the timetable, each load, request and late report chooses all the
+remaining takeovers together. A plan may relieve any driver, asked or not, by any rested driver at
+that stop. Plans are compared in this order, each line settling ties in those above:
+
+1. The fewest minutes over the limit, summed over all drivers.
+2. The fewest minutes past shift ends, summed likewise.
+3. The fewest `unbooked` requests.
+4. The fewest requests whose `break_at` is more than 60 minutes after the time asked.
+5. Once the night has begun, the fewest calls whose booking is added, dropped or given to another.
+6. The fewest takeovers that aren't the `break_at` of a request by the driver relieved.
+7. The fewest minutes, summed over requests, between the time asked and the nearest time, earlier or
+   later, at which that driver is relieved. One who's never relieved adds nothing.
+
+If the standing bookings tie for best, they stay. With at most 3 spares and 8 relief-stop calls still
+to come, every plan is tried. A larger night gets a search with a fixed number of steps, so **a better
+plan may exist,** even one that clears `over_limit`. A later request or report may then find it, and
+change cards that it seems to have nothing to do with. The result is never worse than ordinary
+booking, and doesn't depend on how busy the machine is.
+
+These are averages over 100 random nights of each size, from test/lifelike_nights.py. Each bus is out
+for 6 to 6½ hours and passes one relief stop 6 to 10 times, the limit is 240, and each first driver's
+shift ends 15 minutes after their bus does. A night is clear if `over_limit` and `past_shift` are
+empty, which may not be possible on every night.
+
+| Night | Booking | Clear nights | Minutes over the limit | Minutes past shift ends |
+|-|-|-:|-:|-:|
+| 12 buses, 3 spares | ordinary | 0 | 463.6 | 45.9 |
+| | planned | 97 | 0.3 | 0.1 |
+| 13 buses, 3 spares | ordinary | 0 | 567.8 | 49.0 |
+| | planned | 63 | 3.1 | 1.2 |
+| 40 buses, 9 spares | ordinary | 0 | 1496.4 | 270.1 |
+| | planned | 98 | under 0.1 | under 0.1 |
+
+The slowest of those replies took 0.35 s. The largest timetable takes about 1.5 s, and gets little
+searching. Writes take turns, so several that are sent at once wait for each other's searches.
+
+Nights that an earlier version saved have ordinary booking and no shift ends. That version won't start
+on data that has a planned night or a shift end.
 
 ## Late reports
 
@@ -110,6 +164,7 @@ src/past.stet):
 - Each bus's calls are in order of time, and its drivers change only at relief stops.
 - Nobody is on two buses at once. Each relief is at the stop, and will have had a whole break, with
   both walks, before any takeover that's still to come.
+- No takeover that's still to come is at or after its relief's shift end.
 - No takeover is added to the past. One that's been made goes only if its bus turns out not to have
   come yet, or its relief wasn't at the stop. If no past call's time changes, none goes.
 - So the checks of those rules on saving never refuse a late report, a request or a timetable.
@@ -124,7 +179,10 @@ server's clock.
   reported from that call on, up to any sighting that stops it, and moves no other bus.
 - Sightings are recorded and forgotten as described above. One's time changes only by a report about
   that call, or by one that would put the two calls in the wrong order.
-- Rebooking changes nothing but who takes over.
+- Rebooking changes nothing but who takes over, whether or not it plans ahead.
+- A plan scores no worse than ordinary booking. It's what is left when the standing bookings are
+  booked again, unless it scores better than that. Those are compared on every call. The scoring, and
+  that booking them again keeps them all whenever the rules allow, are only tested.
 - Booking and saving a night (`State.book`) undoes no takeover that's been made, unless it's asked to,
   and a report asks just when it says `undo_takeovers`. Its check fails exactly when one would be
   undone. A refusal changes nothing, and there's none if it's asked, or if the past calls are left alone.
@@ -133,34 +191,40 @@ server's clock.
 - A break counts exactly when there's time for both walks and the whole break.
 - The overview names exactly the drivers whose driving between breaks that count adds up to more than
   the limit, and just their cards carry a warning.
+- `past_shift` names exactly the drivers who last leave the wheel after their shift end, so nobody
+  drives past theirs unnamed. Each of their cards has its own entry, with the right figures.
 - A card's entries are just its driver's stints, in order, with the right buses, times, stops and
-  names, and the breaks and stand-bys around them. The overview's `buses` are just each bus's stints.
-  Its `chains` have each takeover once between them, and nothing else.
+  names, and the breaks and stand-bys around them, without a last stand-by at or after their shift
+  end. The overview's `buses` are just each bus's stints. Its `chains` have each takeover once between
+  them, and nothing else.
 - A driver who asks for someone else's card gets the same refusal whatever is stored. With the same
   takeovers booked, their own card doesn't depend on the times that others asked for. This trusts each
   handler to pass the real caller, and says nothing of timing (src/privacy.stet).
 
 The proofs end at the reply's values, before they're written as JSON, and cover the calls that
-return. Applying a report, rebooking and dividing a bus into stints are proved to return, provided
-that a sum of one driver's minutes fits in 64 bits, and memory and time don't run out
-(src/no_panics.stet).
+return. Applying a report, ordinary booking, booking a plan that's been chosen and dividing a bus into
+stints are proved to return, provided that a sum of one driver's minutes fits in 64 bits, and memory
+and time don't run out (src/no_panics.stet). Searching for a plan and scoring it aren't.
 
 **Checked on every save,** which is refused if a check fails: a driver's request leaves the
 timetable and the late reports alone. That isn't proved. The proved rules about requests and
 takeovers are checked again too, for each night that's saved (src/state.stet, src/audit.stet).
 
 **Only tested:**
-- That booking gives each rested driver the next bus that needs one, and leaves them time to walk to
-  it. The proofs would allow booking no breaks at all.
+- That ordinary booking gives each rested driver the next bus that needs one, and that any booking
+  leaves them time to walk to it. The proofs would allow booking no breaks at all.
+- That a small night gets a best plan, how good a larger night's is, how long that takes, that it's
+  the same each time, and that a replaced timetable keeps its bookings.
 - Which chain a takeover is in and in what order, what became of each request, and the figures in
-  `over_limit`.
+  `over_limit` and in the overview's `past_shift`.
 - The count and the takeover that an `undoes_takeovers` message gives.
 - That each route passes its input to the steps above, that a valid timetable is accepted and stored
   as it was sent, reading and writing clock times, signing in, and who may remove a supervisor.
 - Which minute of the night it is now. The proofs use the program's own answer.
 - That a night can be deleted before its first takeover, and once it's over.
-- That the checks on saving refuse a bad night, and that they and the replies don't panic.
+- That the checks on saving refuse a bad night, and that they, planning and the replies don't panic.
 - That saved changes survive races and crashes.
 
-Random nights are compared with a minute-by-minute model, and random reports with a model of their
-own. The largest night is run through the built server.
+Random nights, ordinary and planned, are compared with a minute-by-minute model, small ones with every
+plan that the rules allow, and random reports with a model of their own. The largest night and
+lifelike ones are run through the built server.
