@@ -120,7 +120,7 @@ change cards that it seems to have nothing to do with. The result is never worse
 booking, and doesn't depend on how busy the machine is.
 
 These are averages over 100 random nights of each size, from test/lifelike_nights.py. Each bus is out
-for 6 to 6½ hours and passes one relief stop 6 to 10 times, the limit is 240, and each first driver's
+for about 6 hours and passes one relief stop 6 to 10 times, the limit is 240, and each first driver's
 shift ends 15 minutes after their bus does. A night is clear if `over_limit` and `past_shift` are
 empty, which may not be possible on every night.
 

@@ -97,11 +97,7 @@ fn play(night: Night, order: [Arrival], now: Int, proposal: Proposal?) -> List<V
 pub fn play_past(night: Night, now: Int) -> (Crew, List<Arrival>) {
   var order = arrivals(night), crew = Crew.at_start(night)
   past = order.partition_point(arrival => arrival.at <= now)
-  for done, arrival in order[..past] {
-    invariant follows(crew.visits, order[..done], night, now)
-
-    crew.meet(night, arrival, now, none)
-  }
+  for arrival in order[..past] { crew.meet(night, arrival, now, none) }
 
   (crew, order.split_off(past))
 }

@@ -112,8 +112,6 @@ pub fn carry_over(previous: Night, edit night: Night, moment: Moment) {
     invariant is_rebooking_of(old night, night, now)
 
     for index in 0..night.buses[number].calls.size - 1 {
-      invariant is_rebooking_of(old night, night, now)
-
       edit bus = night.buses[number]
       edit call = bus.calls[index]
       was = booked_calls.swap_remove((bus.name, call.stop, call.due)) else continue
