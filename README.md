@@ -114,7 +114,7 @@ that stop. Plans are compared in this order, each line settling ties in those ab
    later, at which that driver is relieved. One who's never relieved adds nothing.
 
 If the standing bookings tie for best, they stay. With at most 3 spares and 8 relief-stop calls still
-to come, every plan is tried. A larger night gets a search with a fixed number of steps, so **a better
+to come, every plan is tried. A larger night gets a search with a limit on its steps, so **a better
 plan may exist,** even one that clears `over_limit`. A later request or report may then find it, and
 change cards that it seems to have nothing to do with. The result is never worse than ordinary
 booking, and doesn't depend on how busy the machine is.
@@ -127,13 +127,13 @@ empty, which may not be possible on every night.
 | Night | Booking | Clear nights | Minutes over the limit | Minutes past shift ends |
 |-|-|-:|-:|-:|
 | 12 buses, 3 spares | ordinary | 0 | 463.6 | 45.9 |
-| | planned | 97 | 0.3 | 0.1 |
+| | planned | 98 | 0.2 | under 0.1 |
 | 13 buses, 3 spares | ordinary | 0 | 567.8 | 49.0 |
-| | planned | 63 | 3.1 | 1.2 |
+| | planned | 74 | 1.9 | 0.7 |
 | 40 buses, 9 spares | ordinary | 0 | 1496.4 | 270.1 |
-| | planned | 98 | under 0.1 | under 0.1 |
+| | planned | 99 | under 0.1 | 0.4 |
 
-The slowest of those replies took 0.35 s. The largest timetable takes about 1.5 s, and gets little
+The slowest of those replies took 0.5 s. The largest timetable takes up to 2 s, and gets little
 searching. Writes take turns, so several that are sent at once wait for each other's searches.
 
 Nights that an earlier version saved have ordinary booking and no shift ends. That version won't start

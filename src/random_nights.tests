@@ -5,7 +5,7 @@ import ./late_running { Report }
 import ./night { Bus, Call, Driver, Night, Spare }
 import ./planning
 
-const effort = 3000  // This is enough for the search to find some improvements.
+const effort = 400  // This is enough for the search to find some improvements.
 
 const stops: List<Text> = ["Market", "Zoo", "Bridge"]  // Bridge isn't a relief stop.
 

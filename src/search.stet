@@ -9,10 +9,10 @@ import ./variations { Varier }
 // Each of 8 calls may go to one of 3 chains, or to none.
 const most_plans_to_try = 4.pow(8)
 
-// The most steps to spend on a larger night. They take about a quarter of a second, and other
-// writes wait meanwhile. A night with few slots needs fewer.
-pub const full_effort = 24_000_000
-const effort_per_pair_of_slots = 4000
+// The steps in each round of annealing, though a night with few slots needs fewer. All the rounds
+// take a quarter to half of a second, and other writes wait meanwhile.
+pub const full_effort = 3_000_000
+const effort_per_pair_of_slots = 500
 
 // Returns a plan that's at least as good as `start`. On a small night, none is better.
 pub fn improve(choices: Choices, take start: List<Takeover>, effort: Int) -> List<Takeover> {
@@ -72,18 +72,20 @@ fn Search.try_every_addition(edit self, edit plan: List<Takeover>, first: Size) 
 type Weights = [Int; 7]
 
 // Low weights let a round pass through bad plans to reach a very different one, and high ones keep
-// it close to the best so far. So the first round looks for a small repair, the next ones roam, and
-// the last ones settle the lower lines. They were tuned on nights like test/lifelike_nights.py's.
-const rounds: List<Weights> = [
-  [2000, 1000, 20_000, 6000, 2000, 1000, 10],
-  [200, 100, 2000, 300, 100, 100, 1],
-  [200, 100, 2000, 300, 100, 100, 1],
-  [200, 100, 2000, 300, 100, 100, 1],
+// it close to the best so far. They were tuned on nights like test/lifelike_nights.py's.
+const repairing: Weights = [2000, 1000, 20_000, 6000, 2000, 1000, 10]
+const roaming: Weights = [200, 100, 2000, 300, 100, 100, 1]
+
+const settling: List<Weights> = [
   [300, 150, 3000, 800, 400, 100, 1],
   [400, 200, 4000, 1500, 1000, 200, 2],
-  [2000, 1000, 20_000, 6000, 2000, 1000, 10],
+  repairing,
   [8000, 4000, 40_000, 20_000, 8000, 4000, 50],
 ]
+
+// The search roams for longer while the supervisor would have something to mend.
+const fewest_roaming_rounds = 3
+const most_roaming_rounds = 11
 
 // A change that costs as much as the temperature is kept about one time in three.
 const first_temperature = 1500.0
@@ -91,8 +93,18 @@ const last_temperature = 200.0
 
 fn Search.anneal(edit self, effort: Int) {
   var rng = random.new(0), varier = Varier(@choices, random.new(1))
-  steps = min(effort, effort_per_pair_of_slots * @choices.slots.size.pow(2)) / rounds.size
-  for weights in rounds { @run_round(weights, steps, edit varier, edit rng) }
+  steps = min(effort, effort_per_pair_of_slots * @choices.slots.size.pow(2))
+  @run_round(repairing, steps, edit varier, edit rng)
+  for round in 0..most_roaming_rounds {
+    if round >= fewest_roaming_rounds and is_clear(@best_score) { break }
+    @run_round(roaming, steps, edit varier, edit rng)
+  }
+
+  for weights in settling { @run_round(weights, steps, edit varier, edit rng) }
+}
+
+fn is_clear(score: Score) -> Bool {
+  score.minutes_over_limit == 0 and score.minutes_past_shift == 0 and score.unbooked_requests == 0
 }
 
 // Wanders from the best plan so far, and grows less willing to take a change for the worse.
