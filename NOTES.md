@@ -1,7 +1,11 @@
 # Notes
 
 ## Open questions
-None.
+- **What should happen when a spare who has already taken a bus is taken off, or given terms that
+  don't allow that takeover?** Doing as asked would undo it, against rule 5, and could leave someone at
+  the wheel with no card. So it gets 409 and changes nothing. To stop booking them, the supervisor
+  gives them a shift end. There's no way to say that they'll be back later, or at another stop, nor
+  that they never turned up for a takeover whose time has come.
 
 ## Rules that must always hold
 Each holds whether or not the night is planned ahead.
@@ -14,7 +18,7 @@ Each holds whether or not the night is planned ahead.
 5. Rebooking changes only the remaining takeovers. One that's been made stands, unless a late report
    says `undo_takeovers` and shows that it can't have been: its bus hasn't come yet, or its relief
    wasn't at the stop. So a night can't be deleted between its first takeover and the end of its last
-   bus.
+   bus, and a spare who has taken a bus stays a spare, on terms that allow that takeover.
 6. A driver sees only their own card, and asks only for their own breaks.
 7. A bus makes its calls in the timetable's order, however it's reported late.
 8. A supervisor is removed only by one of higher rank. Rank gives nothing else, and a start never
@@ -28,6 +32,11 @@ Each holds whether or not the night is planned ahead.
 12. By README.md's order, a plan is never worse than ordinary booking would be at that moment, nor
     than the standing bookings if they can all still be kept.
 13. A plan doesn't vary from run to run, or with how busy the machine is.
+14. Nobody who's been taken off is booked to take a bus, and every takeover still to come fits its
+    relief's latest terms.
+15. Changing one spare leaves the late reports, and everyone else's requests and shift ends, as they
+    were.
+16. Only a supervisor changes the spares, and a refused change changes nothing.
 
 ## Other rules
 - Nobody confirms a takeover. It's taken as made once its time has come, so a relief who doesn't turn
@@ -55,7 +64,10 @@ Each holds whether or not the night is planned ahead.
   minute. A break that a report shortens stays on record, but doesn't count, so the driver's request
   is open again.
 - Replacing a timetable keeps its drivers' requests, and drops late reports.
-- A finished night isn't frozen, so its requests can still be changed.
+- A spare's `stop` is where they take their first bus. After that they go on from wherever they're
+  relieved, like anyone else.
+- A spare's `"shift_ends": null` means that they have none.
+- A finished night isn't frozen, so its requests and spares can still be changed.
 - A night keeps one UTC offset, so when the clocks change, its times stay on the evening's clock.
 - A timetable may name drivers who have no account, and removing an account leaves the nights alone.
 - A supervisor's name needn't be one that a driver could have. They're removed by that name, in upper
@@ -79,5 +91,7 @@ Each holds whether or not the night is planned ahead.
 - A night has begun once its first bus is due by the timetable, even if that bus is late.
 - When a timetable is replaced by one with `plan_ahead`, a booking counts as standing if the same bus
   is due at the same stop at the same time. If that call has moved, there must be time to walk to it.
-- A load, request or report that changes nothing doesn't search a large night again, so sending one
-  twice leaves the plan as it is.
+- A load, request, report or spare's terms that change nothing don't search a large night again, so
+  sending one twice leaves the plan as it is.
+- The bookings of a spare who is changed or taken off count as standing. So giving one to another
+  driver is one change, just as dropping it is.
