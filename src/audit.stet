@@ -100,6 +100,10 @@ pub fn keeps_the_past(before: Night, after: Night, moment: Moment) -> Bool {
     return every_call(before, after, (was, call) => made_by(call, now) == made_by(was, now))
   }
 
+  // What follows lets a takeover go if its relief wasn't there, so they mustn't have been sent
+  // away.
+  if not keeps_used_spares(before, after, now) { return false }
+
   all_duties = duties.by_driver(after)
   prove every number in 0..after.buses.size, index in 0..after.buses[number].calls.size, driver: Driver {
     if all_duties.get(driver) is some(stints)
@@ -115,6 +119,21 @@ pub fn keeps_the_past(before: Night, after: Night, moment: Moment) -> Bool {
     call.relief is none
       and was.relief is some(relief)
       and not (all_duties.get(relief) is some(stints) and is_idle_at(after, relief, stints, call))
+  })
+}
+
+fn keeps_used_spares(before: Night, after: Night, now: Int) -> Bool {
+  claim result == past.keeps_used_spares(before, after, now)
+
+  before.spares == after.spares or before.buses.all(bus => bus.calls.all(call => {
+    relief = made_by(call, now) else return true
+    is_spare_for(after, relief, call) or not is_spare_for(before, relief, call)
+  }))
+}
+
+fn is_spare_for(night: Night, driver: Driver, call: Call) -> Bool {
+  night.spares.any(spare => {
+    spare.driver == driver and spare.stop == call.stop and spare.from <= call.expected
   })
 }
 
@@ -137,9 +156,7 @@ fn can_come_first(night: Night, stint: Stint) -> Bool {
 // Whether a driver with these stints is at the call's stop when it's made, and takes no bus then.
 fn is_idle_at(night: Night, driver: Driver, stints: [Stint], call: Call) -> Bool {
   latest = stints.last_where(stint => stint.start <= call.expected)
-    else return night.spares.any(spare => {
-      spare.driver == driver and spare.stop == call.stop and spare.from <= call.expected
-    })
+    else return is_spare_for(night, driver, call)
 
   latest.relieved_by is not none and latest.end_stop == call.stop and latest.end < call.expected
 }
@@ -168,7 +185,6 @@ fn has_same_timetable(before: Night, after: Night) -> Bool {
   claim result == past.shares_timetable(before, after)
 
   before.noon == after.noon
-    and before.spares == after.spares
     and before.buses.size == after.buses.size
     and every index, bus in before.buses { has_same_route(bus, after.buses[index]) }
 }

@@ -2,18 +2,31 @@
 import ./night { Bus, Call, Driver, Night }
 import ./soundness {
   call_at, driver_into, drops_only_the_absent, end_of_night, has_ready_relief, has_same_route,
-  is_sound, is_waiting, made_at, takes_no_other,
+  is_sound, is_spare_at, is_waiting, made_at, takes_no_other,
 }
 
 // No takeover is added to the past, and one that's been made goes only if its bus hasn't come or
-// its relief wasn't there. The timetable can change only if there's no such takeover.
+// its relief wasn't there. The buses' timetable can change only if there's no such takeover.
 pub spec fn is_kept(before: Night, after: Night, moment: Moment) -> Bool {
   now = after.minute_at(moment)
   if not shares_timetable(before, after) {
     return is_empty(before, before.minute_at(moment)) and is_empty(after, now)
   }
 
-  gains_nothing(before, after, now) and drops_only_the_absent(before, after, now)
+  gains_nothing(before, after, now)
+    and drops_only_the_absent(before, after, now)
+    and keeps_used_spares(before, after, now)
+}
+
+// A spare who has taken a bus is still a spare, on terms that allow that takeover.
+pub spec fn keeps_used_spares(before: Night, after: Night, now: Int) -> Bool {
+  every bus in before.buses, call in bus.calls {
+    if call.expected <= now
+        and call.relief is some(relief)
+        and is_spare_at(before, relief, call.stop, call.expected) {
+      is_spare_at(after, relief, call.stop, call.expected)
+    }
+  }
 }
 
 // Each takeover that had been made still has its relief, at a minute that has come.
@@ -34,14 +47,14 @@ pub spec fn can_be_forgotten(night: Night, now: Int) -> Bool {
 }
 
 // What a route owes before it rebooks: the calls that are past have just the reliefs who had taken
-// over at them.
+// over at them, and the spares still allow for that.
 pub spec fn is_untouched(before: Night, after: Night, moment: Moment) -> Bool {
   now = after.minute_at(moment)
   if not shares_timetable(before, after) {
     return is_empty(before, before.minute_at(moment)) and is_empty(after, now)
   }
 
-  has_same_reliefs(before, after, now)
+  has_same_reliefs(before, after, now) and keeps_used_spares(before, after, now)
 }
 
 pub spec fn has_same_reliefs(before: Night, after: Night, now: Int) -> Bool {
@@ -56,9 +69,9 @@ pub spec fn is_empty(night: Night, now: Int) -> Bool {
   every bus in night.buses, call in bus.calls { call.expected > now or call.relief is none }
 }
 
+// The buses are due at the same stops at the same moments. The spares may differ.
 pub spec fn shares_timetable(before: Night, after: Night) -> Bool {
   after.noon == before.noon
-    and after.spares == before.spares
     and after.buses.size == before.buses.size
     and every number, was in before.buses { has_same_route(was, after.buses[number]) }
 }
@@ -90,26 +103,31 @@ pub spec fn has_no_news(before: Night, after: Night, now: Int) -> Bool {
   }
 }
 
-// The past is untouched, and either the timetable is new or there's no news of any past call.
+// The past is untouched, and either it has no takeover or there's no news of any past call.
 pub spec fn is_quiet(before: Night, after: Night, moment: Moment) -> Bool {
   is_untouched(before, after, moment)
-    and (not shares_timetable(before, after) or has_no_news(before, after, after.minute_at(moment)))
+    and (is_empty(before, before.minute_at(moment))
+      or has_no_news(before, after, after.minute_at(moment)))
 }
 
 pub proof fn quiet_change_undoes_nothing(before: Night, after: Night, moment: Moment) {
   require is_sound(before), is_kept(before, after, moment)
-  require not shares_timetable(before, after) or has_no_news(before, after, after.minute_at(moment))
+  require is_empty(before, before.minute_at(moment))
+    or has_no_news(before, after, after.minute_at(moment))
   claim undoes_nothing(before, after, moment)
 
   now = after.minute_at(moment)
-  if shares_timetable(before, after) { stands_without_news(before, after, now, now + 1) }
+  if not is_empty(before, before.minute_at(moment)) {
+    stands_without_news(before, after, now, now + 1)
+  }
 }
 
-// A request, or a report about calls that are still to come, undoes no takeover before `until`.
+// A request, a change of spares or a report about calls that are still to come undoes no takeover
+// before `until`.
 pub proof fn stands_without_news(before: Night, after: Night, now: Int, until: Int) {
   require is_sound(before), shares_timetable(before, after), has_no_news(before, after, now)
   require gains_nothing(before, after, now), drops_only_the_absent(before, after, now)
-  require until <= now + 1
+  require keeps_used_spares(before, after, now), until <= now + 1
   decreases max(until, 0)
   claim is_same_until(before, after, until)
 
@@ -140,6 +158,7 @@ pub spec fn stands(before: Night, bus: Int, index: Int, call: Call) -> Bool {
 proof fn next_call_stands(before: Night, after: Night, now: Int, number: Int, index: Int) {
   require is_sound(before), shares_timetable(before, after), has_no_news(before, after, now)
   require gains_nothing(before, after, now), drops_only_the_absent(before, after, now)
+  require keeps_used_spares(before, after, now)
   claim if call_at(after, number, index) is some(call)
       and call.expected <= now
       and is_same_until(before, after, call.expected) {

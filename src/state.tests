@@ -1,5 +1,6 @@
 // These tests break each rule in `State.rules` on purpose. The routes never do, so nothing else
 // would notice if a rule were weakened or removed.
+import ./night { Spare }
 import ./samples { at, date, with_reliefs }
 
 // The rule that's broken by saving `saved` in place of `previous`.
@@ -133,5 +134,28 @@ test "a past takeover can't be rewritten by changing the timetable or the clock"
 
   for night in [other_driver, other_bus, other_clock, no_spare] {
     expect broken_rule(night, first_link(), "00:45") == "past takeovers stand"
+  }
+}
+
+test "the spares may change during the night, so long as the past takeovers stand" {
+  var night = chain()
+  night.spares[0].from = at("00:00")
+  night.spares.push(Spare { driver: "tia", stop: "Market", from: at("23:00") })
+  expect broken_rule(night, chain(), "00:45") is none
+  expect broken_rule(chain(), night, "00:45") is none
+}
+
+test "a past takeover can't be dropped by changing its spare, with or without news of a bus" {
+  var gone = with_reliefs([]), later = with_reliefs([]), elsewhere = with_reliefs([])
+  gone.spares.clear()
+  later.spares[0].from = at("00:01")
+  elsewhere.walks["Zoo"] = 0
+  elsewhere.spares[0].stop = "Zoo"
+
+  minutes_late = each(0, 5)
+  for changed in [gone, later, elsewhere] {
+    night = changed.delayed(1, "23:20", minutes_late)
+    expect broken_rule(night, first_link(), "00:00") == "past takeovers stand"
+    expect broken_rule(night, first_link(), "23:59") is none
   }
 }
