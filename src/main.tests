@@ -767,6 +767,145 @@ test "whatever fails, what was acknowledged is kept, and sending it again does n
   })
 }
 
+fn put_spare(
+  client: TestClient,
+  driver: Str,
+  from: Str,
+  shift_ends: Str? = none,
+  stop: Str = "Market",
+) -> Reply {
+  var body = json.object().put("stop", stop).put("from", from)
+  if shift_ends is some(end) { body = body.put("shift_ends", end) }
+  client.put("{tonight}/spares/{driver}", body.finish())
+}
+
+// README.md's night at this time. Sam is booked for N1 at 00:00, and Ann for N2 at 00:40.
+fn with_two_buses(now: Str, scene: fn(TestClient)) {
+  with_night(two_buses_json(), ann_asks: ["23:45"], now, scene)
+}
+
+fn unbooked_in(overview: Reply) -> List<Text> {
+  List.filled_by(
+    overview.int_at("unbooked.size"),
+    index => overview.text_at("unbooked.{index}.driver"),
+  )
+}
+
+test "a spare who is called in relieves a driver who was over the limit, even after a restart" {
+  added_at = each("23:10", "00:34")
+  with_two_buses(now: "23:00", sue => {
+    late = report_n1(sue, 10)
+    expect takeovers_in(late) == ["00:10 N1 sam"] and named_in(late) == ["bo 270"]
+
+    set_clock(added_at)
+    added = put_spare(sue, "tia", from: "00:30")
+    expect added.status() == 200 and named_in(added).is_empty()
+    expect takeovers_in(added) == ["00:10 N1 sam", "00:40 N2 tia"]
+
+    tias = card(sue, "tia")
+    expect tias.json_at("entries")
+      == `[{"type":"stand_by","stop":"Market","from":"00:30"},`
+        + `{"type":"drive","bus":"N2","from":"00:40","from_stop":"Market","relieves":"bo",`
+        + `"until":"03:00","to_stop":"Depot"}]`
+
+    power_loss()
+    start([])
+    expect sue.get(tonight).body == added.body and card(sue, "tia").body == tias.body
+  })
+}
+
+test "a spare who is called in needs time to walk to the bus, and takes none in the past" {
+  added_at = each("00:35", "00:45")
+  with_two_buses(now: "23:00", sue => {
+    _ = report_n1(sue, 10)
+    set_clock(added_at)
+    added = put_spare(sue, "tia", from: "00:30")
+    expect takeovers_in(added) == ["00:10 N1 sam"] and named_in(added) == ["bo 270"]
+  })
+}
+
+test "a spare who is held up keeps their requests, and has just the shift end that's given" {
+  with_two_buses(now: "21:00", sue => {
+    _ = ask(sue, "sam", ["01:00"])
+    set_clock("23:00")
+    changed = put_spare(sue, "sam", from: "00:20", shift_ends: "02:00")
+    expect takeovers_in(changed) == ["00:40 N2 sam"] and named_in(changed).is_empty()
+    expect unbooked_in(changed) == ["sam", "ann"]
+    expect changed.json_at("past_shift")
+      == `[{"driver":"sam","shift_ends":"02:00","until":"03:00","minutes_over":60}]`
+    expect put_spare(sue, "sam", from: "00:20").json_at("past_shift") == "[]"
+  })
+}
+
+test "a planned night is planned again when its spares change" {
+  with_night(planned(tight_chain_json()), ann_asks: [], now: "23:00", sue => {
+    changed = put_spare(sue, "sam", from: "01:30")
+    expect takeovers_in(changed) == ["02:10 N2 sam"] and named_in(changed) == ["ann 330"]
+
+    added = put_spare(sue, "tia", from: "01:45")
+    expect takeovers_in(added) == ["02:10 N2 sam", "02:00 N1 tia"] and named_in(added).is_empty()
+  })
+}
+
+test "a spare whom a timetable would refuse is refused, and any field at fault is named" {
+  with_two_buses(now: "23:00", sue => {
+    (before, rows) = (overview_and_cards(sue), stored_rows("nights"))
+    for (refused, field) in [
+      (put_spare(sue, "tia", from: "00:30", stop: "Depot"), "stop"),
+      (put_spare(sue, "tia", from: "24:30"), "from"),
+      (put_spare(sue, "tia", from: "00:30", shift_ends: "00:30"), "shift_ends"),
+      (put_spare(sue, "sam", from: "00:30", shift_ends: "23:59"), "shift_ends"),
+      (sue.put("{tonight}/spares/tia", `{"stop":"Market"}`), "from"),
+    ] {
+      expect refused.status() == 400 and refused.text_at("field") == field
+    }
+
+    for name in ["ann", "Tia", "t".repeat(65)] {
+      refused = put_spare(sue, name, from: "00:30")
+      expect refused.status() == 400 and not refused.contains(`"field"`)
+    }
+
+    expect put_spare(add_driver(sue, "sam"), "sam", from: "00:30").status() == 403
+    expect sue.put("/nights/2027-03-02/spares/tia", `{"stop":"Market","from":"00:30"}`).status()
+      == 404
+    expect overview_and_cards(sue) == before and stored_rows("nights") == rows
+  })
+}
+
+test "a night with 500 spares takes no more, but they can be changed" {
+  others =
+    List.filled_by(498, number => `,{"stop":"Market","from":"23:30","driver":` + "\"s{number}\"}")
+  with_evening(sue => {
+    _ = sue.put(tonight, two_buses_json().replace(`"23:30"}`, `"23:30"}` + others.join("")))
+    expect put_spare(sue, "tia", from: "00:30").int_at("chains.size") == 500
+    expect put_spare(sue, "una", from: "00:30").status() == 400
+    expect put_spare(sue, "tia", from: "00:45").int_at("chains.size") == 500
+  })
+}
+
+test "a spare's new terms have to allow the takeover that they've made" {
+  with_two_buses(now: "00:00", sue => {
+    before = overview_and_cards(sue)
+    refused = put_spare(sue, "sam", from: "00:01")
+    expect refused.status() == 409 and refused.text_at("error") == "undoes_takeovers"
+    expect overview_and_cards(sue) == before
+
+    changed = put_spare(sue, "sam", from: "00:00", shift_ends: "00:01")
+    expect takeovers_in(changed) == ["00:00 N1 sam", "00:40 N2 ann"]
+    expect past_shift_in(changed) == ["sam 149"]
+  })
+}
+
+test "replacing a timetable replaces the spares who were called in or changed" {
+  with_two_buses(now: "22:00", sue => {
+    before = overview_and_cards(sue)
+    expect put_spare(sue, "tia", from: "23:00").status() == 200
+    expect put_spare(sue, "sam", from: "00:20", shift_ends: "02:00").status() == 200
+    expect sue.put(tonight, two_buses_json()).status() == 200
+    expect overview_and_cards(sue) == before and card(sue, "tia").status() == 404
+  })
+}
+
 // A driver who works a night of their own.
 fn set_up_driver(name: Str) -> Customer {
   sue = log_in("sue")
@@ -776,12 +915,14 @@ fn set_up_driver(name: Str) -> Customer {
   _ = sue.put(path, timetable.replace(`"ann"`, json.quote(name)).replace("Depot", "{name} depot"))
   _ = driver.put("{path}/drivers/{name}/breaks", `{"times":["23:45"]}`)
   _ = sue.post("{path}/late-reports", `{"bus":"N1","stop":"Market","due":"00:00","minutes_late":5}`)
+  _ = sue.put("{path}/spares/tia", `{"stop":"Market","from":"00:30","shift_ends":"04:00"}`)
   _ = driver.get("{path}/drivers/{name}/card")
   Customer {
     people: [driver],
     staff: [sue],
     staff_only: [
       "/drivers", "/drivers/:name", "/nights", "/nights/:date", "/nights/:date/late-reports",
+      "/nights/:date/spares/:driver",
     ],
   }
 }

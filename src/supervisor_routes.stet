@@ -5,9 +5,11 @@ import time { Date }
 import server/http { Request, Response, Staff }
 import server/verbs { Verbs }
 import ./late_running { Report }
+import ./night { Driver }
 import ./overview { Overview }
 import ./past
 import ./planning
+import ./spares { Terms }
 import ./state { database, State }
 import ./timetable { Timetable }
 import ./requests
@@ -20,6 +22,7 @@ pub fn add_routes(edit router: http.Router<Text>) {
   router.read("GET /nights", list)
   router.read("GET /nights/:date", show)
   router.write("DELETE /nights/:date", delete)
+  router.write("PUT /nights/:date/spares/:driver", put_spare)
   router.with_errors(undoing.explain, group => {
     group.write("POST /nights/:date/late-reports", report_late)
   })
@@ -58,6 +61,23 @@ fn report_late(caller: Staff<Text>, request: Request, date: Date, report: Report
     var night = state.night_of(date)
     late_running.apply(edit night, report, night.minute_at(tx.now))
     state.book(date, night, tx.now, report.undo_takeovers)
+    http.json_of(200, overview.of(state.night_of(date)))
+  })
+}
+
+// `driver` is checked here, since a timetable refuses a bad name with 400, and a path with 404.
+fn put_spare(
+  caller: Staff<Text>,
+  request: Request,
+  date: Date,
+  driver: Text,
+  terms: Terms,
+) -> Response {
+  database.write(request, caller, (state, tx) => {
+    var night = state.night_of(date)
+    name = Driver.of(driver) else fail error.bad_request("That can't be a driver's name.")
+    spares.put(edit night, name, terms, night.minute_at(tx.now))
+    state.book(date, night, tx.now)
     http.json_of(200, overview.of(state.night_of(date)))
   })
 }

@@ -13,7 +13,8 @@ pub data ListedSpare { driver: Driver, stop: Name, from: ClockTime }
 pub data ListedShiftEnd { driver: Driver, at: ClockTime }
 
 // Booking looks through a stop's waiting drivers at each call, so their number is limited.
-type Spares = List<ListedSpare> where it.size <= 500
+pub const most_spares = 500
+type Spares = List<ListedSpare> where it.size <= most_spares
 
 pub data Timetable is Json {
   utc_offset_minutes: time.Offset,
@@ -113,6 +114,6 @@ fn refuse_repeats(list: Str, field: Str, names: [Text], taken: [Text] = []) {
   }
 }
 
-fn invalid(field: Str, take reason: error.Sentence) -> error.Error {
+pub fn invalid(field: Str, take reason: error.Sentence) -> error.Error {
   error.with_field(error.bad_request(reason), field)
 }

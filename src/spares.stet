@@ -1,0 +1,64 @@
+// Changes to the spares of a night that's been loaded. The night then has to be rebooked.
+import error
+import json { Json }
+import ./clock { ClockTime }
+import ./night { Call, Driver, Name, Night, Spare }
+import ./timetable { invalid, most_spares }
+
+// Where and from when a driver is a spare, and when they should go home.
+pub data Terms is Json { stop: Name, from: ClockTime, shift_ends: ClockTime? = none }
+
+// Makes the driver a spare on these terms. One who is already a spare keeps their place.
+pub fn put(edit night: Night, driver: Driver, terms: Terms, now: Int) {
+  refuse_faulty(night, driver, terms)
+
+  spare = Spare { driver, stop: terms.stop, from: terms.from.minute }
+  if night.spares.find_where(listed => listed.driver == driver) is some(place) {
+    refuse_to_undo(night, night.spares[place], spare, now)
+    night.spares[place] = spare
+  } else {
+    if night.spares.size >= most_spares {
+      fail error.bad_request("This night has as many spares as it may.")
+    }
+
+    night.spares.push(spare)
+  }
+
+  match terms.shift_ends {
+    some(end) => night.shift_ends[driver] = end.minute
+    none => _ = night.shift_ends.swap_remove(driver)
+  }
+}
+
+// Fails with 400 if a timetable couldn't have this spare or their shift end.
+fn refuse_faulty(night: Night, driver: Driver, terms: Terms) {
+  if night.buses.any(bus => bus.first_driver == driver) {
+    fail error.bad_request("That driver takes a bus into service, so they can't be a spare.")
+  }
+
+  if not night.walks.has(terms.stop) { fail invalid("stop", "isn't a relief stop") }
+  if terms.shift_ends is some(end) and end.minute <= terms.from.minute {
+    fail invalid("shift_ends", "must be after the driver is due to start")
+  }
+}
+
+// Fails with 409 if the spare has made a takeover that they couldn't have made on their new terms.
+fn refuse_to_undo(night: Night, was: Spare, spare: Spare, now: Int) {
+  would_undo = night.buses.any(bus => bus.calls.any(call => {
+    call.expected <= now
+      and call.relief == was.driver
+      and can_meet(was, call)
+      and not can_meet(spare, call)
+  }))
+
+  if would_undo {
+    fail error.conflict(
+      "This would undo a takeover that the spare has made. To stop booking them, keep their stop and from, and give them shift_ends.",
+      code: "undoes_takeovers",
+    )
+  }
+}
+
+fn can_meet(spare: Spare, call: Call) -> Bool {
+  spare.stop == call.stop and spare.from <= call.expected
+}
