@@ -906,6 +906,80 @@ test "replacing a timetable replaces the spares who were called in or changed" {
   })
 }
 
+fn take_off(client: TestClient, driver: Str) -> Reply { client.delete("{tonight}/spares/{driver}") }
+
+test "a spare who is taken off loses their bookings, requests and shift end, but not their account" {
+  timetable = with_shift_ends(two_buses_json(), [("sam", "04:00")])
+  with_night(each(two_buses_json(), timetable), ann_asks: ["23:45"], now: "21:00", sue => {
+    sam = add_driver(sue, "sam")
+    _ = ask(sam, "sam", ["01:00"])
+    set_clock("23:00")
+    gone = take_off(sue, "sam")
+    expect gone.status() == 200 and takeovers_in(gone).is_empty()
+    expect unbooked_in(gone) == ["ann"] and named_in(gone) == ["bo 270"]
+    expect card(sam, "sam").status() == 404 and take_off(sue, "sam").status() == 404
+    expect ask(sam, "sam", ["01:00"]).status() == 404
+
+    expect takeovers_in(put_spare(sue, "sam", from: "23:30")) == ["00:00 N1 sam", "00:40 N2 ann"]
+    expect card(sam, "sam").json_at("requests") == "[]"
+      and not card(sam, "sam").contains("shift_ends")
+  })
+}
+
+test "a spare keeps their place in the list until they're taken off" {
+  with_two_buses(now: "23:00", sue => {
+    sam_first: List<Text> = ["00:00 N1 sam", "00:40 N2 tia"]
+    expect takeovers_in(put_spare(sue, "tia", from: "23:30")) == sam_first
+    expect takeovers_in(put_spare(sue, "sam", from: "23:30", shift_ends: "05:00")) == sam_first
+
+    _ = take_off(sue, "sam")
+    expect takeovers_in(put_spare(sue, "sam", from: "23:30")) == ["00:00 N1 tia", "00:40 N2 sam"]
+  })
+}
+
+test "only the supervisor takes anyone off, and only a spare" {
+  with_two_buses(now: "23:00", sue => {
+    (before, rows) = (overview_and_cards(sue), stored_rows("nights"))
+    for name in ["zed", "ann", "Sam"] { expect take_off(sue, name).status() == 404 }
+    expect take_off(add_driver(sue, "sam"), "sam").status() == 403
+    expect sue.delete("/nights/2027-03-02/spares/sam").status() == 404
+    expect overview_and_cards(sue) == before and stored_rows("nights") == rows
+  })
+}
+
+test "a spare can be taken off until the minute of their first takeover" {
+  with_two_buses(now: "23:00", sue => {
+    _ = put_spare(sue, "tia", from: "23:30")
+    set_clock("00:39")
+    expect takeovers_in(take_off(sue, "tia")) == ["00:00 N1 sam"]
+
+    before = overview_and_cards(sue)
+    refused = take_off(sue, "sam")
+    expect refused.status() == 409 and refused.text_at("error") == "undoes_takeovers"
+    expect overview_and_cards(sue) == before
+  })
+}
+
+test "a spare who has driven is booked no more once they're given a shift end" {
+  with_night(timetable_json(), ann_asks: ["23:00", "01:30"], now: "21:00", sue => {
+    _ = ask(sue, "sam", ["00:00"])
+    set_clock("00:30")
+    expect takeovers_in(sue.get(tonight)) == ["23:00 N1 sam", "00:00 N1 ann", "02:00 N1 sam"]
+    expect take_off(sue, "sam").status() == 409
+
+    sent_home = put_spare(sue, "sam", from: "22:45", shift_ends: "00:30")
+    expect takeovers_in(sent_home) == ["23:00 N1 sam", "00:00 N1 ann"]
+    expect past_shift_in(sent_home).is_empty()
+  })
+}
+
+test "a plan gives the bookings of a spare who is taken off to another" {
+  with_night(planned(tight_chain_json()), ann_asks: [], now: "23:00", sue => {
+    expect takeovers_in(put_spare(sue, "tia", from: "23:00")) == whole_chain
+    expect takeovers_in(take_off(sue, "sam")) == ["01:00 N1 tia", "02:10 N2 ann"]
+  })
+}
+
 // A driver who works a night of their own.
 fn set_up_driver(name: Str) -> Customer {
   sue = log_in("sue")

@@ -30,6 +30,16 @@ pub fn put(edit night: Night, driver: Driver, terms: Terms, now: Int) {
   }
 }
 
+// Takes a spare off the night, with their requests and their shift end.
+pub fn take_off(edit night: Night, driver: Driver, now: Int) {
+  place = error.found(night.spares.find_where(listed => listed.driver == driver))
+  refuse_to_undo(night, night.spares[place], none, now)
+
+  _ = night.spares.remove(place)
+  _ = night.requests.swap_remove(driver)
+  _ = night.shift_ends.swap_remove(driver)
+}
+
 // Fails with 400 if a timetable couldn't have this spare or their shift end.
 fn refuse_faulty(night: Night, driver: Driver, terms: Terms) {
   if night.buses.any(bus => bus.first_driver == driver) {
@@ -42,13 +52,14 @@ fn refuse_faulty(night: Night, driver: Driver, terms: Terms) {
   }
 }
 
-// Fails with 409 if the spare has made a takeover that they couldn't have made on their new terms.
-fn refuse_to_undo(night: Night, was: Spare, spare: Spare, now: Int) {
+// Fails with 409 if the spare has made a takeover that they couldn't have made once they're
+// `changed`. That's none if they're taken off.
+fn refuse_to_undo(night: Night, was: Spare, changed: Spare?, now: Int) {
   would_undo = night.buses.any(bus => bus.calls.any(call => {
     call.expected <= now
       and call.relief == was.driver
       and can_meet(was, call)
-      and not can_meet(spare, call)
+      and not (changed is some(spare) and can_meet(spare, call))
   }))
 
   if would_undo {

@@ -23,6 +23,7 @@ pub fn add_routes(edit router: http.Router<Text>) {
   router.read("GET /nights/:date", show)
   router.write("DELETE /nights/:date", delete)
   router.write("PUT /nights/:date/spares/:driver", put_spare)
+  router.write("DELETE /nights/:date/spares/:driver", take_off_spare)
   router.with_errors(undoing.explain, group => {
     group.write("POST /nights/:date/late-reports", report_late)
   })
@@ -77,6 +78,15 @@ fn put_spare(
     var night = state.night_of(date)
     name = Driver.of(driver) else fail error.bad_request("That can't be a driver's name.")
     spares.put(edit night, name, terms, night.minute_at(tx.now))
+    state.book(date, night, tx.now)
+    http.json_of(200, overview.of(state.night_of(date)))
+  })
+}
+
+fn take_off_spare(caller: Staff<Text>, request: Request, date: Date, driver: Driver) -> Response {
+  database.write(request, caller, (state, tx) => {
+    var night = state.night_of(date)
+    spares.take_off(edit night, driver, night.minute_at(tx.now))
     state.book(date, night, tx.now)
     http.json_of(200, overview.of(state.night_of(date)))
   })
