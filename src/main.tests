@@ -980,6 +980,22 @@ test "a plan gives the bookings of a spare who is taken off to another" {
   })
 }
 
+test "changes of spares that arrive together with a report and a request are all kept" {
+  with_two_buses(now: "23:00", sue => {
+    replies = simulate(only: [], () => tasks.map_index(4, index => match index {
+      0 => take_off(sue, "sam")
+      1 => put_spare(sue, "tia", from: "23:30", shift_ends: "02:00")
+      2 => report_n1(sue, 10)
+      else => ask(sue, "bo", ["00:30"])
+    }))
+
+    expect replies.all(reply => reply.status() == 200) and card(sue, "sam").status() == 404
+    night = sue.get(tonight)
+    expect takeovers_in(night) == ["00:10 N1 tia"] and past_shift_in(night) == ["tia 40"]
+    expect unbooked_in(night) == ["bo"]
+  })
+}
+
 // A driver who works a night of their own.
 fn set_up_driver(name: Str) -> Customer {
   sue = log_in("sue")

@@ -37,6 +37,7 @@ fn may_take(
   calls = night.buses[bus].calls
   Call { stop, expected, .. } = calls[index]
   walk = night.walks[stop]
+  if not drivers_on(night).has(driver) { return false }  // They've been taken off.
   if expected <= now + walk and standing != driver { return false }
   if night.shift_ends.get(driver) is some(end) and expected >= end { return false }
   if expected == calls[0].expected or expected == calls[calls.size - 1].expected { return false }

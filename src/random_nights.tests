@@ -1,9 +1,11 @@
-// Random nights, with random requests and reports as they go on.
+// Random nights, with random requests, reports and changes of spares as they go on.
+import error
 import random { Rng }
 import ./clock { ClockTime }
 import ./late_running { Report }
 import ./night { Bus, Call, Driver, Night, Spare }
 import ./planning
+import ./spares { Terms }
 
 const effort = 400  // This is enough for the search to find some improvements.
 
@@ -78,6 +80,34 @@ fn make_random_change(edit night: Night, edit rng: Rng, now: Int) {
   }
 }
 
+// New terms for a spare, or none to take them off.
+pub data SpareChange { driver: Driver, terms: Terms? }
+
+// There are only three names, so a small night stays small.
+pub fn random_spare_change(edit rng: Rng) -> SpareChange {
+  (driver, from) = ("spare{rng.below(3)}", rng.below(80))
+  if rng.below(3) == 0 { return SpareChange { driver, terms: none } }
+  shift_ends = if rng.below(2) == 0 { ClockTime(from + 1 + rng.below(60)) } else { none }
+  SpareChange {
+    driver,
+    terms: Terms { stop: stops[rng.below(2)], from: ClockTime(from), shift_ends },
+  }
+}
+
+// Returns the status that a route would.
+pub fn SpareChange.apply(self, edit night: Night, now: Int) -> Int {
+  {
+    match @terms {
+      some(terms) => spares.put(edit night, @driver, terms, now)
+      none => spares.take_off(edit night, @driver, now)
+    }
+  } catch error.Error(refusal) {
+    return refusal.status
+  }
+
+  200
+}
+
 // Calls `check` with a night of each kind before and after each of a series of steps, and the time.
 pub fn after_each_step(seed: u64, check: fn(Night, Night, Int)) {
   for kind in Kind.all {
@@ -96,10 +126,15 @@ pub fn after_each_change(seed: u64, check: fn(Night, Int)) {
 pub fn take_steps(seed: u64, kind: Kind, check: fn(Night, Night, Night, Int)) {
   var rng = random.new(seed), night = random_night(edit rng, kind), now = -5
   planning.rebook(edit night, night.noon + 1m * now, effort)
-  for _ in 0..15 {
+  for step in 0..20 {
     before = copy night
-    now += rng.below(12)
-    make_random_change(edit night, edit rng, now)
+    if step % 4 == 1 {
+      expect random_spare_change(edit rng).apply(edit night, now) is 200 | 404 | 409
+    } else {
+      now += rng.below(12)
+      make_random_change(edit night, edit rng, now)
+    }
+
     changed = copy night
     planning.rebook(edit night, night.noon + 1m * now, effort)
     check(before, changed, night, now)

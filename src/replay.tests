@@ -1,5 +1,6 @@
-// Tries random nights, requests and reports. After each step a plain model acts the night out,
-// minute by minute. It reads only the stored calls, and uses none of the program's sums.
+// Tries random nights, requests, reports and changes of spares. After each step a plain model acts
+// the night out, minute by minute. It reads only the stored calls, and uses none of the program's
+// sums.
 import ./audit
 import ./booking
 import ./cards { Overtime }

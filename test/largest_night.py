@@ -12,6 +12,7 @@ import urllib.request
 NIGHT = "/nights/2099-01-01"
 PAST_NIGHT = "/nights/2001-01-01"
 MAX_BODY = 2_000_000
+TERMS = {"stop": "M", "from": "13:00"}
 LOGIN = {"name": "sue", "password": "a long password"}
 
 
@@ -68,7 +69,13 @@ try:
     [overrun] = rebooked["over_limit"]
     assert overrun["minutes_over"] == 1440
 
+    assert len(call(sue, "DELETE", f"{NIGHT}/spares/s0")["chains"]) == 499
+    rebooked = call(sue, "PUT", f"{NIGHT}/spares/tia", TERMS)
+    assert rebooked["chains"][499]["takeovers"][0]["at"] >= TERMS["from"]
+    [overrun] = rebooked["over_limit"]
+
     call(sue, "PUT", PAST_NIGHT, timetable)
+    call(sue, "PUT", f"{PAST_NIGHT}/spares/s499", TERMS)
     sighting = {"bus": "N0", "stop": "M", "due": "11:58", "minutes_late": 25}
     call(sue, "POST", f"{PAST_NIGHT}/late-reports", sighting)
 
@@ -90,6 +97,8 @@ try:
     call(sue, "PUT", f"{NIGHT}/drivers/d1/breaks", {"times": [f"{h:02}:30" for h in range(24)]})
     [overrun] = call(sue, "POST", f"{NIGHT}/late-reports", report)["over_limit"]
     assert overrun["minutes_over"] == 1440
+    assert len(call(sue, "DELETE", f"{NIGHT}/spares/s0")["chains"]) == 499
+    assert len(call(sue, "PUT", f"{NIGHT}/spares/tia", TERMS)["chains"]) == 500
 
     server.terminate()
     assert server.wait(timeout=30) == 0
