@@ -175,3 +175,53 @@ pub spec fn made_at(night: Night, bus: Int, index: Int, now: Int) -> Driver? {
   call = call_at(night, bus, index) else return none
   if call.expected <= now { call.relief } else { none }
 }
+
+// Whoever takes a bus is working that night, so they haven't been taken off. If they're a spare,
+// it's no earlier than their `from`, and it's at their `stop` unless they've taken a bus before.
+pub proof fn relief_fits_terms(night: Night, bus: Int, index: Int) {
+  require is_sound(night), call_at(night, bus, index) is not none
+  decreases night.buses[bus].calls[index].expected
+  claim fits_terms(night, night.buses[bus].calls[index])
+
+  call = night.buses[bus].calls[index]
+  if call.relief is some(relief) {
+    prove is_waiting(night, relief, bus, index, 1)
+    prove every number in 0..night.buses.size, position in 0..night.buses[number].calls.size {
+      earlier = night.buses[number].calls[position]
+      if earlier.expected < call.expected { fits_terms(night, earlier) }
+    } by {
+      if night.buses[number].calls[position].expected < call.expected {
+        relief_fits_terms(night, number, position)
+      }
+    }
+
+    prove every other in night.buses, position in 0..other.calls.size {
+      came_to_drive(other, position, driver_into(other, position))
+    } by {
+      driver_came_to_drive(other, position)
+    }
+  }
+}
+
+pub spec fn fits_terms(night: Night, call: Call) -> Bool {
+  relief = call.relief else return true
+  (any bus in night.buses { bus.first_driver == relief }) or any spare in night.spares {
+    spare.driver == relief
+      and spare.from <= call.expected
+      and (spare.stop == call.stop or any bus in night.buses, taken in bus.calls {
+        taken.relief == relief and taken.expected < call.expected
+      })
+  }
+}
+
+// The driver took the bus into service, or took it over before the call at this position.
+spec fn came_to_drive(bus: Bus, index: Int, driver: Driver) -> Bool {
+  driver == bus.first_driver or any earlier in 0..index { bus.calls.get(earlier)?.relief == driver }
+}
+
+proof fn driver_came_to_drive(bus: Bus, index: Int) {
+  require 0 <= index <= bus.calls.size
+  claim came_to_drive(bus, index, driver_into(bus, index))
+
+  if index > 0 { driver_came_to_drive(bus, index - 1) }
+}

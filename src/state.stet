@@ -39,7 +39,8 @@ pub fn State.book(
     @nights.row(date) is some(saved) and past.undoes_nothing(previous, saved, now)
   }
 
-  // A change with no news of the past, such as a request or a timetable, is never refused.
+  // A change with no news of the past, such as a request, a timetable or a spare's terms, is never
+  // refused.
   claim if is_well_formed(old night) {
     match (old @nights).row(date) {
       some(previous) =>
@@ -110,10 +111,20 @@ pub State is saved_state.Stored {
       proved require if before.is_valid() { is_faultless }
       proved require if before.is_valid() { after.keeps_past_of(before, tx.now) }
 
+      // Only the supervisor changes the spares or a shift end.
+      proved require tx.role >= supervisor_role or after.keeps_spares_of(before)
+
       // Only the supervisor changes someone else's requests.
       proved require tx.role >= supervisor_role
         or after.keeps_others_requests(before, tx.members.get(tx.user_id))
     }
+  }
+}
+
+spec fn State.keeps_spares_of(self, before: State) -> Bool {
+  every date: time.Date {
+    @nights.row(date)?.spares == before.nights.row(date)?.spares
+      and @nights.row(date)?.shift_ends == before.nights.row(date)?.shift_ends
   }
 }
 
