@@ -94,6 +94,7 @@ pub fn keeps_the_past(before: Night, after: Night, moment: Moment) -> Bool {
   now = after.minute_at(moment)
   if every_call(before, after, (was, call) => has_same_past_time(was, call, now)) {
     proof if is_sound(before) and past.is_kept(before, after, moment) {
+      prove past.has_no_news(before, after, now)
       past.stands_without_news(before, after, now, now + 1)
     }
 

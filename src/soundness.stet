@@ -197,8 +197,6 @@ pub proof fn relief_fits_terms(night: Night, bus: Int, index: Int) {
 
     prove every other in night.buses, position in 0..other.calls.size {
       came_to_drive(other, position, driver_into(other, position))
-    } by {
-      driver_came_to_drive(other, position)
     }
   }
 }
@@ -217,11 +215,4 @@ pub spec fn fits_terms(night: Night, call: Call) -> Bool {
 // The driver took the bus into service, or took it over before the call at this position.
 spec fn came_to_drive(bus: Bus, index: Int, driver: Driver) -> Bool {
   driver == bus.first_driver or any earlier in 0..index { bus.calls.get(earlier)?.relief == driver }
-}
-
-proof fn driver_came_to_drive(bus: Bus, index: Int) {
-  require 0 <= index <= bus.calls.size
-  claim came_to_drive(bus, index, driver_into(bus, index))
-
-  if index > 0 { driver_came_to_drive(bus, index - 1) }
 }
