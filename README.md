@@ -67,6 +67,8 @@ curl -s $night/late-reports -H "$sue" \
 | `PUT /nights/:date` | supervisor | Loads a timetable, or replaces one before its first bus is due. Returns the overview |
 | `GET /nights/:date` | supervisor | The overview: drivers `over_limit` and `past_shift`, `unbooked` requests, the `chains`, and who has the `buses` |
 | `POST /nights/:date/late-reports` | supervisor | Makes a bus `minutes_late` from the call that's `due` at `stop` onward (see below). Returns the overview |
+| `PUT /nights/:date/spares/:driver` | supervisor | Makes the driver a spare at `stop` from `from`, with any `shift_ends` (see below). Returns the overview |
+| `DELETE /nights/:date/spares/:driver` | supervisor | Takes a spare off the night, with their requests and shift end. Returns the overview |
 | `GET /nights` | supervisor | Lists the dates, newest first. Pass a page's `next` as `?from=` |
 | `DELETE /nights/:date` | supervisor | Deletes a night, except between its first takeover and the end of its last bus |
 | `PUT /nights/:date/drivers/:driver/breaks` | that driver, supervisor | Replaces the `times` asked for, and returns the card |
@@ -98,11 +100,33 @@ the wheel after their shift end is in `past_shift`, in the overview and on their
 
     {"driver": "ann", "shift_ends": "02:11", "until": "04:00", "minutes_over": 109}
 
+## Changing the spares
+
+Before the night or during it, the supervisor can call in a spare, change one's terms or take one off.
+Each rebooks the night, as a request does.
+
+    curl -s -X PUT $night/spares/tia -H "$sue" \
+      --json '{"stop": "Market", "from": "00:30", "shift_ends": "04:00"}'
+    curl -s -X DELETE $night/spares/tia -H "$sue"
+
+- A new spare is listed after the others. One who's already a spare keeps their place and their
+  requests, and gets these terms instead of their old ones. Without `shift_ends`, they have none.
+- `from` may have passed, but a new booking still needs time to walk to it.
+- What a timetable would refuse in a spare or a shift end gets 400, and so does a 501st spare.
+- Once a spare is taken off, their card is 404, and their account is left alone. Taking off anyone who
+  isn't a spare gets 404.
+- Replacing the timetable replaces its spares.
+
+**A spare who has already taken a bus can't be taken off,** or given another `stop`, or a `from` after
+that takeover. That would undo it, so it gets 409 `undoes_takeovers` and changes nothing. To stop
+booking them, send their `stop` and `from` as they were, with a `shift_ends`, which may have passed. If
+they're at the wheel, they drive on until relieved, and are named in `past_shift`.
+
 ## Planning ahead
 
-With `"plan_ahead": true` in the timetable, each load, request and late report chooses all the
-remaining takeovers together. A plan may relieve any driver, asked or not, by any rested driver at
-that stop. Plans are compared in this order, each line settling ties in those above:
+With `"plan_ahead": true` in the timetable, each load, request, late report and change of spares
+chooses all the remaining takeovers together. A plan may relieve any driver, asked or not, by any
+rested driver at that stop. Plans are compared in this order, each line settling ties in those above:
 
 1. The fewest minutes over the limit, summed over all drivers.
 2. The fewest minutes past shift ends, summed likewise.
@@ -133,7 +157,7 @@ empty, which may not be possible on every night.
 | 40 buses, 9 spares | ordinary | 0 | 1496.4 | 270.1 |
 | | planned | 99 | under 0.1 | 0.4 |
 
-The slowest of those replies took 0.5 s. The largest timetable takes up to 2 s, and gets little
+The slowest of those replies took 0.5 s. The largest timetable takes 2 to 3 s, and gets little
 searching. Writes take turns, so several that are sent at once wait for each other's searches.
 
 Nights that an earlier version saved have ordinary booking and no shift ends. That version won't start
@@ -165,11 +189,16 @@ src/past.stet):
 - Nobody is on two buses at once. Each relief is at the stop, and will have had a whole break, with
   both walks, before any takeover that's still to come.
 - No takeover that's still to come is at or after its relief's shift end.
+- Each relief is a bus's first driver or one of the night's spares as they now are. A spare takes no
+  bus before their `from`, and takes their first at their `stop`.
 - No takeover is added to the past. One that's been made goes only if its bus turns out not to have
   come yet, or its relief wasn't at the stop. If no past call's time changes, none goes.
-- So the checks of those rules on saving never refuse a late report, a request or a timetable.
+- A spare who has taken a bus stays a spare, on terms that allow that takeover.
+- So the checks of those rules on saving never refuse a late report, a request, a timetable or a
+  change of spares.
 - No night is deleted while it has a past takeover and any of its buses has a call to make.
-- A driver's requests are changed only by that driver or a supervisor.
+- A driver's requests are changed only by that driver or a supervisor, and the spares and shift ends
+  only by a supervisor.
 
 These start from an empty store, and trust the store's own code. They believe each report, and the
 server's clock.
@@ -179,6 +208,10 @@ server's clock.
   reported from that call on, up to any sighting that stops it, and moves no other bus.
 - Sightings are recorded and forgotten as described above. One's time changes only by a report about
   that call, or by one that would put the two calls in the wrong order.
+- A change of spares that's accepted gives that driver just the terms that were sent, in their old
+  place or last, or else leaves none of their terms, requests or shift end. It leaves the late reports,
+  the other spares, and everyone else's requests and shift ends alone. One that's refused changes
+  nothing. Which changes are accepted is only tested.
 - Rebooking changes nothing but who takes over, whether or not it plans ahead.
 - A plan scores no worse than ordinary booking. It's what is left when the standing bookings are
   booked again, unless it scores better than that. Those are compared on every call. The scoring, and
@@ -226,5 +259,5 @@ takeovers are checked again too, for each night that's saved (src/state.stet, sr
 - That saved changes survive races and crashes.
 
 Random nights, ordinary and planned, are compared with a minute-by-minute model, small ones with every
-plan that the rules allow, and random reports with a model of their own. The largest night and
-lifelike ones are run through the built server.
+plan that the rules allow, and random reports and changes of spares with models of their own. The
+largest night and lifelike ones are run through the built server.
