@@ -4,8 +4,8 @@ import ./duties { Stint }
 import ./night { Bus, Call, Driver, Night }
 import ./past
 import ./soundness {
-  call_at, is_waiting, takes_no_other, is_sound, is_well_formed, reliefs_are_ready,
-  reliefs_are_on_shift,
+  call_at, drops_only_the_absent, is_waiting, takes_no_other, is_sound, is_well_formed,
+  reliefs_are_ready, reliefs_are_on_shift,
 }
 
 pub type Fault =
@@ -92,18 +92,24 @@ pub fn keeps_the_past(before: Night, after: Night, moment: Moment) -> Bool {
   }
 
   now = after.minute_at(moment)
-  if every_call(before, after, (was, call) => has_same_past_time(was, call, now)) {
+  if has_no_news(before, after, now) {
     proof if is_sound(before) and past.is_kept(before, after, moment) {
-      prove past.has_no_news(before, after, now)
       past.stands_without_news(before, after, now, now + 1)
     }
 
     return every_call(before, after, (was, call) => made_by(call, now) == made_by(was, now))
   }
 
-  // What follows lets a takeover go if its relief wasn't there, so they mustn't have been sent
-  // away.
-  if not keeps_used_spares(before, after, now) { return false }
+  // A takeover may go if its relief wasn't there, but not because they've been taken off since.
+  keeps_used_spares(before, after, now) and loses_only_the_absent(before, after, now)
+}
+
+fn loses_only_the_absent(before: Night, after: Night, now: Int) -> Bool {
+  claim if past.shares_timetable(before, after)
+      and past.gains_nothing(before, after, now)
+      and drops_only_the_absent(before, after, now) {
+    result
+  }
 
   all_duties = duties.by_driver(after)
   prove every number in 0..after.buses.size, index in 0..after.buses[number].calls.size, driver: Driver {
@@ -204,6 +210,12 @@ fn every_call(before: Night, after: Night, rule: fn(Call, Call) -> Bool) -> Bool
   every number, bus in before.buses {
     every index, was in bus.calls { rule(was, after.buses[number].calls[index]) }
   }
+}
+
+fn has_no_news(before: Night, after: Night, now: Int) -> Bool {
+  claim if past.shares_timetable(before, after) { result == past.has_no_news(before, after, now) }
+
+  every_call(before, after, (was, call) => has_same_past_time(was, call, now))
 }
 
 fn has_same_past_time(was: Call, call: Call, now: Int) -> Bool {
