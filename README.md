@@ -183,79 +183,85 @@ as it. A relief may then be booked too late. Reporting the relief stop itself me
 
 ## What's proved, checked and tested
 
-**Proved of every night that any route saves** (`State.rules`, in the terms of src/soundness.stet and
-src/past.stet):
+The proofs are about the night as it's booked. They believe each late report and the server's clock,
+and they take a takeover as made once its time has come. **If a relief doesn't turn up, the driver who
+carries on can pass the limit without being named.**
+
+**Proved of every night that any route saves** (src/state.stet, src/soundness.stet, src/past.stet):
 - Each bus's calls are in order of time, and its drivers change only at relief stops.
-- Nobody is on two buses at once. Each relief is at the stop, and will have had a whole break, with
-  both walks, before any takeover that's still to come.
+- Nobody is on two buses at once, and each relief is at the stop.
+- A driver who's been relieved isn't booked to take another bus until they've had a whole break, with
+  both walks.
 - No takeover that's still to come is at or after its relief's shift end.
 - Each relief is a bus's first driver or one of the night's spares as they now are. A spare takes no
   bus before their `from`, and takes their first at their `stop`.
 - No takeover is added to the past. One that's been made goes only if its bus turns out not to have
   come yet, or its relief wasn't at the stop. If no past call's time changes, none goes.
 - A spare who has taken a bus stays a spare, on terms that allow that takeover.
-- So the checks of those rules on saving never refuse a late report, a request, a timetable or a
-  change of spares.
-- No night is deleted while it has a past takeover and any of its buses has a call to make.
+- No night is deleted between its first takeover and the end of its last bus.
 - A driver's requests are changed only by that driver or a supervisor, and the spares and shift ends
   only by a supervisor.
 
-These start from an empty store, and trust the store's own code. They believe each report, and the
-server's clock.
+These start from an empty store, and trust the store's own code.
 
-**Proved of each step:**
-- A late report about a call in the timetable can always be applied. It makes that bus as late as was
-  reported from that call on, up to any sighting that stops it, and moves no other bus.
-- Sightings are recorded and forgotten as described above. One's time changes only by a report about
-  that call, or by one that would put the two calls in the wrong order.
-- A change of spares that's accepted gives that driver just the terms that were sent, in their old
-  place or last, or else leaves none of their terms, requests or shift end. It leaves the late reports,
-  the other spares, and everyone else's requests and shift ends alone. One that's refused changes
-  nothing. Which changes are accepted is only tested.
+**Proved of each kind of change:**
+- A late report about a call in the timetable makes that bus as late as was reported, from that call
+  on, up to any sighting that stops it. It moves no other bus.
+- Reports record and forget sightings as described above. A report changes a sighting's time only if
+  it's about that call, or would put the two calls in the wrong order.
+- Only a report that says `undo_takeovers` can undo a takeover that's been made. Any other that would
+  undo one is refused, and changes nothing. That's the only reason for which rebooking refuses a report.
+- A change of spares gives that driver just the terms that were sent, in their old place or else last.
+  Taking a spare off leaves none of their terms, requests or shift end.
+- Either leaves the late reports, the other spares, and everyone else's requests and shift ends alone.
+  If it's refused, nothing changes.
 - Rebooking changes nothing but who takes over, whether or not it plans ahead.
-- A plan scores no worse than ordinary booking. It's what is left when the standing bookings are
-  booked again, unless it scores better than that. Those are compared on every call. The scoring, and
-  that booking them again keeps them all whenever the rules allow, are only tested.
-- Booking and saving a night (`State.book`) undoes no takeover that's been made, unless it's asked to,
-  and a report asks just when it says `undo_takeovers`. Its check fails exactly when one would be
-  undone. A refusal changes nothing, and there's none if it's asked, or if the past calls are left alone.
+- A plan scores no worse than ordinary booking. It replaces the standing bookings, or as many as can
+  be booked again, only if it scores better than they do. This holds because the scores are compared on
+  every call. That the scores follow the order above is only tested.
+
+**Proved of the cards and the overview.** A *stint* is one driver's unbroken time on one bus.
 - A bus's stints begin and end at its takeovers, and give it exactly one driver in each minute of its
-  service. A driver's stints are just their own, once each and in order of time.
+  service.
 - A break counts exactly when there's time for both walks and the whole break.
-- The overview names exactly the drivers whose driving between breaks that count adds up to more than
-  the limit, and just their cards carry a warning.
-- `past_shift` names exactly the drivers who last leave the wheel after their shift end, so nobody
-  drives past theirs unnamed. Each of their cards has its own entry, with the right figures.
-- A card's entries are just its driver's stints, in order, with the right buses, times, stops and
-  names, and the breaks and stand-bys around them, without a last stand-by at or after their shift
-  end. The overview's `buses` are just each bus's stints. Its `chains` have each takeover once between
+- `over_limit` names exactly the drivers whose driving between breaks that count adds up to more than
+  the limit, and just their cards carry that warning.
+- `past_shift` names exactly the drivers who last leave the wheel after their shift end. Each of their
+  cards has its own entry, with the right figures.
+- A card shows just its driver's stints, once each and in order, with the right buses, times, stops and
+  names. It has the breaks and stand-bys around them, but no last stand-by at or after their shift end.
+- The overview's `buses` show just each bus's stints. Its `chains` have each takeover once between
   them, and nothing else.
 - A driver who asks for someone else's card gets the same refusal whatever is stored. With the same
   takeovers booked, their own card doesn't depend on the times that others asked for. This trusts each
   handler to pass the real caller, and says nothing of timing (src/privacy.stet).
 
-The proofs end at the reply's values, before they're written as JSON, and cover the calls that
-return. Applying a report, ordinary booking, booking a plan that's been chosen and dividing a bus into
-stints are proved to return, provided that a sum of one driver's minutes fits in 64 bits, and memory
-and time don't run out (src/no_panics.stet). Searching for a plan and scoring it aren't.
+The proofs stop before a reply is written as JSON, and most say nothing of a request that crashes or
+never ends. Applying a report, ordinary booking, booking a plan that's been chosen and dividing a bus
+into stints are proved to finish, provided that a sum of one driver's minutes fits in 64 bits, and
+memory and time don't run out (src/no_panics.stet). Searching for a plan and scoring it aren't.
 
-**Checked on every save,** which is refused if a check fails: a driver's request leaves the
-timetable and the late reports alone. That isn't proved. The proved rules about requests and
-takeovers are checked again too, for each night that's saved (src/state.stet, src/audit.stet).
+**Checked on every save,** which is refused if a check fails: a request that a driver sends leaves the
+timetable and the late reports alone. That isn't proved. The proved rules about requests and takeovers
+are checked again too, and no route can fail the checks on takeovers (src/state.stet, src/audit.stet).
 
 **Only tested:**
 - That ordinary booking gives each rested driver the next bus that needs one, and that any booking
   leaves them time to walk to it. The proofs would allow booking no breaks at all.
-- That a small night gets a best plan, how good a larger night's is, how long that takes, that it's
-  the same each time, and that a replaced timetable keeps its bookings.
+- That a small night gets a best plan, how good a larger night's is, how long that takes, and that it's
+  the same each time.
+- That planning books the standing bookings again whenever the rules allow, and keeps them when a
+  timetable is replaced or nothing has changed. REVIEWS.md has two cases where a plan changes anyway.
+- Which changes of spares are accepted.
 - Which chain a takeover is in and in what order, what became of each request, and the figures in
   `over_limit` and in the overview's `past_shift`.
 - The count and the takeover that an `undoes_takeovers` message gives.
-- That each route passes its input to the steps above, that a valid timetable is accepted and stored
-  as it was sent, reading and writing clock times, signing in, and who may remove a supervisor.
+- That each route passes its input to the steps above, that a valid timetable or request is accepted
+  and stored as it was sent, and that requests are kept when a timetable is replaced.
+- Reading and writing clock times, signing in, and who may remove a supervisor.
 - Which minute of the night it is now. The proofs use the program's own answer.
 - That a night can be deleted before its first takeover, and once it's over.
-- That the checks on saving refuse a bad night, and that they, planning and the replies don't panic.
+- That the checks on saving refuse a bad night, and that they, planning and the replies don't crash.
 - That saved changes survive races and crashes.
 
 Random nights, ordinary and planned, are compared with a minute-by-minute model, small ones with every
