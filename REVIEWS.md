@@ -67,3 +67,56 @@ night has ordinary booking, the limit, break and walk above, and Sam spare at Ma
 6. **Requests that are sent together wait for each other's searches.** On a planned night of 40 buses
    and 6 spares, the last of 40 writes took 28 s, and all were saved. Of 200 requests from one driver,
    131 got 503, but they didn't hold up the supervisor's late report.
+
+## 2027-01-08, a second review, of 02366f9
+
+No new bug. The code hasn't changed since the review above, so its two bugs and six points are still
+open.
+
+### What was tried
+All of it was on the built server, in places that the review above didn't report on.
+- **Cards.** After each of about 37,000 random changes, as the real clock ran, every card agreed with
+  the overview and the requests that were sent. So did its breaks and overruns, worked out afresh. That
+  includes breaks that a late report had cut short.
+- **Repeats during the night.** Each of those changes but a `DELETE` was sent twice. So were about 4,900
+  on planned nights with up to 40 relief stops, where a spare's unchanged terms were also sent again as
+  time passed. No repeat changed the overview. A reused `Idempotency-Key` didn't undo a later report.
+- **Accounts.** Odd supervisors' names, a changed password, a start that names an existing driver as
+  supervisor, and a removed supervisor's name given to a driver. Nobody gained or kept a right wrongly.
+- **Stored data.** Nights and sessions saved by two earlier versions, going back to those versions, 25
+  kills and stops during 16,000 writes, and a disk that refuses writes. Nothing acknowledged was lost.
+- **The rest.** Paging 300 nights while deleting some, misspelled and repeated fields, README.md's first
+  night, and the longest names on the busiest night, whose 28 MB overview took at most 3.5 s.
+
+### For the owner to decide
+README.md or NOTES.md allows each of these, but each could hurt someone. Unless it says otherwise, a
+night has ordinary booking, a limit of 240, a break of 30, Market as its only relief stop with a walk
+of 5, and Sam spare there from 23:30.
+
+1. **A forecast that proves wrong can hide an overrun.** Ann has N1: Depot 22:30, Zoo 00:00, Depot
+   03:00, and is named with 270 minutes. N1 is forecast to leave Depot 45 late, and then reported on
+   time at Zoo. `over_limit` is now empty, since she's still taken to start at 23:15, and to do the
+   90-minute run to Zoo in 45. If she left on time, she drives for 270 minutes and isn't named.
+   Reporting the Depot call again would mend it, but nothing prompts that.
+2. **A slip in a late report cancels a takeover for good, even if it's corrected at once.** Ann has N1:
+   Depot 22:30, Market 00:00, Depot 03:30, and Sam is booked for 00:00. At 23:55, that call is reported
+   10 late by mistake, and in the same second 0 late. Both get 200. The takeover is gone, Sam stands by
+   all night, and Ann is named with 300 minutes. Sending Sam's terms again doesn't bring it back. He's
+   taken to have no time to walk there, though his card said 00:00 until a second before. If he takes
+   the bus anyway, there's no way to record that.
+3. **Once any bus is due, no bus's first driver can be changed.** Ann's N1 leaves at 22:30, and Bo's N2
+   at 23:30. At 22:35 Bo rings in sick. A timetable with Cy in his place gets 409, and taking Bo off
+   gets 404. Nor can a first driver who falls ill be given a shift end: that gets 400. Deleting the
+   night and loading it again works, but loses every request and late report without warning, and is
+   refused after the first takeover. From then on the cards and `over_limit` would name the wrong
+   person. There's no way to cancel or add a bus either.
+4. **One driver's request can put another over the limit.** Ann has N1: Depot 22:30, Market 00:00,
+   Depot 02:30, which is within the limit. Bo has N2: Depot 22:30, Market 00:30, Depot 03:30, and Sam
+   relieves him. Ann asks for 23:45 with her own token. Sam now relieves her instead, and Bo drives for
+   300 minutes. He's named, but the supervisor sent nothing, so she sees that only when she next looks.
+5. **Planning ahead gets much worse as relief stops are added,** and README.md's table is all for one
+   stop. I made 20 nights like its first, with 12 buses and 3 spares, and each alone was planned with
+   nobody over the limit. I then put them in one timetable, each with its own stop, buses and drivers,
+   so a clear plan still exists. Three together were clear. Five had 2 overruns of 20 minutes in all,
+   ten had 14 of 345, and twenty had 23 of 600. All were named, and ordinary booking was far worse.
+   Each reply took under a second, and the supervisor can't ask for a longer search.
