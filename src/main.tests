@@ -10,8 +10,8 @@ import server/scenarios {
 import server/two_worlds
 import server/verbs { Verbs }
 import ./samples {
-  one_bus_json, planned, tight_chain_json, timetable_json, two_buses_json, two_chances_json,
-  with_shift_ends,
+  long_run_json, one_bus_json, planned, tight_chain_json, timetable_json, two_buses_json,
+  two_chances_json, two_stops_json, with_shift_ends,
 }
 import ./clock
 
@@ -530,6 +530,70 @@ test "two sightings that arrive together give the same night in either order" {
     })
 
     expect replies.all(reply => reply.status() == 200) and named_in(sue.get(tonight)) == ["ann 255"]
+  })
+}
+
+// Reports at the time `now` that N1 is this late for a call.
+fn report_at(client: TestClient, now: Str, stop: Str, due: Str, minutes_late: Int) -> Reply {
+  set_clock(now)
+  client.post("{tonight}/late-reports", n1_report(stop, due, minutes_late).finish())
+}
+
+// Loads a night, and forecasts at 22:20 that N1 will leave the depot 45 minutes late.
+fn with_late_start(timetable: Str, scene: fn(TestClient)) {
+  with_evening(sue => {
+    expect sue.put(tonight, timetable).status() == 200
+    expect report_at(sue, "22:20", "Depot", "22:30", 45).status() == 200
+    scene(sue)
+  })
+}
+
+test "a forecast that proves wrong hides no overrun, unless the bus was seen to leave late" {
+  with_late_start(long_run_json(), sue => {
+    seen = report_at(sue, "00:00", "Zoo", "00:00", 0)
+    expect named_in(seen) == ["ann 270"] and drivers_of(seen, 0) == ["ann 22:30-03:00"]
+    expect card(sue, "ann").text_at("entries.0.from") == "22:30"
+    expect report_at(sue, "00:01", "Zoo", "00:00", 0).body == seen.body
+
+    power_loss()
+    start([])
+    expect sue.get(tonight).body == seen.body
+    expect card(sue, "ann").text_at("entries.0.from") == "22:30"
+
+    left_late = report_at(sue, "00:05", "Depot", "22:30", 45)
+    expect named_in(left_late).is_empty() and drivers_of(left_late, 0) == ["ann 23:15-03:00"]
+    expect report_at(sue, "00:06", "Zoo", "00:00", 0).body == left_late.body
+  })
+}
+
+test "a bus's earliest sighting may move its start earlier, but not later" {
+  (now, minutes_late, named, driving) =
+    each(("00:10", 10, "ann 270", "ann 22:40-03:10"), ("00:50", 50, "ann 275", "ann 23:15-03:50"))
+  with_late_start(long_run_json(), sue => {
+    seen = report_at(sue, now, "Zoo", "00:00", minutes_late)
+    expect named_in(seen) == [named] and drivers_of(seen, 0) == [driving]
+  })
+}
+
+test "a forecast, or a sighting that follows another, leaves a bus's late start alone" {
+  is_forecast = each(true, false)
+  with_late_start(long_run_json(), sue => {
+    on_time = if is_forecast {
+      report_at(sue, "23:30", "Zoo", "00:00", 0)
+    } else {
+      expect report_at(sue, "00:45", "Zoo", "00:00", 45).status() == 200
+      report_at(sue, "01:30", "Bridge", "01:30", 0)
+    }
+
+    expect named_in(on_time).is_empty() and drivers_of(on_time, 0) == ["ann 23:15-03:00"]
+  })
+}
+
+test "a sighting that moves a bus's start leaves the takeover that's been made since" {
+  with_late_start(two_stops_json(), sue => {
+    expect takeovers_in(sue.get(tonight)) == ["01:45 N1 sam"]
+    seen = report_at(sue, "02:00", "Zoo", "02:00", 0)
+    expect seen.status() == 200 and drivers_of(seen, 0) == ["ann 22:30-01:45", "sam 01:45-04:00"]
   })
 }
 

@@ -112,6 +112,22 @@ pub fn one_bus_json() -> Text {
   ])
 }
 
+// Ann's N1 alone. It never meets a relief, and is out for 270 minutes by the timetable.
+pub fn long_run_json() -> Text {
+  small_timetable_json([
+    [("Depot", "22:30"), ("Zoo", "00:00"), ("Bridge", "01:30"), ("Depot", "03:00")],
+  ])
+}
+
+// Ann's N1 alone, which passes the limit unless she's relieved. Zoo is a relief stop with no spare.
+pub fn two_stops_json() -> Text {
+  var timetable = parse(small_timetable_json([
+    [("Depot", "22:30"), ("Market", "01:00"), ("Zoo", "02:00"), ("Depot", "04:00")],
+  ]))
+  timetable.relief_stops.push(ListedStop { stop: "Zoo", walk_minutes: 5 })
+  json.encode(timetable)
+}
+
 // The same timetable, with these drivers' shifts ending at these times.
 pub fn with_shift_ends(timetable: Str, ends: [(Str, Str)]) -> Text {
   shift_ends = ends.map(((driver, time)) => ListedShiftEnd { driver, at: ClockTime(at(time)) })
