@@ -47,6 +47,8 @@ pub fn apply(edit night: Night, report: Report, now: Int) {
           and is_late_from(was, night.buses[number], first, report.minutes_late)
           and has_sightings(was, night.buses[number], first, now)
           and keeps_what_was_seen(was, night.buses[number], first)
+          and assumes_no_late_start(night.buses[number], first)
+          and hides_no_driving(night.buses[number], first)
       }
     }
   }
@@ -113,6 +115,22 @@ spec fn keeps_what_was_seen(before: Bus, after: Bus, named: Int) -> Bool {
   }
 }
 
+// If the named call is the bus's earliest sighting, its first call is no more minutes late.
+spec fn assumes_no_late_start(bus: Bus, named: Int) -> Bool {
+  seen = bus.calls.get(named) else return false
+  if seen.is_sighted and every index in 0..named { not bus.calls[index].is_sighted } {
+    bus.calls[0].expected - bus.calls[0].due <= seen.expected - seen.due
+  }
+}
+
+// If the named call is the bus's only sighting, it's out for at least as long as the timetable
+// says, whatever was forecast before.
+spec fn hides_no_driving(bus: Bus, named: Int) -> Bool {
+  if every index, call in bus.calls { call.is_sighted == (index == named) } {
+    bus.last_call().expected - bus.calls[0].expected >= bus.last_call().due - bus.calls[0].due
+  }
+}
+
 // Only the calls' times and sightings differ, apart from bookings that those have overtaken.
 pub spec fn is_retiming_of(before: Night, after: Night, now: Int) -> Bool {
   has_same_plan(before, after) and every number, bus in before.buses {
@@ -132,6 +150,7 @@ fn delay(edit bus: Bus, first_late: Size, minutes: Minutes, walks: Map<Name, Min
   claim has_same_route(old bus, bus) and is_late_from(old bus, bus, first_late, minutes)
   claim has_sightings(old bus, bus, first_late, now)
     and keeps_what_was_seen(old bus, bus, first_late)
+  claim assumes_no_late_start(bus, first_late) and hides_no_driving(bus, first_late)
   claim if is_in_order(old bus) { is_in_order(bus) }
   claim every index, was in (old bus).calls { is_retimed(was, bus.calls[index], walks, now) }
 

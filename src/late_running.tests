@@ -126,7 +126,14 @@ test "every call's time matches a plain model of the reports" (seed: u64) {
     }
 
     sightings.retain(call => call != sent.call and times[call] == before[call])
-    if reported <= sent.now { sightings.add(sent.call) }
+    if reported <= sent.now {
+      sightings.add(sent.call)
+      is_earliest = sightings.all(call => call >= sent.call)
+      if is_earliest and times[0] - due[0] > sent.minutes_late {
+        times[0] = due[0] + sent.minutes_late
+      }
+    }
+
     expect calls.map(call => Int(call.expected)) == times
   })
 }
