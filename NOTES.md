@@ -37,6 +37,8 @@ Each holds whether or not the night is planned ahead.
 15. Changing one spare leaves the late reports, and everyone else's requests and shift ends, as they
     were.
 16. Only a supervisor changes the spares, and a refused change changes nothing.
+17. A report that gives a bus its earliest sighting leaves its first call no more minutes late than
+    that.
 
 ## Other rules
 - Nobody confirms a takeover. It's taken as made once its time has come, so a relief who doesn't turn

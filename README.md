@@ -172,6 +172,12 @@ between are no later than it. A sighting is forgotten when another report names 
 so to correct one, report that call again. Nights that an earlier version saved have none, and that
 version won't start on data that has one.
 
+After a sighting, if no earlier call of that bus still has one, **the bus's first call is no more
+minutes late than that sighting,** since nobody saw it leave. This only ever moves the first call
+earlier, and doesn't make it a sighting. So a driver who really did leave late may be named needlessly,
+and reporting the first call again mends that. A relief's driving still counts from their takeover's
+forecast time, unless that call is reported again.
+
 A report that would undo a takeover whose time has come, on any bus, by dropping it or moving it into
 the future, gets 409 `undoes_takeovers` and changes nothing. The message says how many would go, and
 gives the earliest, or in a tie the one whose bus is listed first. If the report is right, send it
@@ -207,6 +213,9 @@ These start from an empty store, and trust the store's own code.
 **Proved of each kind of change:**
 - A late report about a call in the timetable makes that bus as late as was reported, from that call
   on, up to any sighting that stops it. It moves no other bus.
+- A report that gives a bus its earliest sighting leaves its first call no more minutes late than that.
+  If it's the only sighting, the bus is out for at least as long as the timetable says. Any other
+  call before the reported one moves only if it would come after it.
 - Reports record and forget sightings as described above. A report changes a sighting's time only if
   it's about that call, or would put the two calls in the wrong order.
 - Only a report that says `undo_takeovers` can undo a takeover that's been made. Any other that would

@@ -118,9 +118,13 @@ spec fn keeps_what_was_seen(before: Bus, after: Bus, named: Int) -> Bool {
 // If the named call is the bus's earliest sighting, its first call is no more minutes late.
 spec fn assumes_no_late_start(bus: Bus, named: Int) -> Bool {
   seen = bus.calls.get(named) else return false
-  if seen.is_sighted and every index in 0..named { not bus.calls[index].is_sighted } {
+  if is_earliest_sighting(bus, named) {
     bus.calls[0].expected - bus.calls[0].due <= seen.expected - seen.due
   }
+}
+
+spec fn is_earliest_sighting(bus: Bus, named: Int) -> Bool {
+  every index, call in bus.calls { index > named or call.is_sighted == (index == named) }
 }
 
 // If the named call is the bus's only sighting, it's out for at least as long as the timetable
@@ -154,10 +158,17 @@ fn delay(edit bus: Bus, first_late: Size, minutes: Minutes, walks: Map<Name, Min
   claim if is_in_order(old bus) { is_in_order(bus) }
   claim every index, was in (old bus).calls { is_retimed(was, bus.calls[index], walks, now) }
 
-  // An earlier call moves only if it would come after the reported one.
+  // An earlier call moves only if it would come after the reported one, or if it's the first, and
+  // is more minutes late than the bus's earliest sighting.
   claim every index in 0..first_late {
+    was = (old bus).calls[index]
+    in_order = min(was.expected, bus.calls[first_late].expected)
     bus.calls[index].expected
-      == min((old bus).calls[index].expected, bus.calls[first_late].expected)
+      == if index == 0 and is_earliest_sighting(bus, first_late) {
+        min(in_order, was.due + minutes)
+      } else {
+        in_order
+      }
   }
 
   reported = bus.calls[first_late].due + minutes
@@ -191,6 +202,13 @@ fn delay(edit bus: Bus, first_late: Size, minutes: Minutes, walks: Map<Name, Min
     }
 
     call.expected = expected
+  }
+
+  // Nothing shows that the bus made up any time before its earliest sighting, and to assume so
+  // could hide an overrun.
+  if bus.calls.find_where(call => call.is_sighted) == first_late {
+    edit first = bus.calls[0]
+    first.expected = min(first.expected, first.due + minutes)
   }
 }
 
