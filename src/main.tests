@@ -888,6 +888,34 @@ test "a spare who is called in needs time to walk to the bus, and takes none in 
   })
 }
 
+test "a spare who won't be on shift for a later call costs nobody an earlier relief" {
+  with_evening(sue => {
+    expect takeovers_in(sue.put(tonight, two_stops_json())) == ["01:00 N1 sam"]
+    for changed in [
+      put_spare(sue, "tia", from: "23:00", shift_ends: "01:30", stop: "Zoo"),
+      put_spare(sue, "tia", from: "23:00", shift_ends: "02:00", stop: "Zoo"),
+      put_spare(sue, "uma", from: "02:30", stop: "Zoo"),
+    ] {
+      expect takeovers_in(changed) == ["01:00 N1 sam"] and named_in(changed).is_empty()
+    }
+
+    on_shift = put_spare(sue, "tia", from: "23:00", shift_ends: "02:01", stop: "Zoo")
+    expect takeovers_in(on_shift) == ["02:00 N1 tia"] and past_shift_in(on_shift) == ["tia 119"]
+  })
+}
+
+test "a spare takes a bus that will next reach their stop after their shift end" {
+  timetable = samples.small_timetable_json([
+    [("Depot", "22:30"), ("Market", "01:00"), ("Market", "02:00"), ("Depot", "04:00")],
+  ])
+
+  with_evening(sue => {
+    night = sue.put(tonight, with_shift_ends(timetable, [("sam", "01:30")]))
+    expect takeovers_in(night) == ["01:00 N1 sam"] and named_in(night).is_empty()
+    expect past_shift_in(night) == ["sam 150"]
+  })
+}
+
 test "a spare who is held up keeps their requests, and has just the shift end that's given" {
   with_two_buses(now: "21:00", sue => {
     _ = ask(sue, "sam", ["01:00"])
