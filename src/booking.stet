@@ -296,6 +296,7 @@ fn spares_by_stop(night: Night) -> Map<Name, List<Waiting>> {
 // Every call at a relief stop from which the bus goes on, in order of time.
 fn arrivals(night: Night) -> List<Arrival> {
   claim lists_arrivals(result, night)
+  claim every arrival in result { arrival.has_real_chance(night) }
 
   staffed = staffed_from(night)
   var found = List<Arrival>()
@@ -322,6 +323,22 @@ spec fn Arrival.is_at_relief_stop(self, night: Night) -> Bool {
     and @at == call.expected
     and @call < bus.calls.size - 1
     and night.walks.has(call.stop)
+}
+
+// The driver's next chance is the bus's last call, or a later one that has a spare on shift.
+spec fn Arrival.has_real_chance(self, night: Night) -> Bool {
+  bus = night.buses.get(@bus) else return false
+  @next_chance == bus.last_call().expected or any index, call in bus.calls {
+    index > @call and call.expected == @next_chance and has_spare_on_shift(night, call)
+  }
+}
+
+spec fn has_spare_on_shift(night: Night, call: Call) -> Bool {
+  any spare in night.spares {
+    spare.stop == call.stop
+      and spare.from <= call.expected
+      and is_on_shift(night, spare.driver, call.expected)
+  }
 }
 
 // When each stop's first spare comes on duty. Someone is always there from then on.

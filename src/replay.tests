@@ -126,7 +126,11 @@ fn Model.arrive(edit self, bus: Int, call: Call, later_calls: [Call], goes_on: B
 fn Model.needs_break(self, driver: Text, call: Call, later_calls: [Call]) -> Bool {
   driven = @driven.get(driver) else 0
   next_chance = later_calls.first_where(later => {
-    @night.spares.any(spare => spare.stop == later.stop and spare.from <= later.expected)
+    @night.spares.any(spare => {
+      spare.stop == later.stop
+        and spare.from <= later.expected
+        and @is_on_shift(spare.driver, later.expected)
+    })
   }) else later_calls[later_calls.size - 1]
 
   has_asked = @outcomes_of(driver).any(outcome => outcome.status is :unbooked)
