@@ -39,6 +39,8 @@ Each holds whether or not the night is planned ahead.
 16. Only a supervisor changes the spares, and a refused change changes nothing.
 17. A report that gives a bus its earliest sighting leaves its first call no more minutes late than
     that.
+18. Ordinary booking never passes a rested relief for the sake of a later call at which none of that
+    stop's spares is on shift.
 
 ## Other rules
 - Nobody confirms a takeover. It's taken as made once its time has come, so a relief who doesn't turn
@@ -79,8 +81,10 @@ Each holds whether or not the night is planned ahead.
 ### Ordinary booking
 - When reliefs are short, the next bus to arrive goes first, even if the driver of a later one is
   nearer the limit.
-- It doesn't look ahead. It passes a rested spare if a later stop within the limit has one too, even
-  if that one will be eating or have gone home, or can't walk to the bus in time.
+- It doesn't look ahead. It passes a rested relief if one of a stop's spares is on shift for a later
+  call there within the limit: at or after their `from`, and before any shift end. That's so even if
+  that spare will be driving or eating, or can't walk to the bus in time. A later call with no spare on
+  shift doesn't count, even if a driver who's been relieved will be waiting there.
 - A requested time means "not before". The break is booked at the first call from then on where
   someone is rested. A request for a time off the buses books nothing.
 - A driver who hasn't asked is still relieved at their last chance within the limit, or as soon as

@@ -224,6 +224,8 @@ These start from an empty store, and trust the store's own code.
   Taking a spare off leaves none of their terms, requests or shift end.
 - Either leaves the late reports, the other spares, and everyone else's requests and shift ends alone.
   If it's refused, nothing changes.
+- The call that ordinary booking takes as a driver's next chance has one of that stop's spares on
+  shift, or is the bus's last. Deciding from that whether to relieve them now is only tested.
 - Rebooking changes nothing but who takes over, whether or not it plans ahead.
 - A plan scores no worse than ordinary booking. It replaces the standing bookings, or as many as can
   be booked again, only if it scores better than they do. This holds because the scores are compared on

@@ -298,7 +298,7 @@ fn arrivals(night: Night) -> List<Arrival> {
   claim lists_arrivals(result, night)
   claim every arrival in result { arrival.has_real_chance(night) }
 
-  staffed = staffed_from(night)
+  spares = spares_by_stop(night)
   var found = List<Arrival>()
   for bus_index, bus in night.buses {
     invariant has_arrivals(found, night, bus_index - 1, 0)
@@ -307,7 +307,7 @@ fn arrivals(night: Night) -> List<Arrival> {
     for index, call in reverse bus.calls[..bus.calls.size - 1] {
       if not night.walks.has(call.stop) { continue }
       found.push(Arrival { at: call.expected, bus: bus_index, call: index, next_chance })
-      if staffed.get(call.stop) is some(from) and from <= call.expected {
+      if spares.get(call.stop) is some(there) and there.any(spare => spare.is_ready_for(call)) {
         next_chance = call.expected
       }
     }
@@ -339,15 +339,4 @@ spec fn has_spare_on_shift(night: Night, call: Call) -> Bool {
       and spare.from <= call.expected
       and is_on_shift(night, spare.driver, call.expected)
   }
-}
-
-// When each stop's first spare comes on duty. Someone is always there from then on.
-fn staffed_from(night: Night) -> Map<Name, Minute> {
-  var staffed = Map<Name, Minute>()
-  for spare in night.spares {
-    edit from = staffed.get_or_insert(spare.stop, spare.from)
-    from = min(from, spare.from)
-  }
-
-  staffed
 }
