@@ -10,8 +10,8 @@ import server/scenarios {
 import server/two_worlds
 import server/verbs { Verbs }
 import ./samples {
-  long_run_json, one_bus_json, planned, tight_chain_json, timetable_json, two_buses_json,
-  two_chances_json, two_stops_json, with_shift_ends,
+  long_run_json, many_buses_json, one_bus_json, planned, tight_chain_json, timetable_json,
+  two_buses_json, two_chances_json, two_stops_json, with_shift_ends,
 }
 import ./clock
 
@@ -771,6 +771,51 @@ test "bookings that tie for best stay when the timetable is replaced" {
     _ = ask(sue, "ann", [])
     expect takeovers_in(sue.get(tonight)) == ["{time} N1 sam"]
     expect takeovers_in(sue.put(tonight, timetable.replace("N2", "N9"))) == ["{time} N1 sam"]
+  })
+}
+
+test "asking for the breaks that a driver already has, or for none again, leaves a large plan" {
+  set_time_limit(5m)
+  with_evening(sue => {
+    loaded = sue.put(tonight, planned(many_buses_json(13, minutes_apart: 6)))
+    expect ask(sue, "d0", []).status() == 200
+    expect takeovers_in(sue.get(tonight)) == takeovers_in(loaded)
+    expect sue.get(tonight).body == loaded.body
+
+    expect ask(sue, "d1", ["01:00", "02:00"]).status() == 200
+    asked = sue.get(tonight)
+    expect ask(sue, "d1", ["02:00", "01:00", "01:00"]).status() == 200
+    expect sue.get(tonight).body == asked.body
+  })
+}
+
+test "loading a timetable again leaves its plan, even if its calls are listed twice" {
+  set_time_limit(5m)
+  timetable = planned(many_buses_json(14, minutes_apart: 5, listings: 2))
+  with_evening(sue => {
+    (first, second) = (sue.put(tonight, timetable), sue.put(tonight, timetable))
+    expect takeovers_in(second) == takeovers_in(first) and second.body == first.body
+  })
+}
+
+test "loading a timetable again keeps a takeover that's too near to book afresh" {
+  ordinary =
+    samples.small_timetable_json([[("Depot", "23:28"), ("Market", "23:30"), ("Depot", "03:29")]])
+
+  timetable = each(ordinary, planned(ordinary))
+  with_night(timetable, ann_asks: [], now: "23:27", sue => {
+    expect takeovers_in(sue.get(tonight)) == ["23:30 N1 sam"]
+    expect takeovers_in(sue.put(tonight, timetable)) == ["23:30 N1 sam"]
+  })
+}
+
+test "a report that a bus came just when it was expected leaves a large plan" {
+  set_time_limit(5m)
+  with_evening(sue => {
+    loaded = sue.put(tonight, planned(many_buses_json(18, minutes_apart: 5)))
+    for now in ["22:34", "22:35"] {
+      expect takeovers_in(report_at(sue, now, "Depot", "22:35", 0)) == takeovers_in(loaded)
+    }
   })
 }
 

@@ -74,13 +74,16 @@ pub fn two_chances_json() -> Text {
   ])
 }
 
-// Twelve buses and three spares. Each first driver's shift ends 15 minutes after their bus does.
-pub fn twelve_buses_json() -> Text {
-  buses = List.filled_by(12, k => {
-    (start, count, gap) = (at("22:30") + 5 * k, 8 - k % 3, 50 + 10 * (k % 3))
-    market = List.filled_by(count, index => ListedCall {
+pub fn twelve_buses_json() -> Text { many_buses_json(12, minutes_apart: 5) }
+
+// This many buses and three spares. Each first driver's shift ends 15 minutes after their bus does.
+// Each call at Market is in the timetable `listings` times.
+pub fn many_buses_json(bus_count: Size, minutes_apart: Int, listings: Int = 1) -> Text {
+  buses = List.filled_by(bus_count, k => {
+    (start, count, gap) = (at("22:30") + minutes_apart * k, 8 - k % 3, 50 + 10 * (k % 3))
+    market = List.filled_by(count * listings, index => ListedCall {
       stop: "Market",
-      at: ClockTime(start + 15 + gap * index),
+      at: ClockTime(start + 15 + gap * (index / listings)),
     })
 
     first = ListedCall { stop: "Depot", at: ClockTime(start) }
