@@ -7,7 +7,7 @@ import ./night { Bus, Call, Driver, Night, Spare }
 import ./planning
 import ./spares { Terms }
 
-const effort = 400  // This is enough for the search to find some improvements.
+pub const effort = 400  // This is enough for the search to find some improvements.
 
 const stops: List<Text> = ["Market", "Zoo", "Bridge"]  // Bridge isn't a relief stop.
 
@@ -19,7 +19,7 @@ pub table Kind  | calls: Int | gap: Int {
   large_planned | 20         | 8
 }
 
-fn random_night(edit rng: Rng, kind: Kind) -> Night {
+pub fn random_night(edit rng: Rng, kind: Kind) -> Night {
   var night = Night {
     noon: Moment.epoch(),
     driving_limit: 10 + rng.below(50),
