@@ -1,6 +1,10 @@
 # Notes
 
 ## Open questions
+- **Should a repeat leave a plan alone even when ordinary booking has become better?** A large night's
+  plan isn't always the best, so as time passes, ordinary booking of what's left may come to beat it.
+  Rules 12 and 19 then clash, and rule 12 wins: the repeat gets ordinary booking. Once the night has
+  begun, that takes a gain in the first four lines of README.md's order, such as a smaller overrun.
 - **What should happen when a spare who has already taken a bus is taken off, or given terms that
   don't allow that takeover?** Doing as asked would undo it, against rule 5, and could leave someone at
   the wheel with no card. So it gets 409 and changes nothing. To stop booking them, the supervisor
@@ -41,6 +45,8 @@ Each holds whether or not the night is planned ahead.
     that.
 18. Ordinary booking never passes a rested relief for the sake of a later call at which none of that
     stop's spares is on shift.
+19. A load, request, report or spare's terms that change nothing leave the plan as it is, except where
+    that would break rule 12.
 
 ## Other rules
 - Nobody confirms a takeover. It's taken as made once its time has come, so a relief who doesn't turn
@@ -67,7 +73,9 @@ Each holds whether or not the night is planned ahead.
   is booked again, and so is one whose relief was still on another bus, or left it only in that
   minute. A break that a report shortens stays on record, but doesn't count, so the driver's request
   is open again.
-- Replacing a timetable keeps its drivers' requests, and drops late reports.
+- Replacing a timetable keeps its drivers' requests, and drops late reports. So loading the same one
+  again is a change if a bus was forecast late, or the spares have been changed since.
+- A report that moves no call counts as changing nothing for rule 19, though its sighting is recorded.
 - A spare's `stop` is where they take their first bus. After that they go on from wherever they're
   relieved, like anyone else.
 - A spare's `"shift_ends": null` means that they have none.
@@ -90,6 +98,8 @@ Each holds whether or not the night is planned ahead.
 - A driver who hasn't asked is still relieved at their last chance within the limit, or as soon as
   someone is rested after that. Booking doesn't search for an earlier slot, but a request can pick one.
 - Nobody is relieved because their shift is ending.
+- A night that an earlier version booked keeps its takeovers until the next change or repeat, which
+  books it by today's rules.
 - Of several rested drivers whose shifts haven't ended, the one who has been ready longest goes. Of
   buses that arrive in the same minute, the one listed first is served first.
 
@@ -97,7 +107,5 @@ Each holds whether or not the night is planned ahead.
 - A night has begun once its first bus is due by the timetable, even if that bus is late.
 - When a timetable is replaced by one with `plan_ahead`, a booking counts as standing if the same bus
   is due at the same stop at the same time. If that call has moved, there must be time to walk to it.
-- A load, request, report or spare's terms that change nothing don't search a large night again, so
-  sending one twice leaves the plan as it is.
 - The bookings of a spare who is changed or taken off count as standing. So giving one to another
   driver is one change, just as dropping it is.

@@ -143,6 +143,10 @@ plan may exist,** even one that clears `over_limit`. A later request or report m
 change cards that it seems to have nothing to do with. The result is never worse than ordinary
 booking, and doesn't depend on how busy the machine is.
 
+A load, request, report or spare's terms that change nothing start no search, and leave the plan as it
+is. The one exception is a plan that ordinary booking has come to beat since it was chosen, which gives
+way to that.
+
 These are averages over 100 random nights of each size, from test/lifelike_nights.py. Each bus is out
 for about 6 hours and passes one relief stop 6 to 10 times, the limit is 240, and each first driver's
 shift ends 15 minutes after their bus does. A night is clear if `over_limit` and `past_shift` are
@@ -262,7 +266,7 @@ are checked again too, and no route can fail the checks on takeovers (src/state.
 - That a small night gets a best plan, how good a larger night's is, how long that takes, and that it's
   the same each time.
 - That planning books the standing bookings again whenever the rules allow, and keeps them when a
-  timetable is replaced or nothing has changed. REVIEWS.md has two cases where a plan changes anyway.
+  timetable is replaced or nothing has changed.
 - Which changes of spares are accepted.
 - Which chain a takeover is in and in what order, what became of each request, and the figures in
   `over_limit` and in the overview's `past_shift`.
@@ -276,5 +280,6 @@ are checked again too, and no route can fail the checks on takeovers (src/state.
 - That saved changes survive races and crashes.
 
 Random nights, ordinary and planned, are compared with a minute-by-minute model, small ones with every
-plan that the rules allow, and random reports and changes of spares with models of their own. The
-largest night and lifelike ones are run through the built server.
+plan that the rules allow, and random reports and changes of spares with models of their own. Random
+nights are also sent each kind of change that changes nothing. The largest night and lifelike ones are
+run through the built server.

@@ -16,7 +16,7 @@ import ./soundness {
 }
 
 // Keeps the takeovers that have been made by this moment, and books the rest afresh. `effort`
-// limits the search on a night that's too large to try every plan.
+// limits the search on a night that's too large to try every plan. With 0, no night is searched.
 pub fn rebook(edit night: Night, moment: Moment, effort: Int = search.full_effort) {
   claim is_rebooked(old night, night, (old night).minute_at(moment))
 
@@ -55,6 +55,7 @@ fn plan(night: Night, moment: Moment, effort: Int) -> Night {
 
   kept = Scored.of(night, moment, standing_bookings(night))
   start = kept.unless_beaten_by(Scored.of(night, moment, none))
+  if effort == 0 { return start.night }
 
   left = choices.of(night, moment)
   found = left.to_proposal(search.improve(left, left.plan_in(start.night), effort))
@@ -90,15 +91,29 @@ fn standing_bookings(night: Night) -> Proposal {
   bookings
 }
 
-// Gives a planned night the bookings of the one that it replaces, wherever the same bus is due at
-// the same stop at the same time. It then has to be rebooked.
+// Whether the nights differ in nothing that their takeovers are chosen by.
+pub fn has_same_needs(one: Night, other: Night) -> Bool { needs_of(one) == needs_of(other) }
+
+fn needs_of(take night: Night) -> Night {
+  night.requests.retain((_, times) => not times.is_empty())
+  for edit bus in night.buses {
+    for edit call in bus.calls { (call.relief, call.is_sighted) = (none, false) }
+  }
+
+  night
+}
+
+// Gives a night the bookings of the one that it replaces, if nothing has changed. Otherwise a
+// planned night gets them wherever the same bus is due at the same stop at the same time. It then
+// has to be rebooked.
 pub fn carry_over(previous: Night, edit night: Night, moment: Moment) {
   spec now = (old night).minute_at(moment)
   claim has_same_plan(old night, night)
   claim if is_well_formed(old night) { is_well_formed(night) }
   claim if past.is_empty(old night, now) { past.is_empty(night, now) }
 
-  if not night.plans_ahead { return }
+  is_repeat = has_same_needs(previous, night)
+  if not is_repeat and not night.plans_ahead { return }
 
   var booked_calls = Map<(Name, Name, Minute), Call>()
   for bus in previous.buses {
@@ -114,7 +129,14 @@ pub fn carry_over(previous: Night, edit night: Night, moment: Moment) {
     for index in 0..night.buses[number].calls.size - 1 {
       edit bus = night.buses[number]
       edit call = bus.calls[index]
-      was = booked_calls.swap_remove((bus.name, call.stop, call.due)) else continue
+
+      // A call may be listed twice, so a repeat goes by position.
+      was = if is_repeat {
+        previous.buses[number].calls[index]
+      } else {
+        booked_calls.swap_remove((bus.name, call.stop, call.due)) else continue
+      }
+
       walk = night.walks.get(call.stop) else continue
 
       // If the call has moved, its relief needs time to walk to it.

@@ -142,9 +142,10 @@ test "the search gives the same plan each time" {
   expect plan == booked_at_nine(night, effort: 100_000) and plan != booked_at_nine(night, effort: 0)
 }
 
-// The bookings that the sample night takes from `previous` when it replaces it at this time.
+// The bookings that the sample night, with a new limit, takes from `previous` when it replaces it
+// at this time.
 fn carried(previous: Night, now: Str, plans_ahead: Bool = true) -> List<Text> {
-  var night = Night { ..with_reliefs([]), plans_ahead }
+  var night = Night { ..with_reliefs([], driving_limit: 200), plans_ahead }
   carry_over(previous, edit night, night.noon + 1m * at(now))
   takeovers(night)
 }

@@ -69,9 +69,10 @@ pub fn State.book(
     @nights.row(date) is some(saved) and past.is_kept(previous, saved, now)
   }
 
-  // Another search might find another plan, but sending a change twice should move nobody.
+  // Another search might find another plan, but what changes nothing should move nobody.
   stored = @nights.get(date)
-  planning.rebook(edit night, now, effort: if stored == night { 0 } else { search.full_effort })
+  is_repeat = stored is some(previous) and planning.has_same_needs(previous, night)
+  planning.rebook(edit night, now, effort: if is_repeat { 0 } else { search.full_effort })
 
   if not undo_takeovers and stored is some(previous) {
     proof if is_well_formed(old night)
