@@ -5,11 +5,6 @@
   plan isn't always the best, so as time passes, ordinary booking of what's left may come to beat it.
   Rules 12 and 19 then clash, and rule 12 wins: the repeat gets ordinary booking. Once the night has
   begun, that takes a gain in the first four lines of README.md's order, such as a smaller overrun.
-- **What should happen when a spare who has already taken a bus is taken off, or given terms that
-  don't allow that takeover?** Doing as asked would undo it, against rule 5, and could leave someone at
-  the wheel with no card. So it gets 409 and changes nothing. To stop booking them, the supervisor
-  gives them a shift end. There's no way to say that they'll be back later, or at another stop, nor
-  that they never turned up for a takeover whose time has come.
 
 ## Rules that must always hold
 Each holds whether or not the night is planned ahead.
@@ -80,7 +75,6 @@ Each holds whether or not the night is planned ahead.
   relieved, like anyone else.
 - A spare's `"shift_ends": null` means that they have none.
 - A finished night isn't frozen, so its requests and spares can still be changed.
-- A night keeps one UTC offset, so when the clocks change, its times stay on the evening's clock.
 - A timetable may name drivers who have no account, and removing an account leaves the nights alone.
 - A supervisor's name needn't be one that a driver could have. They're removed by that name, in upper
   or lower case.
@@ -97,7 +91,6 @@ Each holds whether or not the night is planned ahead.
   someone is rested. A request for a time off the buses books nothing.
 - A driver who hasn't asked is still relieved at their last chance within the limit, or as soon as
   someone is rested after that. Booking doesn't search for an earlier slot, but a request can pick one.
-- Nobody is relieved because their shift is ending.
 - A night that an earlier version booked keeps its takeovers until the next change or repeat, which
   books it by today's rules.
 - Of several rested drivers whose shifts haven't ended, the one who has been ready longest goes. Of

@@ -191,6 +191,19 @@ the report. Moving a takeover to another minute that has come doesn't need the f
 When a bus catches up, any earlier calls that would follow the reported one are put in the same minute
 as it. A relief may then be booked too late. Reporting the relief stop itself mends that.
 
+## Limits
+
+- A spare who has taken a bus can't be taken off, or marked as back later. If they never turned up,
+  report that call late enough to be still to come, with `undo_takeovers`, take them off, and then
+  report the right time.
+- A corrected report can cancel a takeover that's too near to walk to. Holding the bus, and reporting it
+  late enough for the walk, lets it be booked again.
+- Once a night has begun, its buses, their first drivers and those drivers' shift ends are fixed.
+- Ordinary booking doesn't relieve anyone for a shift end, and one driver's request can put another over
+  the limit. Planning ahead weighs both.
+- A night keeps one UTC offset, so when the clocks change, its times stay on the evening's clock.
+- Plans get worse with many relief stops, and the measured results above are for one.
+
 ## What's proved, checked and tested
 
 The proofs are about the night as it's booked. They believe each late report and the server's clock,

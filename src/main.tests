@@ -435,6 +435,14 @@ test "a takeover is protected from the start of its minute" {
   })
 }
 
+test "a takeover that a corrected report cancels is booked again if the bus waits for the walk" {
+  with_two_buses(now: "23:55", sue => {
+    _ = report_n1(sue, 10)
+    expect drivers_of(report_n1(sue, 0), 0) == ["ann 22:30-02:30"]
+    expect drivers_of(report_n1(sue, 1), 0) == ["ann 22:30-00:01", "sam 00:01-02:31"]
+  })
+}
+
 test "undo_takeovers is harmless when nothing would be undone, but has to be true or false" {
   insists = each(false, true)
   with_night(two_buses_json(), ann_asks: ["23:45"], now: "23:59", sue => {
@@ -1094,6 +1102,16 @@ test "a spare can be taken off until the minute of their first takeover" {
     refused = take_off(sue, "sam")
     expect refused.status() == 409 and refused.text_at("error") == "undoes_takeovers"
     expect overview_and_cards(sue) == before
+  })
+}
+
+test "a spare who never turned up can be taken off once their takeover has been undone" {
+  with_two_buses(now: "00:05", sue => {
+    expect take_off(sue, "sam").status() == 409
+    expect report_n1_and_undo(sue, 10).status() == 200 and take_off(sue, "sam").status() == 200
+
+    corrected = report_n1(sue, 0)
+    expect drivers_of(corrected, 0) == ["ann 22:30-02:30"] and named_in(corrected) == ["bo 270"]
   })
 }
 
