@@ -62,6 +62,7 @@ try:
     loaded = call(sue, "PUT", NIGHT, timetable)
     assert loaded["over_limit"] == []
     assert sum(len(chain["takeovers"]) for chain in loaded["chains"]) == 52 * 1438
+    assert call(sue, "PUT", NIGHT, timetable) == loaded
 
     call(sue, "PUT", f"{NIGHT}/drivers/d0/breaks", {"times": [f"{h:02}:30" for h in range(24)]})
     report = {"bus": "N0", "stop": "M", "due": "01:00", "minutes_late": 1440}
@@ -93,7 +94,10 @@ try:
     shift_ends = [{"driver": f"s{n}", "at": "02:00"} for n in range(250)]
     planned = timetable | {"plan_ahead": True, "shift_ends": shift_ends}
     assert len(encode(planned)) <= MAX_BODY
-    assert call(sue, "PUT", NIGHT, planned)["over_limit"] == []
+    plan = call(sue, "PUT", NIGHT, planned)
+    assert plan["over_limit"] == []
+    call(sue, "PUT", f"{NIGHT}/drivers/d1/breaks", {"times": []})
+    assert call(sue, "PUT", NIGHT, planned) == plan
     call(sue, "PUT", f"{NIGHT}/drivers/d1/breaks", {"times": [f"{h:02}:30" for h in range(24)]})
     [overrun] = call(sue, "POST", f"{NIGHT}/late-reports", report)["over_limit"]
     assert overrun["minutes_over"] == 1440
