@@ -41,7 +41,7 @@ Each holds whether or not the night is planned ahead.
 18. Ordinary booking never passes a rested relief for the sake of a later call at which none of that
     stop's spares is on shift.
 19. A load, request, report or spare's terms that change nothing leave the plan as it is, except where
-    that would break rule 12.
+    that would break rule 12, or rule 18 on a night that an earlier version booked.
 
 ## Other rules
 - Nobody confirms a takeover. It's taken as made once its time has come, so a relief who doesn't turn
@@ -91,8 +91,8 @@ Each holds whether or not the night is planned ahead.
   someone is rested. A request for a time off the buses books nothing.
 - A driver who hasn't asked is still relieved at their last chance within the limit, or as soon as
   someone is rested after that. Booking doesn't search for an earlier slot, but a request can pick one.
-- A night that an earlier version booked keeps its takeovers until the next change or repeat, which
-  books it by today's rules.
+- A night that an earlier version booked keeps its takeovers until the next load, request, report or
+  change of spares, even one that changes nothing. That books it by today's rules.
 - Of several rested drivers whose shifts haven't ended, the one who has been ready longest goes. Of
   buses that arrive in the same minute, the one listed first is served first.
 
