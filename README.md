@@ -165,7 +165,8 @@ The slowest of those replies took 0.5 s. The largest timetable takes 2 to 3 s, a
 searching. Writes take turns, so several that are sent at once wait for each other's searches.
 
 Nights that an earlier version saved have ordinary booking and no shift ends. That version won't start
-on data that has a planned night or a shift end.
+on data that has a planned night or a shift end. An ordinary night that an earlier version booked keeps
+its takeovers until its next write, even one that changes nothing, which books it by today's rules.
 
 ## Late reports
 
