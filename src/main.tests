@@ -13,26 +13,17 @@ import ./samples {
   long_run_json, many_buses_json, one_bus_json, planned, tight_chain_json, timetable_json,
   two_buses_json, two_chances_json, two_stops_json, with_shift_ends,
 }
-import ./clock
+import ./scenes/replies { drivers_of, over_limit_in, past_shift_in, takeovers_in, unbooked_in }
+import ./scenes/steps {
+  add_driver, ask, can_log_in, card, log_in, overview_and_cards, put_spare, report, set_clock,
+  take_off, tomorrow, tonight, with_evening, with_night, with_two_buses,
+}
 
 with scenarios
 
-const tonight = "/nights/2027-03-01"
-
 const supervisor_settings: List<Text> = ["SUPERVISOR_NAME=sue", "SUPERVISOR_PASSWORD=sue password"]
 
-fn with_server(scene: fn()) { scenarios.run(main, settings: supervisor_settings, scene) }
-
-fn log_in(name: Str) -> TestClient {
-  as_user(name)
-    .with_login(anonymous().post("/login", "name={name}&password={name}+password", :form))
-}
-
-fn add_driver(supervisor: TestClient, name: Str) -> TestClient {
-  body = json.object().put("name", name).put("password", "{name} password").finish()
-  expect supervisor.post("/drivers", body).status() == 201
-  log_in(name)
-}
+pub fn with_server(scene: fn()) { scenarios.run(main, settings: supervisor_settings, scene) }
 
 test "only the supervisor adds and removes drivers" {
   with_server(() => {
@@ -52,10 +43,6 @@ test "only the supervisor adds and removes drivers" {
 fn start_with_supervisor(name: Str, rank: Int) -> TestClient {
   start(["SUPERVISOR_NAME={name}", "SUPERVISOR_PASSWORD={name} password", "SUPERVISOR_RANK={rank}"])
   log_in(name)
-}
-
-fn can_log_in(name: Str) -> Bool {
-  anonymous().post("/login", "name={name}&password={name}+password", :form).status() != 401
 }
 
 test "a supervisor of higher rank removes one who has left, and takes on their work" {
@@ -142,8 +129,6 @@ test "a faulty timetable is refused, and the field is named" {
   })
 }
 
-fn card(client: TestClient, driver: Str) -> Reply { client.get("{tonight}/drivers/{driver}/card") }
-
 test "a card is only for its driver and the supervisor" {
   with_server(() => {
     sue = log_in("sue")
@@ -157,10 +142,6 @@ test "a card is only for its driver and the supervisor" {
     expect card(zed, "zed").status() == 404
     expect card(anonymous(), "ann").status() == 401
   })
-}
-
-fn ask(client: TestClient, driver: Str, times: List<Text>) -> Reply {
-  client.put("{tonight}/drivers/{driver}/breaks", json.object().put("times", times).finish())
 }
 
 test "a driver asks for a break, moves it and withdraws it" {
@@ -235,12 +216,6 @@ test "a driver is named to the supervisor until an earlier break is booked" {
   })
 }
 
-// Moves the server's clock to just after this time of the sample night.
-fn set_clock(time_of_night: Str) {
-  wanted = clock.noon(samples.date, 0) + 1m * samples.at(time_of_night) + 1s
-  move_clock(wanted - Moment.from_ms(checkpoint().at))
-}
-
 test "a timetable can be replaced until the night begins, and requests are kept" {
   with_server(() => {
     sue = log_in("sue")
@@ -282,20 +257,6 @@ test "nights are listed newest first, until they're deleted" {
   })
 }
 
-// Reports that N1 is late for its call at midnight.
-fn report_n1(client: TestClient, minutes_late: Int) -> Reply {
-  client.post("{tonight}/late-reports", n1_report("Market", "00:00", minutes_late).finish())
-}
-
-fn report_n1_and_undo(client: TestClient, minutes_late: Int) -> Reply {
-  body = n1_report("Market", "00:00", minutes_late).put("undo_takeovers", true)
-  client.post("{tonight}/late-reports", body.finish())
-}
-
-fn n1_report(stop: Str, due: Str, minutes_late: Int) -> json.Writer {
-  json.object().put("bus", "N1").put("stop", stop).put("due", due).put("minutes_late", minutes_late)
-}
-
 test "the supervisor's late report changes the cards" {
   with_server(() => {
     sue = log_in("sue")
@@ -305,8 +266,9 @@ test "the supervisor's late report changes the cards" {
     expect card(cy, "cy").text_at("entries.1.from") == "00:40"
 
     set_clock("00:02")
-    expect report_n1(cy, 10).status() == 403 and report_n1(sue, -1).status() == 400
-    expect report_n1_and_undo(sue, 10).json_at("buses.0")
+    expect report(cy, "Market", "00:00", 10).status() == 403
+      and report(sue, "Market", "00:00", -1).status() == 400
+    expect report(sue, "Market", "00:00", 10, undo_takeovers: true).json_at("buses.0")
       == `{"bus":"N1","minutes_late":10,"drivers":[{"driver":"ann","from":"22:30","until":"00:10"},`
         + `{"driver":"sam","from":"00:10","until":"02:40"}]}`
     expect card(cy, "cy").text_at("entries.1.from") == "01:40"
@@ -324,7 +286,7 @@ test "once a takeover has been made, a night can't be deleted until its last bus
     expect card(sue, "sam").text_at("entries.1.bus") == "N1"
 
     // N3 is the last bus by the timetable, at 03:10, but N1 will now be out until 03:30.
-    _ = report_n1(sue, 60)
+    _ = report(sue, "Market", "00:00", 60)
     set_clock("03:29")
     expect sue.delete(tonight).text_at("error") == "night_under_way"
     set_clock("03:30")
@@ -348,111 +310,77 @@ test "a driver keeps their break when their bus enters service after the time th
     _ = sue.put(tonight, timetable_json())
     expect ask(sue, "ann", ["23:00"]).text_at("requests.0.break_at") == "23:00"
 
-    report = `{"bus":"N1","stop":"Depot","due":"22:30","minutes_late":31}`
-    expect sue.post("{tonight}/late-reports", report).status() == 200
+    expect report(sue, "Depot", "22:30", 31).status() == 200
     expect card(sue, "ann").json_at("requests")
       == `[{"driver":"ann","asked_for":"23:00","status":"booked","break_at":"23:31"}]`
   })
 }
 
-// Loads a night at 21:00, with any times that Ann asks for, and lets it run until `now`.
-fn with_night(timetable: Str, ann_asks: List<Text>, now: Str, scene: fn(TestClient)) {
-  with_server(() => {
-    sue = log_in("sue")
-    set_clock("21:00")
-    expect sue.put(tonight, timetable).status() == 200
-    expect ask(sue, "ann", ann_asks).status() == 200
-    set_clock(now)
-    scene(sue)
-  })
-}
-
-fn overview_and_cards(supervisor: TestClient) -> List<Text> {
-  [supervisor.get(tonight).body] + ["ann", "bo", "sam"].map(driver => card(supervisor, driver).body)
-}
-
 test "a mistyped report, once it's corrected, leaves everyone on the right bus" {
-  with_night(two_buses_json(), ann_asks: ["23:45"], now: "00:50", sue => {
+  with_two_buses(now: "00:50", sue => {
     before = overview_and_cards(sue)
-    _ = report_n1(sue, 100)
-    expect report_n1(sue, 0).status() == 200
+    _ = report(sue, "Market", "00:00", 100)
+    expect report(sue, "Market", "00:00", 0).status() == 200
     expect overview_and_cards(sue) == before
   })
 }
 
-// Who has this bus in an overview, as in "ann 22:30-00:00".
-fn drivers_of(overview: Reply, bus: Int) -> List<Text> {
-  List.filled_by(overview.int_at("buses.{bus}.drivers.size"), index => {
-    [driver, from, until] = ["driver", "from", "until"].map(
-      field => overview.text_at("buses.{bus}.drivers.{index}.{field}")
-    ) else panic("three fields")
-    "{driver} {from}-{until}"
-  })
-}
-
-// Who is over the limit in an overview, and their minutes of driving, as in "bo 270".
-fn named_in(overview: Reply) -> List<Text> {
-  List.filled_by(overview.int_at("over_limit.size"), index => {
-    path = "over_limit.{index}"
-    "{overview.text_at("{path}.driver")} {overview.int_at("{path}.driving_minutes")}"
-  })
-}
-
 test "a report that would undo takeovers is refused until the supervisor insists" {
-  with_night(two_buses_json(), ann_asks: ["23:45"], now: "00:50", sue => {
+  with_two_buses(now: "00:50", sue => {
     (before, rows) = (overview_and_cards(sue), stored_rows("nights"))
-    refused = report_n1(sue, 100)
+    refused = report(sue, "Market", "00:00", 100)
     expect refused.status() == 409 and refused.text_at("error") == "undoes_takeovers"
     expect refused.text_at("message")
       == "This would undo 2 takeovers. The earliest is at 00:00 on N1, where sam relieves ann. "
         + `If the report is right, send it again with "undo_takeovers": true.`
     expect overview_and_cards(sue) == before and stored_rows("nights") == rows
 
-    done = report_n1_and_undo(sue, 100)
+    done = report(sue, "Market", "00:00", 100, undo_takeovers: true)
     expect drivers_of(done, 0) == ["ann 22:30-01:40", "sam 01:40-04:10"]
-    expect named_in(done) == ["bo 270"]
+    expect over_limit_in(done) == ["bo 270"]
   })
 }
 
 test "a takeover on another bus is protected too, but one may move within the past" {
-  with_night(two_buses_json(), ann_asks: ["23:45"], now: "00:50", sue => {
-    refused = report_n1(sue, 45)
+  with_two_buses(now: "00:50", sue => {
+    refused = report(sue, "Market", "00:00", 45)
     expect refused.status() == 409
     expect refused.contains("1 takeover. The earliest is at 00:40 on N2, where ann relieves bo.")
 
-    moved = report_n1(sue, 5)
+    moved = report(sue, "Market", "00:00", 5)
     expect drivers_of(moved, 0) == ["ann 22:30-00:05", "sam 00:05-02:35"]
     expect drivers_of(moved, 1) == ["bo 22:30-00:40", "ann 00:40-03:00"]
-    expect moved.text_at("unbooked.0.driver") == "ann" and named_in(moved).is_empty()
+    expect moved.text_at("unbooked.0.driver") == "ann" and over_limit_in(moved).is_empty()
   })
 }
 
 test "a takeover is protected from the start of its minute" {
-  with_night(two_buses_json(), ann_asks: ["23:45"], now: "00:00", sue => {
-    expect report_n1(sue, 10).status() == 409
-    report = n1_report("Market", "00:00", 10).put("undo_takeovers", false)
-    expect sue.post("{tonight}/late-reports", report.finish()).status() == 409
+  with_two_buses(now: "00:00", sue => {
+    expect report(sue, "Market", "00:00", 10).status() == 409
+    expect report(sue, "Market", "00:00", 10, undo_takeovers: false).status() == 409
   })
 }
 
 test "a takeover that a corrected report cancels is booked again if the bus waits for the walk" {
   with_two_buses(now: "23:55", sue => {
-    _ = report_n1(sue, 10)
-    expect drivers_of(report_n1(sue, 0), 0) == ["ann 22:30-02:30"]
-    expect drivers_of(report_n1(sue, 1), 0) == ["ann 22:30-00:01", "sam 00:01-02:31"]
+    _ = report(sue, "Market", "00:00", 10)
+    expect drivers_of(report(sue, "Market", "00:00", 0), 0) == ["ann 22:30-02:30"]
+    expect drivers_of(report(sue, "Market", "00:00", 1), 0)
+      == ["ann 22:30-00:01", "sam 00:01-02:31"]
   })
 }
 
 test "undo_takeovers is harmless when nothing would be undone, but has to be true or false" {
-  insists = each(false, true)
-  with_night(two_buses_json(), ann_asks: ["23:45"], now: "23:59", sue => {
-    report = n1_report("Market", "00:00", 10).put("undo_takeovers", "yes")
-    refused = sue.post("{tonight}/late-reports", report.finish())
+  undo_takeovers: Bool? = each(none, true)
+  with_two_buses(now: "23:59", sue => {
+    malformed =
+      `{"bus":"N1","stop":"Market","due":"00:00","minutes_late":10,"undo_takeovers":"yes"}`
+    refused = sue.post("{tonight}/late-reports", malformed)
     expect refused.status() == 400 and refused.text_at("field") == "undo_takeovers"
 
-    done = if insists { report_n1_and_undo(sue, 10) } else { report_n1(sue, 10) }
+    done = report(sue, "Market", "00:00", 10, undo_takeovers)
     expect drivers_of(done, 0) == ["ann 22:30-00:10", "sam 00:10-02:40"]
-    expect named_in(done) == ["bo 270"]
+    expect over_limit_in(done) == ["bo 270"]
   })
 }
 
@@ -461,52 +389,44 @@ test "the refusal gives the longest names in full, and keeps them out of the log
   timetable = two_buses_json().replace(`"N1"`, json.quote(bus)).replace("sam", spare)
   with_night(timetable, ann_asks: ["23:45"], now: "00:10", sue => {
     since = checkpoint()
-    report = n1_report("Market", "00:00", 100).finish().replace(`"N1"`, json.quote(bus))
-    message = sue.post("{tonight}/late-reports", report).text_at("message")
+    message = report(sue, "Market", "00:00", 100, bus: bus).text_at("message")
     expect message.contains("on {bus}, where {spare} relieves ann.") and message.ends_with("true.")
     expect since.places_reached(spare).is_empty()
   })
 }
 
-fn report_zoo(client: TestClient, minutes_late: Int) -> Reply {
-  client.post("{tonight}/late-reports", n1_report("Zoo", "23:00", minutes_late).finish())
-}
-
-fn report_bridge(client: TestClient, minutes_late: Int) -> Reply {
-  client.post("{tonight}/late-reports", n1_report("Bridge", "00:00", minutes_late).finish())
-}
-
 test "old news leaves a driver over the limit, even after a restart" {
   with_night(one_bus_json(), ann_asks: [], now: "00:30", sue => {
-    expect named_in(report_bridge(sue, 25)) == ["ann 255"]
+    expect over_limit_in(report(sue, "Bridge", "00:00", 25)) == ["ann 255"]
     power_loss()
     start([])
 
-    old_news = report_zoo(sue, 5)
-    expect named_in(old_news) == ["ann 255"] and drivers_of(old_news, 0) == ["ann 22:30-02:45"]
+    old_news = report(sue, "Zoo", "23:00", 5)
+    expect over_limit_in(old_news) == ["ann 255"] and drivers_of(old_news, 0) == ["ann 22:30-02:45"]
 
-    corrected = report_bridge(sue, 5)
-    expect named_in(corrected).is_empty() and drivers_of(corrected, 0) == ["ann 22:30-02:25"]
+    corrected = report(sue, "Bridge", "00:00", 5)
+    expect over_limit_in(corrected).is_empty() and drivers_of(corrected, 0) == ["ann 22:30-02:25"]
   })
 }
 
 test "a forecast gives way to the newest report" {
   with_night(one_bus_json(), ann_asks: [], now: "22:45", sue => {
-    expect named_in(report_bridge(sue, 25)) == ["ann 255"]
+    expect over_limit_in(report(sue, "Bridge", "00:00", 25)) == ["ann 255"]
     set_clock("00:30")
-    newest = report_zoo(sue, 5)
-    expect named_in(newest).is_empty() and drivers_of(newest, 0) == ["ann 22:30-02:25"]
+    newest = report(sue, "Zoo", "23:00", 5)
+    expect over_limit_in(newest).is_empty() and drivers_of(newest, 0) == ["ann 22:30-02:25"]
   })
 }
 
 test "a sighting is overruled and forgotten only if the new report can't be true along with it" {
   with_night(one_bus_json(), ann_asks: [], now: "00:30", sue => {
-    _ = report_bridge(sue, 25)
-    expect drivers_of(report_zoo(sue, 85), 0) == ["ann 22:30-02:45"]
+    _ = report(sue, "Bridge", "00:00", 25)
+    expect drivers_of(report(sue, "Zoo", "23:00", 85), 0) == ["ann 22:30-02:45"]
 
-    overruled = report_zoo(sue, 86)
-    expect named_in(overruled) == ["ann 316"] and drivers_of(overruled, 0) == ["ann 22:30-03:46"]
-    expect drivers_of(report_zoo(sue, 5), 0) == ["ann 22:30-02:25"]
+    overruled = report(sue, "Zoo", "23:00", 86)
+    expect over_limit_in(overruled) == ["ann 316"]
+      and drivers_of(overruled, 0) == ["ann 22:30-03:46"]
+    expect drivers_of(report(sue, "Zoo", "23:00", 5), 0) == ["ann 22:30-02:25"]
   })
 }
 
@@ -522,8 +442,9 @@ test "a takeover between a report and a sighting is no later than the sighting" 
   ])
 
   with_night(timetable, ann_asks: ["23:45"], now: "00:30", sue => {
-    expect drivers_of(report_bridge(sue, 10), 0) == ["ann 22:30-23:50", "sam 23:50-02:30"]
-    expect drivers_of(report_zoo(sue, 30), 0) == ["ann 22:30-00:10", "sam 00:10-02:30"]
+    expect drivers_of(report(sue, "Bridge", "00:00", 10), 0)
+      == ["ann 22:30-23:50", "sam 23:50-02:30"]
+    expect drivers_of(report(sue, "Zoo", "23:00", 30), 0) == ["ann 22:30-00:10", "sam 00:10-02:30"]
   })
 }
 
@@ -531,46 +452,46 @@ test "two sightings that arrive together give the same night in either order" {
   with_night(one_bus_json(), ann_asks: [], now: "00:30", sue => {
     replies = simulate(only: [], () => {
       tasks.map_index(2, index => if index == 0 {
-        report_bridge(sue, 25)
+        report(sue, "Bridge", "00:00", 25)
       } else {
-        report_zoo(sue, 5)
+        report(sue, "Zoo", "23:00", 5)
       })
     })
 
-    expect replies.all(reply => reply.status() == 200) and named_in(sue.get(tonight)) == ["ann 255"]
+    expect replies.all(reply => reply.status() == 200)
+      and over_limit_in(sue.get(tonight)) == ["ann 255"]
   })
-}
-
-// Reports at the time `now` that N1 is this late for a call.
-fn report_at(client: TestClient, now: Str, stop: Str, due: Str, minutes_late: Int) -> Reply {
-  set_clock(now)
-  client.post("{tonight}/late-reports", n1_report(stop, due, minutes_late).finish())
 }
 
 // Loads a night, and forecasts at 22:20 that N1 will leave the depot 45 minutes late.
 fn with_late_start(timetable: Str, scene: fn(TestClient)) {
   with_evening(sue => {
     expect sue.put(tonight, timetable).status() == 200
-    expect report_at(sue, "22:20", "Depot", "22:30", 45).status() == 200
+    set_clock("22:20")
+    expect report(sue, "Depot", "22:30", 45).status() == 200
     scene(sue)
   })
 }
 
 test "a forecast that proves wrong hides no overrun, unless the bus was seen to leave late" {
   with_late_start(long_run_json(), sue => {
-    seen = report_at(sue, "00:00", "Zoo", "00:00", 0)
-    expect named_in(seen) == ["ann 270"] and drivers_of(seen, 0) == ["ann 22:30-03:00"]
+    set_clock("00:00")
+    seen = report(sue, "Zoo", "00:00", 0)
+    expect over_limit_in(seen) == ["ann 270"] and drivers_of(seen, 0) == ["ann 22:30-03:00"]
     expect card(sue, "ann").text_at("entries.0.from") == "22:30"
-    expect report_at(sue, "00:01", "Zoo", "00:00", 0).body == seen.body
+    set_clock("00:01")
+    expect report(sue, "Zoo", "00:00", 0).body == seen.body
 
     power_loss()
     start([])
     expect sue.get(tonight).body == seen.body
     expect card(sue, "ann").text_at("entries.0.from") == "22:30"
 
-    left_late = report_at(sue, "00:05", "Depot", "22:30", 45)
-    expect named_in(left_late).is_empty() and drivers_of(left_late, 0) == ["ann 23:15-03:00"]
-    expect report_at(sue, "00:06", "Zoo", "00:00", 0).body == left_late.body
+    set_clock("00:05")
+    left_late = report(sue, "Depot", "22:30", 45)
+    expect over_limit_in(left_late).is_empty() and drivers_of(left_late, 0) == ["ann 23:15-03:00"]
+    set_clock("00:06")
+    expect report(sue, "Zoo", "00:00", 0).body == left_late.body
   })
 }
 
@@ -578,8 +499,9 @@ test "a bus's earliest sighting may move its start earlier, but not later" {
   (now, minutes_late, named, driving) =
     each(("00:10", 10, "ann 270", "ann 22:40-03:10"), ("00:50", 50, "ann 275", "ann 23:15-03:50"))
   with_late_start(long_run_json(), sue => {
-    seen = report_at(sue, now, "Zoo", "00:00", minutes_late)
-    expect named_in(seen) == [named] and drivers_of(seen, 0) == [driving]
+    set_clock(now)
+    seen = report(sue, "Zoo", "00:00", minutes_late)
+    expect over_limit_in(seen) == [named] and drivers_of(seen, 0) == [driving]
   })
 }
 
@@ -587,20 +509,24 @@ test "a forecast, or a sighting that follows another, leaves a bus's late start 
   is_forecast = each(true, false)
   with_late_start(long_run_json(), sue => {
     on_time = if is_forecast {
-      report_at(sue, "23:30", "Zoo", "00:00", 0)
+      set_clock("23:30")
+      report(sue, "Zoo", "00:00", 0)
     } else {
-      expect report_at(sue, "00:45", "Zoo", "00:00", 45).status() == 200
-      report_at(sue, "01:30", "Bridge", "01:30", 0)
+      set_clock("00:45")
+      expect report(sue, "Zoo", "00:00", 45).status() == 200
+      set_clock("01:30")
+      report(sue, "Bridge", "01:30", 0)
     }
 
-    expect named_in(on_time).is_empty() and drivers_of(on_time, 0) == ["ann 23:15-03:00"]
+    expect over_limit_in(on_time).is_empty() and drivers_of(on_time, 0) == ["ann 23:15-03:00"]
   })
 }
 
 test "a sighting that moves a bus's start leaves the takeover that's been made since" {
   with_late_start(two_stops_json(), sue => {
     expect takeovers_in(sue.get(tonight)) == ["01:45 N1 sam"]
-    seen = report_at(sue, "02:00", "Zoo", "02:00", 0)
+    set_clock("02:00")
+    seen = report(sue, "Zoo", "02:00", 0)
     expect seen.status() == 200 and drivers_of(seen, 0) == ["ann 22:30-01:45", "sam 01:45-04:00"]
   })
 }
@@ -609,7 +535,7 @@ test "ordinary booking passes over a driver whose shift has ended" {
   timetable = with_shift_ends(two_buses_json(), [("ann", "00:40")])
   with_night(timetable, ann_asks: ["23:45"], now: "21:00", sue => {
     expect drivers_of(sue.get(tonight), 0) == ["ann 22:30-00:00", "sam 00:00-02:30"]
-    expect named_in(sue.get(tonight)) == ["bo 270"]
+    expect over_limit_in(sue.get(tonight)) == ["bo 270"]
 
     anns = card(sue, "ann")
     expect anns.text_at("shift_ends") == "00:40" and anns.json_at("past_shift") == "[]"
@@ -628,48 +554,16 @@ test "a driver who would drive past their shift end is named, and on their own c
   })
 }
 
-// Every takeover in an overview, chain by chain, as in "01:00 N1 sam".
-fn takeovers_in(overview: Reply) -> List<Text> {
-  var found = List<Text>()
-  for chain in 0..overview.int_at("chains.size") {
-    for link in 0..overview.int_at("chains.{chain}.takeovers.size") {
-      fields = ["at", "bus", "driver"].map(
-        field => overview.text_at("chains.{chain}.takeovers.{link}.{field}")
-      )
-      found.push(fields.join(" "))
-    }
-  }
-
-  found
-}
-
-// Who is past their shift end in an overview or on a card, and by how much, as in "ann 110".
-fn past_shift_in(reply: Reply) -> List<Text> {
-  List.filled_by(reply.int_at("past_shift.size"), index => {
-    path = "past_shift.{index}"
-    "{reply.text_at("{path}.driver")} {reply.int_at("{path}.minutes_over")}"
-  })
-}
-
-// Starts a scene at 21:00, with the supervisor signed in.
-fn with_evening(scene: fn(TestClient)) {
-  with_server(() => {
-    sue = log_in("sue")
-    set_clock("21:00")
-    scene(sue)
-  })
-}
-
 const whole_chain: List<Text> = ["01:00 N1 sam", "02:10 N2 ann"]
 
 test "a plan relieves a driver early so that she can relieve another, even after a restart" {
   with_evening(sue => {
     ordinary = sue.put(tonight, tight_chain_json())
-    expect takeovers_in(ordinary) == ["02:00 N1 sam"] and named_in(ordinary) == ["bo 330"]
+    expect takeovers_in(ordinary) == ["02:00 N1 sam"] and over_limit_in(ordinary) == ["bo 330"]
 
     plan = sue.put(tonight, planned(tight_chain_json()))
     expect takeovers_in(plan) == whole_chain
-    expect named_in(plan).is_empty() and past_shift_in(plan).is_empty()
+    expect over_limit_in(plan).is_empty() and past_shift_in(plan).is_empty()
 
     power_loss()
     start([])
@@ -688,7 +582,7 @@ test "a plan keeps a driver past her shift end to keep to the limit, but can't b
 
     too_late = sue.put(tonight, planned(with_shift_ends(tight_chain_json(), [("ann", "02:10")])))
     expect takeovers_in(too_late) is ["01:00 N1 sam"] | ["02:00 N1 sam"]
-    expect named_in(too_late) == ["bo 330"] and past_shift_in(too_late).is_empty()
+    expect over_limit_in(too_late) == ["bo 330"] and past_shift_in(too_late).is_empty()
   })
 }
 
@@ -712,7 +606,7 @@ test "the limit comes before a shift end and a request" {
   timetable = planned(with_shift_ends(two_buses_json(), [("ann", "00:40")]))
   with_night(timetable, ann_asks: ["23:45"], now: "21:00", sue => {
     plan = sue.get(tonight)
-    expect takeovers_in(plan) == ["00:40 N2 sam"] and named_in(plan).is_empty()
+    expect takeovers_in(plan) == ["00:40 N2 sam"] and over_limit_in(plan).is_empty()
     expect plan.text_at("unbooked.0.driver") == "ann" and past_shift_in(plan) == ["ann 110"]
   })
 }
@@ -745,14 +639,14 @@ test "a plan has a takeover only while a request calls for it, and as near the t
 test "once the night has begun, a booking moves only if its break would be over an hour late" {
   with_night(planned(two_chances_json()), ann_asks: ["00:05"], now: "23:00", sue => {
     expect takeovers_in(sue.get(tonight)) == ["01:00 N1 sam"]
-    expect takeovers_in(report_n1(sue, 5)) == ["01:05 N1 sam"]
-    expect takeovers_in(report_n1(sue, 6)) == ["00:06 N1 sam"]
+    expect takeovers_in(report(sue, "Market", "00:00", 5)) == ["01:05 N1 sam"]
+    expect takeovers_in(report(sue, "Market", "00:00", 6)) == ["00:06 N1 sam"]
   })
 }
 
 test "before the night begins, a booking moves to the call that's nearest the time asked" {
   with_night(planned(two_chances_json()), ann_asks: ["00:05"], now: "22:00", sue => {
-    expect takeovers_in(report_n1(sue, 5)) == ["00:05 N1 sam"]
+    expect takeovers_in(report(sue, "Market", "00:00", 5)) == ["00:05 N1 sam"]
   })
 }
 
@@ -762,11 +656,11 @@ test "a planned takeover that's been made stands, even if it moves past its reli
     before = sue.get(tonight)
     expect takeovers_in(before) == whole_chain and past_shift_in(before) == ["sam 175"]
 
-    moved = sue.post("{tonight}/late-reports", n1_report("Market", "01:00", 10).finish())
+    moved = report(sue, "Market", "01:00", 10)
     expect moved.status() == 200 and takeovers_in(moved) == ["01:10 N1 sam", "02:10 N2 ann"]
     expect past_shift_in(moved) == ["sam 185"]
 
-    refused = sue.post("{tonight}/late-reports", n1_report("Market", "01:00", 40).finish())
+    refused = report(sue, "Market", "01:00", 40)
     expect refused.status() == 409 and refused.text_at("error") == "undoes_takeovers"
   })
 }
@@ -822,7 +716,8 @@ test "a report that a bus came just when it was expected leaves a large plan" {
   with_evening(sue => {
     loaded = sue.put(tonight, planned(many_buses_json(18, minutes_apart: 5)))
     for now in ["22:34", "22:35"] {
-      expect takeovers_in(report_at(sue, now, "Depot", "22:35", 0)) == takeovers_in(loaded)
+      set_clock(now)
+      expect takeovers_in(report(sue, "Depot", "22:35", 0)) == takeovers_in(loaded)
     }
   })
 }
@@ -845,7 +740,7 @@ fn send_together(supervisor: TestClient) -> List<Reply> {
     if index < drivers.size {
       ask(supervisor, drivers[index], ["23:45"])
     } else {
-      report_n1(supervisor, 10)
+      report(supervisor, "Market", "00:00", 10)
     }
   })
 }
@@ -884,39 +779,15 @@ test "whatever fails, what was acknowledged is kept, and sending it again does n
   })
 }
 
-fn put_spare(
-  client: TestClient,
-  driver: Str,
-  from: Str,
-  shift_ends: Str? = none,
-  stop: Str = "Market",
-) -> Reply {
-  var body = json.object().put("stop", stop).put("from", from)
-  if shift_ends is some(end) { body = body.put("shift_ends", end) }
-  client.put("{tonight}/spares/{driver}", body.finish())
-}
-
-// README.md's night at this time. Sam is booked for N1 at 00:00, and Ann for N2 at 00:40.
-fn with_two_buses(now: Str, scene: fn(TestClient)) {
-  with_night(two_buses_json(), ann_asks: ["23:45"], now, scene)
-}
-
-fn unbooked_in(overview: Reply) -> List<Text> {
-  List.filled_by(
-    overview.int_at("unbooked.size"),
-    index => overview.text_at("unbooked.{index}.driver"),
-  )
-}
-
 test "a spare who is called in relieves a driver who was over the limit, even after a restart" {
   added_at = each("23:10", "00:34")
   with_two_buses(now: "23:00", sue => {
-    late = report_n1(sue, 10)
-    expect takeovers_in(late) == ["00:10 N1 sam"] and named_in(late) == ["bo 270"]
+    late = report(sue, "Market", "00:00", 10)
+    expect takeovers_in(late) == ["00:10 N1 sam"] and over_limit_in(late) == ["bo 270"]
 
     set_clock(added_at)
     added = put_spare(sue, "tia", from: "00:30")
-    expect added.status() == 200 and named_in(added).is_empty()
+    expect added.status() == 200 and over_limit_in(added).is_empty()
     expect takeovers_in(added) == ["00:10 N1 sam", "00:40 N2 tia"]
 
     tias = card(sue, "tia")
@@ -934,10 +805,10 @@ test "a spare who is called in relieves a driver who was over the limit, even af
 test "a spare who is called in needs time to walk to the bus, and takes none in the past" {
   added_at = each("00:35", "00:45")
   with_two_buses(now: "23:00", sue => {
-    _ = report_n1(sue, 10)
+    _ = report(sue, "Market", "00:00", 10)
     set_clock(added_at)
     added = put_spare(sue, "tia", from: "00:30")
-    expect takeovers_in(added) == ["00:10 N1 sam"] and named_in(added) == ["bo 270"]
+    expect takeovers_in(added) == ["00:10 N1 sam"] and over_limit_in(added) == ["bo 270"]
   })
 }
 
@@ -949,7 +820,7 @@ test "a spare who won't be on shift for a later call costs nobody an earlier rel
       put_spare(sue, "tia", from: "23:00", shift_ends: "02:00", stop: "Zoo"),
       put_spare(sue, "uma", from: "02:30", stop: "Zoo"),
     ] {
-      expect takeovers_in(changed) == ["01:00 N1 sam"] and named_in(changed).is_empty()
+      expect takeovers_in(changed) == ["01:00 N1 sam"] and over_limit_in(changed).is_empty()
     }
 
     on_shift = put_spare(sue, "tia", from: "23:00", shift_ends: "02:01", stop: "Zoo")
@@ -964,7 +835,7 @@ test "a spare takes a bus that will next reach their stop after their shift end"
 
   with_evening(sue => {
     night = sue.put(tonight, with_shift_ends(timetable, [("sam", "01:30")]))
-    expect takeovers_in(night) == ["01:00 N1 sam"] and named_in(night).is_empty()
+    expect takeovers_in(night) == ["01:00 N1 sam"] and over_limit_in(night).is_empty()
     expect past_shift_in(night) == ["sam 150"]
   })
 }
@@ -974,7 +845,7 @@ test "a spare who is held up keeps their requests, and has just the shift end th
     _ = ask(sue, "sam", ["01:00"])
     set_clock("23:00")
     changed = put_spare(sue, "sam", from: "00:20", shift_ends: "02:00")
-    expect takeovers_in(changed) == ["00:40 N2 sam"] and named_in(changed).is_empty()
+    expect takeovers_in(changed) == ["00:40 N2 sam"] and over_limit_in(changed).is_empty()
     expect unbooked_in(changed) == ["sam", "ann"]
     expect changed.json_at("past_shift")
       == `[{"driver":"sam","shift_ends":"02:00","until":"03:00","minutes_over":60}]`
@@ -985,10 +856,11 @@ test "a spare who is held up keeps their requests, and has just the shift end th
 test "a planned night is planned again when its spares change" {
   with_night(planned(tight_chain_json()), ann_asks: [], now: "23:00", sue => {
     changed = put_spare(sue, "sam", from: "01:30")
-    expect takeovers_in(changed) == ["02:10 N2 sam"] and named_in(changed) == ["ann 330"]
+    expect takeovers_in(changed) == ["02:10 N2 sam"] and over_limit_in(changed) == ["ann 330"]
 
     added = put_spare(sue, "tia", from: "01:45")
-    expect takeovers_in(added) == ["02:10 N2 sam", "02:00 N1 tia"] and named_in(added).is_empty()
+    expect takeovers_in(added) == ["02:10 N2 sam", "02:00 N1 tia"]
+      and over_limit_in(added).is_empty()
   })
 }
 
@@ -1011,8 +883,7 @@ test "a spare whom a timetable would refuse is refused, and any field at fault i
     }
 
     expect put_spare(add_driver(sue, "sam"), "sam", from: "00:30").status() == 403
-    expect sue.put("/nights/2027-03-02/spares/tia", `{"stop":"Market","from":"00:30"}`).status()
-      == 404
+    expect put_spare(sue, "tia", from: "00:30", night: tomorrow).status() == 404
     expect overview_and_cards(sue) == before and stored_rows("nights") == rows
   })
 }
@@ -1051,8 +922,6 @@ test "replacing a timetable replaces the spares who were called in or changed" {
   })
 }
 
-fn take_off(client: TestClient, driver: Str) -> Reply { client.delete("{tonight}/spares/{driver}") }
-
 test "a spare who is taken off loses their bookings, requests and shift end, but not their account" {
   timetable = with_shift_ends(two_buses_json(), [("sam", "04:00")])
   with_night(each(two_buses_json(), timetable), ann_asks: ["23:45"], now: "21:00", sue => {
@@ -1061,7 +930,7 @@ test "a spare who is taken off loses their bookings, requests and shift end, but
     set_clock("23:00")
     gone = take_off(sue, "sam")
     expect gone.status() == 200 and takeovers_in(gone).is_empty()
-    expect unbooked_in(gone) == ["ann"] and named_in(gone) == ["bo 270"]
+    expect unbooked_in(gone) == ["ann"] and over_limit_in(gone) == ["bo 270"]
     expect card(sam, "sam").status() == 404 and take_off(sue, "sam").status() == 404
     expect ask(sam, "sam", ["01:00"]).status() == 404
 
@@ -1087,7 +956,7 @@ test "only the supervisor takes anyone off, and only a spare" {
     (before, rows) = (overview_and_cards(sue), stored_rows("nights"))
     for name in ["zed", "ann", "Sam"] { expect take_off(sue, name).status() == 404 }
     expect take_off(add_driver(sue, "sam"), "sam").status() == 403
-    expect sue.delete("/nights/2027-03-02/spares/sam").status() == 404
+    expect take_off(sue, "sam", night: tomorrow).status() == 404
     expect overview_and_cards(sue) == before and stored_rows("nights") == rows
   })
 }
@@ -1108,10 +977,12 @@ test "a spare can be taken off until the minute of their first takeover" {
 test "a spare who never turned up can be taken off once their takeover has been undone" {
   with_two_buses(now: "00:05", sue => {
     expect take_off(sue, "sam").status() == 409
-    expect report_n1_and_undo(sue, 10).status() == 200 and take_off(sue, "sam").status() == 200
+    expect report(sue, "Market", "00:00", 10, undo_takeovers: true).status() == 200
+      and take_off(sue, "sam").status() == 200
 
-    corrected = report_n1(sue, 0)
-    expect drivers_of(corrected, 0) == ["ann 22:30-02:30"] and named_in(corrected) == ["bo 270"]
+    corrected = report(sue, "Market", "00:00", 0)
+    expect drivers_of(corrected, 0) == ["ann 22:30-02:30"]
+      and over_limit_in(corrected) == ["bo 270"]
   })
 }
 
@@ -1140,7 +1011,7 @@ test "changes of spares that arrive together with a report and a request are all
     replies = simulate(only: [], () => tasks.map_index(4, index => match index {
       0 => take_off(sue, "sam")
       1 => put_spare(sue, "tia", from: "23:30", shift_ends: "02:00")
-      2 => report_n1(sue, 10)
+      2 => report(sue, "Market", "00:00", 10)
       else => ask(sue, "bo", ["00:30"])
     }))
 
@@ -1155,13 +1026,13 @@ test "changes of spares that arrive together with a report and a request are all
 fn set_up_driver(name: Str) -> Customer {
   sue = log_in("sue")
   driver = add_driver(sue, name)
-  path = if name == access_test.names[0] { "/nights/2027-03-01" } else { "/nights/2027-03-02" }
+  night = if name == access_test.names[0] { tonight } else { tomorrow }
   timetable = with_shift_ends(timetable_json(), [("ann", "02:00"), ("sam", "04:00")])
-  _ = sue.put(path, timetable.replace(`"ann"`, json.quote(name)).replace("Depot", "{name} depot"))
-  _ = driver.put("{path}/drivers/{name}/breaks", `{"times":["23:45"]}`)
-  _ = sue.post("{path}/late-reports", `{"bus":"N1","stop":"Market","due":"00:00","minutes_late":5}`)
-  _ = sue.put("{path}/spares/tia", `{"stop":"Market","from":"00:30","shift_ends":"04:00"}`)
-  _ = driver.get("{path}/drivers/{name}/card")
+  _ = sue.put(night, timetable.replace(`"ann"`, json.quote(name)).replace("Depot", "{name} depot"))
+  _ = ask(driver, name, ["23:45"], night)
+  _ = report(sue, "Market", "00:00", 5, night: night)
+  _ = put_spare(sue, "tia", from: "00:30", shift_ends: "04:00", night: night)
+  _ = card(driver, name, night)
   Customer {
     people: [driver],
     staff: [sue],
