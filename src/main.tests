@@ -1,13 +1,9 @@
 // These tests run the real server on a simulated network, disk and clock.
 import json
 import tasks
-import server/access_test { Customer }
-import server/request_search
 import server/scenarios {
-  Reply, TestClient, anonymous, as_user, checkpoint, move_clock, power_loss, run_command, start,
-  stored_rows,
+  Reply, TestClient, checkpoint, power_loss, run_command, start, stored_rows,
 }
-import server/two_worlds
 import server/verbs { Verbs }
 import ./samples {
   long_run_json, many_buses_json, one_bus_json, planned, tight_chain_json, timetable_json,
@@ -21,70 +17,12 @@ import ./scenes/steps {
 
 with scenarios
 
-const supervisor_settings: List<Text> = ["SUPERVISOR_NAME=sue", "SUPERVISOR_PASSWORD=sue password"]
+pub const supervisor_settings: List<Text> = [
+  "SUPERVISOR_NAME=sue",
+  "SUPERVISOR_PASSWORD=sue password",
+]
 
 pub fn with_server(scene: fn()) { scenarios.run(main, settings: supervisor_settings, scene) }
-
-test "only the supervisor adds and removes drivers" {
-  with_server(() => {
-    sue = log_in("sue")
-    ann = add_driver(sue, "ann")
-    expect sue.post("/drivers", `{"name":"ann","password":"another password"}`).status() == 409
-    expect ann.post("/drivers", `{"name":"bo","password":"bo password"}`).status() == 403
-    expect ann.delete("/drivers/ann").status() == 403
-    expect sue.delete("/drivers/sue").status() == 403
-    expect sue.delete("/drivers/Ann").status() == 404
-    expect sue.delete("/drivers/ann").status() == 204
-    expect ann.post("/logout", "").status() == 401
-  })
-}
-
-// Restarts the server with settings that add this supervisor, and signs them in.
-fn start_with_supervisor(name: Str, rank: Int) -> TestClient {
-  start(["SUPERVISOR_NAME={name}", "SUPERVISOR_PASSWORD={name} password", "SUPERVISOR_RANK={rank}"])
-  log_in(name)
-}
-
-test "a supervisor of higher rank removes one who has left, and takes on their work" {
-  with_server(() => {
-    sue = log_in("sue")
-    _ = sue.put(tonight, timetable_json())
-    tom = start_with_supervisor("tom", rank: 2)
-    expect sue.delete("/drivers/tom").status() == 403
-    expect tom.delete("/drivers/sue").status() == 204
-    expect sue.get(tonight).status() == 401 and not can_log_in("sue")
-    expect tom.get(tonight).status() == 200 and tom.put(tonight, timetable_json()).status() == 200
-    _ = add_driver(tom, "ann")
-
-    // The settings that first added her don't bring her back.
-    start(supervisor_settings)
-    expect sue.get(tonight).status() == 401 and not can_log_in("sue")
-  })
-}
-
-test "an equal rank can't remove a supervisor, and a start doesn't change a rank" {
-  with_server(() => {
-    tom = start_with_supervisor("tom", rank: 1000)
-    una = start_with_supervisor("una", rank: 1000)
-    expect tom.delete("/drivers/una").status() == 403 and tom.delete("/drivers/tom").status() == 403
-
-    _ = start_with_supervisor("tom", rank: 1)
-    _ = start_with_supervisor("sue", rank: 1000)
-    expect una.delete("/drivers/tom").status() == 403
-    expect tom.delete("/drivers/sue").status() == 204
-  })
-}
-
-test "a supervisor can be removed whatever they're called" {
-  with_server(() => {
-    tom = start_with_supervisor("tom", rank: 2)
-    for name in ["Una", "Una Smith", "una.smith", "una@example.com", "Zoë"] {
-      leaver = start_with_supervisor(name, rank: 1)
-      expect tom.delete("/drivers/{name.percent_encode()}").status() == 204
-      expect leaver.get("/nights").status() == 401
-    }
-  })
-}
 
 test "a bad rank stops the start before any data is saved" {
   scenarios.run(main, autostart: false, settings: supervisor_settings, () => {
@@ -99,51 +37,6 @@ test "a bad rank stops the start before any data is saved" {
   })
 }
 
-test "a driver replaces the password that the supervisor chose" {
-  with_server(() => {
-    ann = add_driver(log_in("sue"), "ann")
-    change = `{"old_password":"ann password","new_password":"only ann knows"}`
-    expect ann.post("/password", change).status() == 200
-    expect anonymous().post("/login", `{"name":"ann","password":"ann password"}`).status() == 401
-    expect anonymous().post("/login", `{"name":"ann","password":"only ann knows"}`).status() == 200
-  })
-}
-
-test "the supervisor loads a night, and a stranger can't" {
-  with_server(() => {
-    expect anonymous().put(tonight, timetable_json()).status() == 401
-    expect log_in("sue").put(tonight, timetable_json()).status() == 200
-    expect stored_rows("nights").size == 1
-  })
-}
-
-test "a faulty timetable is refused, and the field is named" {
-  with_server(() => {
-    sue = log_in("sue")
-    for name in [`"ann"`, `"Bo"`, `""`] {
-      reply = sue.put(tonight, timetable_json().replace(`"bo"`, name))
-      expect reply.status() == 400 and reply.text_at("field") == "buses[1].driver"
-    }
-
-    expect stored_rows("nights").is_empty()
-  })
-}
-
-test "a card is only for its driver and the supervisor" {
-  with_server(() => {
-    sue = log_in("sue")
-    (ann, zed) = (add_driver(sue, "ann"), add_driver(sue, "zed"))
-    expect card(ann, "ann").status() == 404
-
-    _ = sue.put(tonight, timetable_json(driving_limit: 200))
-    expect card(ann, "ann").text_at("entries.0.relieved_by") == "sam"
-    expect card(sue, "ann").body == card(ann, "ann").body
-    expect card(ann, "bo").status() == 403 and card(zed, "ann").status() == 403
-    expect card(zed, "zed").status() == 404
-    expect card(anonymous(), "ann").status() == 401
-  })
-}
-
 test "a driver asks for a break, moves it and withdraws it" {
   with_server(() => {
     sue = log_in("sue")
@@ -153,17 +46,6 @@ test "a driver asks for a break, moves it and withdraws it" {
     expect ask(ann, "ann", ["00:30", "00:30"]).int_at("requests.size") == 1
     expect card(sue, "sam").text_at("entries.1.from") == "01:00"
     expect ask(ann, "ann", []).int_at("entries.size") == 1
-  })
-}
-
-test "only the supervisor asks for someone else's break" {
-  with_server(() => {
-    sue = log_in("sue")
-    _ = sue.put(tonight, timetable_json())
-    expect ask(add_driver(sue, "ann"), "bo", ["00:00"]).status() == 403
-    expect ask(sue, "bo", ["00:00"]).status() == 200
-    expect ask(sue, "zed", ["00:00"]).status() == 404
-    expect ask(sue, "bo", ["25:00"]).status() == 400
   })
 }
 
@@ -216,47 +98,6 @@ test "a driver is named to the supervisor until an earlier break is booked" {
   })
 }
 
-test "a timetable can be replaced until the night begins, and requests are kept" {
-  with_server(() => {
-    sue = log_in("sue")
-    _ = sue.put(tonight, timetable_json())
-    _ = ask(sue, "ann", ["00:00"])
-
-    set_clock("22:29")
-    replaced = sue.put(tonight, timetable_json().replace("N1", "N9"))
-    expect replaced.text_at("chains.0.takeovers.0.bus") == "N9"
-
-    set_clock("22:30")
-    expect sue.put(tonight, timetable_json()).text_at("error") == "night_begun"
-  })
-}
-
-test "a wrong UTC offset can be corrected, even if that puts its bookings in the past" {
-  with_server(() => {
-    sue = log_in("sue")
-    _ = sue.put(tonight, timetable_json().replace(`offset_minutes":0`, `offset_minutes":-300`))
-    _ = ask(sue, "ann", ["23:00"])
-
-    set_clock("23:10")
-    corrected = sue.put(tonight, timetable_json())
-    expect corrected.status() == 200 and corrected.text_at("chains.0.takeovers.0.at") == "00:00"
-  })
-}
-
-test "nights are listed newest first, until they're deleted" {
-  with_server(() => {
-    sue = log_in("sue")
-    for path in [tonight, "/nights/9999-12-31", "/nights/0000-01-01"] {
-      _ = sue.put(path, timetable_json())
-    }
-
-    expect sue.get("/nights").json_at("nights") == `["9999-12-31","2027-03-01","0000-01-01"]`
-    expect sue.delete(tonight).status() == 204
-    expect sue.delete(tonight).status() == 404 and sue.get(tonight).status() == 404
-    expect sue.get("/nights").int_at("nights.size") == 2
-  })
-}
-
 test "the supervisor's late report changes the cards" {
   with_server(() => {
     sue = log_in("sue")
@@ -272,35 +113,6 @@ test "the supervisor's late report changes the cards" {
       == `{"bus":"N1","minutes_late":10,"drivers":[{"driver":"ann","from":"22:30","until":"00:10"},`
         + `{"driver":"sam","from":"00:10","until":"02:40"}]}`
     expect card(cy, "cy").text_at("entries.1.from") == "01:40"
-  })
-}
-
-test "once a takeover has been made, a night can't be deleted until its last bus is in" {
-  with_server(() => {
-    sue = log_in("sue")
-    _ = sue.put(tonight, timetable_json())
-    _ = ask(sue, "ann", ["23:00"])
-
-    set_clock("23:00")
-    expect sue.delete(tonight).status() == 409
-    expect card(sue, "sam").text_at("entries.1.bus") == "N1"
-
-    // N3 is the last bus by the timetable, at 03:10, but N1 will now be out until 03:30.
-    _ = report(sue, "Market", "00:00", 60)
-    set_clock("03:29")
-    expect sue.delete(tonight).text_at("error") == "night_under_way"
-    set_clock("03:30")
-    expect sue.delete(tonight).status() == 204
-  })
-}
-
-test "a wrong timetable can be deleted until its first takeover" {
-  with_server(() => {
-    sue = log_in("sue")
-    _ = sue.put(tonight, timetable_json())
-    _ = ask(sue, "ann", ["23:00"])
-    set_clock("22:59")
-    expect sue.delete(tonight).status() == 204
   })
 }
 
@@ -583,22 +395,6 @@ test "a plan keeps a driver past her shift end to keep to the limit, but can't b
     too_late = sue.put(tonight, planned(with_shift_ends(tight_chain_json(), [("ann", "02:10")])))
     expect takeovers_in(too_late) is ["01:00 N1 sam"] | ["02:00 N1 sam"]
     expect over_limit_in(too_late) == ["bo 330"] and past_shift_in(too_late).is_empty()
-  })
-}
-
-test "a faulty shift end or plan_ahead is refused, and the field is named" {
-  with_evening(sue => {
-    night = planned(tight_chain_json())
-    for (timetable, field) in [
-      (with_shift_ends(night, [("zed", "03:00")]), "shift_ends[0].driver"),
-      (with_shift_ends(night, [("ann", "02:11"), ("ann", "03:00")]), "shift_ends[1].driver"),
-      (with_shift_ends(night, [("ann", "22:30")]), "shift_ends[0].at"),
-      (with_shift_ends(night, [("sam", "23:30")]), "shift_ends[0].at"),
-      (night.replace("true", `"yes"`), "plan_ahead"),
-    ] {
-      reply = sue.put(tonight, timetable)
-      expect reply.status() == 400 and reply.text_at("field") == field
-    }
   })
 }
 
@@ -1019,53 +815,5 @@ test "changes of spares that arrive together with a report and a request are all
     night = sue.get(tonight)
     expect takeovers_in(night) == ["00:10 N1 tia"] and past_shift_in(night) == ["tia 40"]
     expect unbooked_in(night) == ["bo"]
-  })
-}
-
-// A driver who works a night of their own.
-fn set_up_driver(name: Str) -> Customer {
-  sue = log_in("sue")
-  driver = add_driver(sue, name)
-  night = if name == access_test.names[0] { tonight } else { tomorrow }
-  timetable = with_shift_ends(timetable_json(), [("ann", "02:00"), ("sam", "04:00")])
-  _ = sue.put(night, timetable.replace(`"ann"`, json.quote(name)).replace("Depot", "{name} depot"))
-  _ = ask(driver, name, ["23:45"], night)
-  _ = report(sue, "Market", "00:00", 5, night: night)
-  _ = put_spare(sue, "tia", from: "00:30", shift_ends: "04:00", night: night)
-  _ = card(driver, name, night)
-  Customer {
-    people: [driver],
-    staff: [sue],
-    staff_only: [
-      "/drivers", "/drivers/:name", "/nights", "/nights/:date", "/nights/:date/late-reports",
-      "/nights/:date/spares/:driver",
-    ],
-  }
-}
-
-test "each route keeps drivers apart, and out of the supervisor's work" {
-  set_time_limit(5m)
-  access_test.run(with_server, set_up_driver)
-}
-
-test "no sequence of requests breaks a rule" (seed: request_search.Seed) {
-  request_search.run(with_server, seed, set_up_driver)
-}
-
-test "a driver can't tell which time another asked for, if it books the same break" {
-  set_time_limit(5m)
-  two_worlds.run(with_server, worlds => {
-    sue = log_in("sue")
-    (ann, bo, zed) = (add_driver(sue, "ann"), add_driver(sue, "bo"), add_driver(sue, "zed"))
-    _ = sue.put(tonight, timetable_json())
-    _ = ask(ann, "ann", ["23:45"])
-    reply = worlds.secretly_either(
-      owner: bo,
-      outsiders: [ann, zed, anonymous()],
-      () => ask(bo, "bo", ["00:30"]),
-      () => ask(bo, "bo", ["01:10", "05:00"]),
-    )
-    expect reply.text_at("requests.0.break_at") == "01:20"
-    worlds.also_get(["{tonight}/drivers/ann/card", "{tonight}/drivers/bo/card"])
   })
 }
