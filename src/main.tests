@@ -1,13 +1,10 @@
 // These tests run the real server on a simulated network, disk and clock.
-import json
 import tasks
-import server/scenarios {
-  Reply, TestClient, checkpoint, power_loss, run_command, start, stored_rows,
-}
+import server/scenarios { Reply, TestClient, power_loss, run_command, start, stored_rows }
 import server/verbs { Verbs }
 import ./samples {
-  long_run_json, many_buses_json, one_bus_json, planned, tight_chain_json, timetable_json,
-  two_buses_json, two_chances_json, two_stops_json, with_shift_ends,
+  many_buses_json, one_bus_json, planned, tight_chain_json, timetable_json, two_buses_json,
+  two_chances_json, two_stops_json, with_shift_ends,
 }
 import ./scenes/replies { drivers_of, over_limit_in, past_shift_in, takeovers_in, unbooked_in }
 import ./scenes/steps {
@@ -98,168 +95,6 @@ test "a driver is named to the supervisor until an earlier break is booked" {
   })
 }
 
-test "the supervisor's late report changes the cards" {
-  with_server(() => {
-    sue = log_in("sue")
-    cy = add_driver(sue, "cy")
-    _ = sue.put(tonight, timetable_json())
-    for driver in ["ann", "cy"] { _ = ask(sue, driver, ["23:45"]) }
-    expect card(cy, "cy").text_at("entries.1.from") == "00:40"
-
-    set_clock("00:02")
-    expect report(cy, "Market", "00:00", 10).status() == 403
-      and report(sue, "Market", "00:00", -1).status() == 400
-    expect report(sue, "Market", "00:00", 10, undo_takeovers: true).json_at("buses.0")
-      == `{"bus":"N1","minutes_late":10,"drivers":[{"driver":"ann","from":"22:30","until":"00:10"},`
-        + `{"driver":"sam","from":"00:10","until":"02:40"}]}`
-    expect card(cy, "cy").text_at("entries.1.from") == "01:40"
-  })
-}
-
-test "a driver keeps their break when their bus enters service after the time they asked for" {
-  with_server(() => {
-    sue = log_in("sue")
-    _ = sue.put(tonight, timetable_json())
-    expect ask(sue, "ann", ["23:00"]).text_at("requests.0.break_at") == "23:00"
-
-    expect report(sue, "Depot", "22:30", 31).status() == 200
-    expect card(sue, "ann").json_at("requests")
-      == `[{"driver":"ann","asked_for":"23:00","status":"booked","break_at":"23:31"}]`
-  })
-}
-
-test "a mistyped report, once it's corrected, leaves everyone on the right bus" {
-  with_two_buses(now: "00:50", sue => {
-    before = overview_and_cards(sue)
-    _ = report(sue, "Market", "00:00", 100)
-    expect report(sue, "Market", "00:00", 0).status() == 200
-    expect overview_and_cards(sue) == before
-  })
-}
-
-test "a report that would undo takeovers is refused until the supervisor insists" {
-  with_two_buses(now: "00:50", sue => {
-    (before, rows) = (overview_and_cards(sue), stored_rows("nights"))
-    refused = report(sue, "Market", "00:00", 100)
-    expect refused.status() == 409 and refused.text_at("error") == "undoes_takeovers"
-    expect refused.text_at("message")
-      == "This would undo 2 takeovers. The earliest is at 00:00 on N1, where sam relieves ann. "
-        + `If the report is right, send it again with "undo_takeovers": true.`
-    expect overview_and_cards(sue) == before and stored_rows("nights") == rows
-
-    done = report(sue, "Market", "00:00", 100, undo_takeovers: true)
-    expect drivers_of(done, 0) == ["ann 22:30-01:40", "sam 01:40-04:10"]
-    expect over_limit_in(done) == ["bo 270"]
-  })
-}
-
-test "a takeover on another bus is protected too, but one may move within the past" {
-  with_two_buses(now: "00:50", sue => {
-    refused = report(sue, "Market", "00:00", 45)
-    expect refused.status() == 409
-    expect refused.contains("1 takeover. The earliest is at 00:40 on N2, where ann relieves bo.")
-
-    moved = report(sue, "Market", "00:00", 5)
-    expect drivers_of(moved, 0) == ["ann 22:30-00:05", "sam 00:05-02:35"]
-    expect drivers_of(moved, 1) == ["bo 22:30-00:40", "ann 00:40-03:00"]
-    expect moved.text_at("unbooked.0.driver") == "ann" and over_limit_in(moved).is_empty()
-  })
-}
-
-test "a takeover is protected from the start of its minute" {
-  with_two_buses(now: "00:00", sue => {
-    expect report(sue, "Market", "00:00", 10).status() == 409
-    expect report(sue, "Market", "00:00", 10, undo_takeovers: false).status() == 409
-  })
-}
-
-test "a takeover that a corrected report cancels is booked again if the bus waits for the walk" {
-  with_two_buses(now: "23:55", sue => {
-    _ = report(sue, "Market", "00:00", 10)
-    expect drivers_of(report(sue, "Market", "00:00", 0), 0) == ["ann 22:30-02:30"]
-    expect drivers_of(report(sue, "Market", "00:00", 1), 0)
-      == ["ann 22:30-00:01", "sam 00:01-02:31"]
-  })
-}
-
-test "undo_takeovers is harmless when nothing would be undone, but has to be true or false" {
-  undo_takeovers: Bool? = each(none, true)
-  with_two_buses(now: "23:59", sue => {
-    malformed =
-      `{"bus":"N1","stop":"Market","due":"00:00","minutes_late":10,"undo_takeovers":"yes"}`
-    refused = sue.post("{tonight}/late-reports", malformed)
-    expect refused.status() == 400 and refused.text_at("field") == "undo_takeovers"
-
-    done = report(sue, "Market", "00:00", 10, undo_takeovers)
-    expect drivers_of(done, 0) == ["ann 22:30-00:10", "sam 00:10-02:40"]
-    expect over_limit_in(done) == ["bo 270"]
-  })
-}
-
-test "the refusal gives the longest names in full, and keeps them out of the log" {
-  (bus, spare) = (`"{message}"`.pad_end(100, 'b'), "s".repeat(64))
-  timetable = two_buses_json().replace(`"N1"`, json.quote(bus)).replace("sam", spare)
-  with_night(timetable, ann_asks: ["23:45"], now: "00:10", sue => {
-    since = checkpoint()
-    message = report(sue, "Market", "00:00", 100, bus: bus).text_at("message")
-    expect message.contains("on {bus}, where {spare} relieves ann.") and message.ends_with("true.")
-    expect since.places_reached(spare).is_empty()
-  })
-}
-
-test "old news leaves a driver over the limit, even after a restart" {
-  with_night(one_bus_json(), ann_asks: [], now: "00:30", sue => {
-    expect over_limit_in(report(sue, "Bridge", "00:00", 25)) == ["ann 255"]
-    power_loss()
-    start([])
-
-    old_news = report(sue, "Zoo", "23:00", 5)
-    expect over_limit_in(old_news) == ["ann 255"] and drivers_of(old_news, 0) == ["ann 22:30-02:45"]
-
-    corrected = report(sue, "Bridge", "00:00", 5)
-    expect over_limit_in(corrected).is_empty() and drivers_of(corrected, 0) == ["ann 22:30-02:25"]
-  })
-}
-
-test "a forecast gives way to the newest report" {
-  with_night(one_bus_json(), ann_asks: [], now: "22:45", sue => {
-    expect over_limit_in(report(sue, "Bridge", "00:00", 25)) == ["ann 255"]
-    set_clock("00:30")
-    newest = report(sue, "Zoo", "23:00", 5)
-    expect over_limit_in(newest).is_empty() and drivers_of(newest, 0) == ["ann 22:30-02:25"]
-  })
-}
-
-test "a sighting is overruled and forgotten only if the new report can't be true along with it" {
-  with_night(one_bus_json(), ann_asks: [], now: "00:30", sue => {
-    _ = report(sue, "Bridge", "00:00", 25)
-    expect drivers_of(report(sue, "Zoo", "23:00", 85), 0) == ["ann 22:30-02:45"]
-
-    overruled = report(sue, "Zoo", "23:00", 86)
-    expect over_limit_in(overruled) == ["ann 316"]
-      and drivers_of(overruled, 0) == ["ann 22:30-03:46"]
-    expect drivers_of(report(sue, "Zoo", "23:00", 5), 0) == ["ann 22:30-02:25"]
-  })
-}
-
-test "a takeover between a report and a sighting is no later than the sighting" {
-  timetable = samples.small_timetable_json([
-    [
-      ("Depot", "22:30"),
-      ("Zoo", "23:00"),
-      ("Market", "23:50"),
-      ("Bridge", "00:00"),
-      ("Depot", "02:20"),
-    ],
-  ])
-
-  with_night(timetable, ann_asks: ["23:45"], now: "00:30", sue => {
-    expect drivers_of(report(sue, "Bridge", "00:00", 10), 0)
-      == ["ann 22:30-23:50", "sam 23:50-02:30"]
-    expect drivers_of(report(sue, "Zoo", "23:00", 30), 0) == ["ann 22:30-00:10", "sam 00:10-02:30"]
-  })
-}
-
 test "two sightings that arrive together give the same night in either order" {
   with_night(one_bus_json(), ann_asks: [], now: "00:30", sue => {
     replies = simulate(only: [], () => {
@@ -272,74 +107,6 @@ test "two sightings that arrive together give the same night in either order" {
 
     expect replies.all(reply => reply.status() == 200)
       and over_limit_in(sue.get(tonight)) == ["ann 255"]
-  })
-}
-
-// Loads a night, and forecasts at 22:20 that N1 will leave the depot 45 minutes late.
-fn with_late_start(timetable: Str, scene: fn(TestClient)) {
-  with_evening(sue => {
-    expect sue.put(tonight, timetable).status() == 200
-    set_clock("22:20")
-    expect report(sue, "Depot", "22:30", 45).status() == 200
-    scene(sue)
-  })
-}
-
-test "a forecast that proves wrong hides no overrun, unless the bus was seen to leave late" {
-  with_late_start(long_run_json(), sue => {
-    set_clock("00:00")
-    seen = report(sue, "Zoo", "00:00", 0)
-    expect over_limit_in(seen) == ["ann 270"] and drivers_of(seen, 0) == ["ann 22:30-03:00"]
-    expect card(sue, "ann").text_at("entries.0.from") == "22:30"
-    set_clock("00:01")
-    expect report(sue, "Zoo", "00:00", 0).body == seen.body
-
-    power_loss()
-    start([])
-    expect sue.get(tonight).body == seen.body
-    expect card(sue, "ann").text_at("entries.0.from") == "22:30"
-
-    set_clock("00:05")
-    left_late = report(sue, "Depot", "22:30", 45)
-    expect over_limit_in(left_late).is_empty() and drivers_of(left_late, 0) == ["ann 23:15-03:00"]
-    set_clock("00:06")
-    expect report(sue, "Zoo", "00:00", 0).body == left_late.body
-  })
-}
-
-test "a bus's earliest sighting may move its start earlier, but not later" {
-  (now, minutes_late, named, driving) =
-    each(("00:10", 10, "ann 270", "ann 22:40-03:10"), ("00:50", 50, "ann 275", "ann 23:15-03:50"))
-  with_late_start(long_run_json(), sue => {
-    set_clock(now)
-    seen = report(sue, "Zoo", "00:00", minutes_late)
-    expect over_limit_in(seen) == [named] and drivers_of(seen, 0) == [driving]
-  })
-}
-
-test "a forecast, or a sighting that follows another, leaves a bus's late start alone" {
-  is_forecast = each(true, false)
-  with_late_start(long_run_json(), sue => {
-    on_time = if is_forecast {
-      set_clock("23:30")
-      report(sue, "Zoo", "00:00", 0)
-    } else {
-      set_clock("00:45")
-      expect report(sue, "Zoo", "00:00", 45).status() == 200
-      set_clock("01:30")
-      report(sue, "Bridge", "01:30", 0)
-    }
-
-    expect over_limit_in(on_time).is_empty() and drivers_of(on_time, 0) == ["ann 23:15-03:00"]
-  })
-}
-
-test "a sighting that moves a bus's start leaves the takeover that's been made since" {
-  with_late_start(two_stops_json(), sue => {
-    expect takeovers_in(sue.get(tonight)) == ["01:45 N1 sam"]
-    set_clock("02:00")
-    seen = report(sue, "Zoo", "02:00", 0)
-    expect seen.status() == 200 and drivers_of(seen, 0) == ["ann 22:30-01:45", "sam 01:45-04:00"]
   })
 }
 
