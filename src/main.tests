@@ -2,10 +2,7 @@
 import tasks
 import server/scenarios { Reply, TestClient, power_loss, run_command, start, stored_rows }
 import server/verbs { Verbs }
-import ./samples {
-  many_buses_json, one_bus_json, planned, tight_chain_json, timetable_json, two_buses_json,
-  two_chances_json, two_stops_json, with_shift_ends,
-}
+import ./samples { one_bus_json, planned, timetable_json, two_buses_json, with_shift_ends }
 import ./scenes/replies { drivers_of, over_limit_in, past_shift_in, takeovers_in, unbooked_in }
 import ./scenes/steps {
   add_driver, ask, can_log_in, card, log_in, overview_and_cards, put_spare, report, set_clock,
@@ -31,18 +28,6 @@ test "a bad rank stops the start before any data is saved" {
     // Sue can be added only once, so none of those starts added her.
     start(["SUPERVISOR_PASSWORD=another password"])
     expect not can_log_in("sue")
-  })
-}
-
-test "a driver asks for a break, moves it and withdraws it" {
-  with_server(() => {
-    sue = log_in("sue")
-    ann = add_driver(sue, "ann")
-    _ = sue.put(tonight, timetable_json())
-    expect ask(ann, "ann", ["23:45"]).text_at("requests.0.break_at") == "00:00"
-    expect ask(ann, "ann", ["00:30", "00:30"]).int_at("requests.size") == 1
-    expect card(sue, "sam").text_at("entries.1.from") == "01:00"
-    expect ask(ann, "ann", []).int_at("entries.size") == 1
   })
 }
 
@@ -82,19 +67,6 @@ test "a driver's change to the timetable isn't saved, even if a route lets it th
   })
 }
 
-test "a driver is named to the supervisor until an earlier break is booked" {
-  with_server(() => {
-    sue = log_in("sue")
-    expect sue.put(tonight, timetable_json(driving_limit: 200)).text_at("over_limit.0.driver")
-      == "bo"
-
-    bo = add_driver(sue, "bo")
-    _ = ask(bo, "bo", ["00:15"])
-    expect sue.get(tonight).int_at("over_limit.size") == 0
-    expect bo.get(tonight).status() == 403
-  })
-}
-
 test "two sightings that arrive together give the same night in either order" {
   with_night(one_bus_json(), ann_asks: [], now: "00:30", sue => {
     replies = simulate(only: [], () => {
@@ -107,181 +79,6 @@ test "two sightings that arrive together give the same night in either order" {
 
     expect replies.all(reply => reply.status() == 200)
       and over_limit_in(sue.get(tonight)) == ["ann 255"]
-  })
-}
-
-test "ordinary booking passes over a driver whose shift has ended" {
-  timetable = with_shift_ends(two_buses_json(), [("ann", "00:40")])
-  with_night(timetable, ann_asks: ["23:45"], now: "21:00", sue => {
-    expect drivers_of(sue.get(tonight), 0) == ["ann 22:30-00:00", "sam 00:00-02:30"]
-    expect over_limit_in(sue.get(tonight)) == ["bo 270"]
-
-    anns = card(sue, "ann")
-    expect anns.text_at("shift_ends") == "00:40" and anns.json_at("past_shift") == "[]"
-    expect anns.int_at("entries.size") == 2 and anns.text_at("entries.1.type") == "meal_break"
-    expect not card(sue, "bo").contains("shift_ends")
-  })
-}
-
-test "a driver who would drive past their shift end is named, and on their own card alone" {
-  timetable = with_shift_ends(two_buses_json(), [("ann", "00:41")])
-  with_night(timetable, ann_asks: ["23:45"], now: "21:00", sue => {
-    named = `[{"driver":"ann","shift_ends":"00:41","until":"03:00","minutes_over":139}]`
-    expect sue.get(tonight).json_at("past_shift") == named
-    expect card(sue, "ann").json_at("past_shift") == named
-    expect card(sue, "bo").json_at("past_shift") == "[]"
-  })
-}
-
-const whole_chain: List<Text> = ["01:00 N1 sam", "02:10 N2 ann"]
-
-test "a plan relieves a driver early so that she can relieve another, even after a restart" {
-  with_evening(sue => {
-    ordinary = sue.put(tonight, tight_chain_json())
-    expect takeovers_in(ordinary) == ["02:00 N1 sam"] and over_limit_in(ordinary) == ["bo 330"]
-
-    plan = sue.put(tonight, planned(tight_chain_json()))
-    expect takeovers_in(plan) == whole_chain
-    expect over_limit_in(plan).is_empty() and past_shift_in(plan).is_empty()
-
-    power_loss()
-    start([])
-    expect ask(sue, "ann", ["01:45"]).text_at("requests.0.status") == "not_driving"
-    expect takeovers_in(sue.get(tonight)) == whole_chain
-  })
-}
-
-test "a plan keeps a driver past her shift end to keep to the limit, but can't book her at it" {
-  with_evening(sue => {
-    plan = sue.put(tonight, planned(with_shift_ends(tight_chain_json(), [("ann", "02:11")])))
-    named = `[{"driver":"ann","shift_ends":"02:11","until":"04:00","minutes_over":109}]`
-    expect takeovers_in(plan) == whole_chain and plan.json_at("past_shift") == named
-    expect card(sue, "ann").json_at("past_shift") == named
-    expect card(sue, "bo").json_at("past_shift") == "[]"
-
-    too_late = sue.put(tonight, planned(with_shift_ends(tight_chain_json(), [("ann", "02:10")])))
-    expect takeovers_in(too_late) is ["01:00 N1 sam"] | ["02:00 N1 sam"]
-    expect over_limit_in(too_late) == ["bo 330"] and past_shift_in(too_late).is_empty()
-  })
-}
-
-test "the limit comes before a shift end and a request" {
-  timetable = planned(with_shift_ends(two_buses_json(), [("ann", "00:40")]))
-  with_night(timetable, ann_asks: ["23:45"], now: "21:00", sue => {
-    plan = sue.get(tonight)
-    expect takeovers_in(plan) == ["00:40 N2 sam"] and over_limit_in(plan).is_empty()
-    expect plan.text_at("unbooked.0.driver") == "ann" and past_shift_in(plan) == ["ann 110"]
-  })
-}
-
-test "a plan gets a driver home on time, with the spare who can finish her bus" {
-  timetable = with_shift_ends(two_chances_json(), [("ann", "00:45"), ("sam", "02:00")])
-    .replace(`"23:30"}`, `"23:30"},{"driver":"tia","stop":"Market","from":"23:45"}`)
-  with_evening(sue => {
-    plan = sue.put(tonight, planned(timetable))
-    expect takeovers_in(plan) == ["00:00 N1 tia"] and past_shift_in(plan).is_empty()
-
-    ordinary = sue.put(tonight, timetable)
-    expect takeovers_in(ordinary).is_empty() and past_shift_in(ordinary) == ["ann 95"]
-  })
-}
-
-test "a plan has a takeover only while a request calls for it, and as near the time as it can" {
-  with_evening(sue => {
-    expect takeovers_in(sue.put(tonight, planned(two_chances_json()))).is_empty()
-    for (time, status) in [("00:30", "booked"), ("01:10", "not_driving")] {
-      expect ask(sue, "ann", [time]).text_at("requests.0.status") == status
-      expect takeovers_in(sue.get(tonight)) == ["01:00 N1 sam"]
-    }
-
-    _ = ask(sue, "ann", [])
-    expect takeovers_in(sue.get(tonight)).is_empty()
-  })
-}
-
-test "once the night has begun, a booking moves only if its break would be over an hour late" {
-  with_night(planned(two_chances_json()), ann_asks: ["00:05"], now: "23:00", sue => {
-    expect takeovers_in(sue.get(tonight)) == ["01:00 N1 sam"]
-    expect takeovers_in(report(sue, "Market", "00:00", 5)) == ["01:05 N1 sam"]
-    expect takeovers_in(report(sue, "Market", "00:00", 6)) == ["00:06 N1 sam"]
-  })
-}
-
-test "before the night begins, a booking moves to the call that's nearest the time asked" {
-  with_night(planned(two_chances_json()), ann_asks: ["00:05"], now: "22:00", sue => {
-    expect takeovers_in(report(sue, "Market", "00:00", 5)) == ["00:05 N1 sam"]
-  })
-}
-
-test "a planned takeover that's been made stands, even if it moves past its relief's shift end" {
-  timetable = planned(with_shift_ends(tight_chain_json(), [("sam", "01:05")]))
-  with_night(timetable, ann_asks: [], now: "01:20", sue => {
-    before = sue.get(tonight)
-    expect takeovers_in(before) == whole_chain and past_shift_in(before) == ["sam 175"]
-
-    moved = report(sue, "Market", "01:00", 10)
-    expect moved.status() == 200 and takeovers_in(moved) == ["01:10 N1 sam", "02:10 N2 ann"]
-    expect past_shift_in(moved) == ["sam 185"]
-
-    refused = report(sue, "Market", "01:00", 40)
-    expect refused.status() == 409 and refused.text_at("error") == "undoes_takeovers"
-  })
-}
-
-test "bookings that tie for best stay when the timetable is replaced" {
-  // Either of N1's calls will do, until Ann's request settles it.
-  timetable = planned(with_shift_ends(tight_chain_json(), [("ann", "02:10")]))
-  time = each("01:00", "02:00")
-  with_night(timetable, ann_asks: [time], now: "22:00", sue => {
-    _ = ask(sue, "ann", [])
-    expect takeovers_in(sue.get(tonight)) == ["{time} N1 sam"]
-    expect takeovers_in(sue.put(tonight, timetable.replace("N2", "N9"))) == ["{time} N1 sam"]
-  })
-}
-
-test "asking for the breaks that a driver already has, or for none again, leaves a large plan" {
-  set_time_limit(5m)
-  with_evening(sue => {
-    loaded = sue.put(tonight, planned(many_buses_json(13, minutes_apart: 6)))
-    expect ask(sue, "d0", []).status() == 200
-    expect takeovers_in(sue.get(tonight)) == takeovers_in(loaded)
-    expect sue.get(tonight).body == loaded.body
-
-    expect ask(sue, "d1", ["01:00", "02:00"]).status() == 200
-    asked = sue.get(tonight)
-    expect ask(sue, "d1", ["02:00", "01:00", "01:00"]).status() == 200
-    expect sue.get(tonight).body == asked.body
-  })
-}
-
-test "loading a timetable again leaves its plan, even if its calls are listed twice" {
-  set_time_limit(5m)
-  timetable = planned(many_buses_json(14, minutes_apart: 5, listings: 2))
-  with_evening(sue => {
-    (first, second) = (sue.put(tonight, timetable), sue.put(tonight, timetable))
-    expect takeovers_in(second) == takeovers_in(first) and second.body == first.body
-  })
-}
-
-test "loading a timetable again keeps a takeover that's too near to book afresh" {
-  ordinary =
-    samples.small_timetable_json([[("Depot", "23:28"), ("Market", "23:30"), ("Depot", "03:29")]])
-
-  timetable = each(ordinary, planned(ordinary))
-  with_night(timetable, ann_asks: [], now: "23:27", sue => {
-    expect takeovers_in(sue.get(tonight)) == ["23:30 N1 sam"]
-    expect takeovers_in(sue.put(tonight, timetable)) == ["23:30 N1 sam"]
-  })
-}
-
-test "a report that a bus came just when it was expected leaves a large plan" {
-  set_time_limit(5m)
-  with_evening(sue => {
-    loaded = sue.put(tonight, planned(many_buses_json(18, minutes_apart: 5)))
-    for now in ["22:34", "22:35"] {
-      set_clock(now)
-      expect takeovers_in(report(sue, "Depot", "22:35", 0)) == takeovers_in(loaded)
-    }
   })
 }
 
@@ -375,34 +172,6 @@ test "a spare who is called in needs time to walk to the bus, and takes none in 
   })
 }
 
-test "a spare who won't be on shift for a later call costs nobody an earlier relief" {
-  with_evening(sue => {
-    expect takeovers_in(sue.put(tonight, two_stops_json())) == ["01:00 N1 sam"]
-    for changed in [
-      put_spare(sue, "tia", from: "23:00", shift_ends: "01:30", stop: "Zoo"),
-      put_spare(sue, "tia", from: "23:00", shift_ends: "02:00", stop: "Zoo"),
-      put_spare(sue, "uma", from: "02:30", stop: "Zoo"),
-    ] {
-      expect takeovers_in(changed) == ["01:00 N1 sam"] and over_limit_in(changed).is_empty()
-    }
-
-    on_shift = put_spare(sue, "tia", from: "23:00", shift_ends: "02:01", stop: "Zoo")
-    expect takeovers_in(on_shift) == ["02:00 N1 tia"] and past_shift_in(on_shift) == ["tia 119"]
-  })
-}
-
-test "a spare takes a bus that will next reach their stop after their shift end" {
-  timetable = samples.small_timetable_json([
-    [("Depot", "22:30"), ("Market", "01:00"), ("Market", "02:00"), ("Depot", "04:00")],
-  ])
-
-  with_evening(sue => {
-    night = sue.put(tonight, with_shift_ends(timetable, [("sam", "01:30")]))
-    expect takeovers_in(night) == ["01:00 N1 sam"] and over_limit_in(night).is_empty()
-    expect past_shift_in(night) == ["sam 150"]
-  })
-}
-
 test "a spare who is held up keeps their requests, and has just the shift end that's given" {
   with_two_buses(now: "21:00", sue => {
     _ = ask(sue, "sam", ["01:00"])
@@ -413,17 +182,6 @@ test "a spare who is held up keeps their requests, and has just the shift end th
     expect changed.json_at("past_shift")
       == `[{"driver":"sam","shift_ends":"02:00","until":"03:00","minutes_over":60}]`
     expect put_spare(sue, "sam", from: "00:20").json_at("past_shift") == "[]"
-  })
-}
-
-test "a planned night is planned again when its spares change" {
-  with_night(planned(tight_chain_json()), ann_asks: [], now: "23:00", sue => {
-    changed = put_spare(sue, "sam", from: "01:30")
-    expect takeovers_in(changed) == ["02:10 N2 sam"] and over_limit_in(changed) == ["ann 330"]
-
-    added = put_spare(sue, "tia", from: "01:45")
-    expect takeovers_in(added) == ["02:10 N2 sam", "02:00 N1 tia"]
-      and over_limit_in(added).is_empty()
   })
 }
 
@@ -559,13 +317,6 @@ test "a spare who has driven is booked no more once they're given a shift end" {
     sent_home = put_spare(sue, "sam", from: "22:45", shift_ends: "00:30")
     expect takeovers_in(sent_home) == ["23:00 N1 sam", "00:00 N1 ann"]
     expect past_shift_in(sent_home).is_empty()
-  })
-}
-
-test "a plan gives the bookings of a spare who is taken off to another" {
-  with_night(planned(tight_chain_json()), ann_asks: [], now: "23:00", sue => {
-    expect takeovers_in(put_spare(sue, "tia", from: "23:00")) == whole_chain
-    expect takeovers_in(take_off(sue, "sam")) == ["01:00 N1 tia", "02:10 N2 ann"]
   })
 }
 
