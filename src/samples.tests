@@ -142,7 +142,7 @@ pub fn planned(timetable: Str) -> Text {
   json.encode(Timetable { ..parse(timetable), plan_ahead: true })
 }
 
-fn parse(text: Str) -> Timetable {
+pub fn parse(text: Str) -> Timetable {
   json.try_decode<Timetable>(text) else panic("not a timetable")
 }
 

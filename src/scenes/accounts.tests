@@ -1,8 +1,8 @@
 // Adding and removing drivers and supervisors, and signing in.
-import server/scenarios { TestClient, anonymous, start }
+import server/scenarios { TestClient, anonymous, as_user, start }
 import ../main { supervisor_settings, with_server }
-import ../samples { timetable_json }
-import ./steps { add_driver, can_log_in, log_in, tonight }
+import ../samples { timetable_json, two_buses_json }
+import ./steps { add_driver, ask, can_log_in, card, log_in, tonight, with_evening }
 
 with scenarios
 
@@ -17,6 +17,25 @@ test "only the supervisor adds and removes drivers" {
     expect sue.delete("/drivers/Ann").status() == 404
     expect sue.delete("/drivers/ann").status() == 204
     expect ann.post("/logout", "").status() == 401
+  })
+}
+
+test "a driver whose account is added again keeps her card, but not her old session" {
+  with_evening(sue => {
+    _ = sue.put(tonight, two_buses_json())
+    ann = add_driver(sue, "ann")
+    asked = ask(ann, "ann", ["23:45"])
+    expect asked.status() == 200
+
+    account = `{"name":"ann","password":"another password"}`
+    expect sue.delete("/drivers/ann").status() == 204
+    expect sue.post("/drivers", account).status() == 201
+    expect card(ann, "ann").status() == 401
+
+    ann_again = as_user("ann").with_login(anonymous().post("/login", account))
+    expect card(ann_again, "ann").body == asked.body
+    expect ann_again.post("/logout", "").status() == 204
+    expect card(ann_again, "ann").status() == 401
   })
 }
 

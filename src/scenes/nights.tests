@@ -1,8 +1,11 @@
 // Loading, replacing, listing and deleting a night.
+import json
+import time
 import server/scenarios { stored_rows }
 import ../main { with_server }
-import ../samples { planned, tight_chain_json, timetable_json, with_shift_ends }
-import ./steps { ask, card, log_in, report, set_clock, tonight, with_evening }
+import ../samples { planned, tight_chain_json, timetable_json, two_buses_json, with_shift_ends }
+import ./replies { over_limit_in, takeovers_in }
+import ./steps { ask, card, log_in, report, set_clock, tonight, with_evening, with_two_buses }
 
 with scenarios
 
@@ -49,6 +52,23 @@ test "a timetable can be replaced until the night begins, and requests are kept"
   })
 }
 
+test "loading a timetable again drops its forecasts, and the requests of a driver who has gone" {
+  with_two_buses(now: "22:00", sue => {
+    late = report(sue, "Market", "00:00", 10)
+    expect takeovers_in(late) == ["00:10 N1 sam"] and over_limit_in(late) == ["bo 270"]
+
+    again = sue.put(tonight, two_buses_json())
+    expect again.int_at("buses.0.minutes_late") == 0 and over_limit_in(again).is_empty()
+    expect takeovers_in(again) == ["00:00 N1 sam", "00:40 N2 ann"]
+
+    expect sue.put(tonight, two_buses_json().replace(`"ann"`, `"cy"`)).status() == 200
+    expect card(sue, "ann").status() == 404
+
+    expect takeovers_in(sue.put(tonight, two_buses_json())) == ["00:40 N2 sam"]
+    expect card(sue, "ann").json_at("requests") == "[]"
+  })
+}
+
 test "a wrong UTC offset can be corrected, even if that puts its bookings in the past" {
   with_server(() => {
     sue = log_in("sue")
@@ -72,6 +92,22 @@ test "nights are listed newest first, until they're deleted" {
     expect sue.delete(tonight).status() == 204
     expect sue.delete(tonight).status() == 404 and sue.get(tonight).status() == 404
     expect sue.get("/nights").int_at("nights.size") == 2
+  })
+}
+
+test "nights are listed 100 to a page" {
+  new_year = time.Date { year: 2030, month: 1, day: 1 }
+  dates = List.filled_by(101, day => "{new_year.plus_days(day) else panic("out of range")}")
+  expect dates[100] == "2030-04-11"
+  with_evening(sue => {
+    for date in dates {
+      expect sue.put("/nights/{date}", two_buses_json()).status() == 200
+    }
+
+    first = sue.get("/nights")
+    expect first.json_at("nights") == json.encode(dates[1..].reversed())
+    expect sue.get("/nights?from={first.text_at("next").percent_encode()}").body
+      == `{"nights":["2030-01-01"]}`
   })
 }
 

@@ -2,8 +2,8 @@
 // them.
 import server/scenarios
 import ../samples { two_buses_json, with_shift_ends }
-import ./replies { drivers_of, over_limit_in }
-import ./steps { card, tonight, with_night }
+import ./replies { drivers_of, over_limit_in, past_shift_in, takeovers_in }
+import ./steps { card, tonight, with_evening, with_night }
 
 with scenarios
 
@@ -27,5 +27,18 @@ test "a driver who would drive past their shift end is named, and on their own c
     expect sue.get(tonight).json_at("past_shift") == named
     expect card(sue, "ann").json_at("past_shift") == named
     expect card(sue, "bo").json_at("past_shift") == "[]"
+  })
+}
+
+test "a spare whose shift end is given as null has none" {
+  with_evening(sue => {
+    loaded = sue.put(tonight, with_shift_ends(two_buses_json(), [("sam", "02:00")]))
+    expect past_shift_in(loaded) == ["sam 60"]
+
+    changed = sue.put("{tonight}/spares/sam", `{"stop":"Market","from":"23:30","shift_ends":null}`)
+    expect takeovers_in(changed) == ["00:40 N2 sam"] and past_shift_in(changed).is_empty()
+
+    sams = card(sue, "sam")
+    expect sams.status() == 200 and not sams.contains("shift_ends")
   })
 }
