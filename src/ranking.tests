@@ -1,14 +1,13 @@
-import ./samples { at, with_reliefs }
+import ./night { Night }
+import ./samples { ann_takes_n3, at, with_reliefs }
 
 fn score_at(now: Str, plan: Night, standing: Night = with_reliefs([])) -> Score {
   score(plan, standing, plan.noon + 1m * at(now))
 }
 
-// Ann is relieved at 00:00, and drives N3 from 00:40 until 03:10.
-fn chain(ann_asks: [Str] = []) -> Night {
-  var night = with_reliefs([(0, "00:00", "sam"), (2, "00:40", "ann")])
-  night.requests["ann"] = ann_asks.map(at)
-  night
+fn Night.with_ann_asking(take self, times: [Str]) -> Night {
+  @requests["ann"] = times.map(at)
+  self
 }
 
 test "each line outweighs any amount of the next" {
@@ -27,12 +26,12 @@ test "minutes over the limit and past shift ends are summed over the drivers" {
 }
 
 test "a break is late after 60 minutes, and a takeover may answer several requests" {
-  expect score_at("21:00", chain(["22:59", "23:00"]))
+  expect score_at("21:00", ann_takes_n3().with_ann_asking(["22:59", "23:00"]))
     == Score { late_breaks: 1, unasked_takeovers: 1, minutes_from_asked: 61 + 60 }
 }
 
 test "a request is measured from an earlier relief too, but not if there's none" {
-  var night = chain(["00:10", "01:00"])
+  var night = ann_takes_n3().with_ann_asking(["00:10", "01:00"])
   night.requests["bo"] = [at("01:00")]
   expect score_at("21:00", night)
     == Score { unbooked_requests: 2, unasked_takeovers: 2, minutes_from_asked: 10 + 60 }
@@ -40,6 +39,6 @@ test "a request is measured from an earlier relief too, but not if there's none"
 
 test "bookings that are added, dropped or given to another count once the night has begun" {
   standing = with_reliefs([(1, "23:20", "sam"), (0, "00:00", "bo")])
-  expect score_at("22:29", chain(), standing).changed_bookings == 0
-  expect score_at("22:30", chain(), standing).changed_bookings == 3
+  expect score_at("22:29", ann_takes_n3(), standing).changed_bookings == 0
+  expect score_at("22:30", ann_takes_n3(), standing).changed_bookings == 3
 }

@@ -1,4 +1,4 @@
-// The night that most tests use.
+// The nights that tests share. "The sample" is `timetable_json`.
 import json
 import time
 import ./booking
@@ -162,6 +162,9 @@ pub fn with_reliefs(reliefs: [(Int, Str, Str)], driving_limit: Int = 300) -> Nig
 
   night
 }
+
+// The sample, where Sam takes N1 at 00:00, and Ann then drives N3 from 00:40 until 03:10.
+pub fn ann_takes_n3() -> Night { with_reliefs([(0, "00:00", "sam"), (2, "00:40", "ann")]) }
 
 // Each takeover's time, bus and relief, in order of time.
 pub fn takeovers(night: Night) -> List<Text> {

@@ -1,7 +1,7 @@
 // These tests break each rule in `State.rules` on purpose. The routes never do, so nothing else
 // would notice if a rule were weakened or removed.
 import ./night { Spare }
-import ./samples { at, date, with_reliefs }
+import ./samples { ann_takes_n3, at, date, with_reliefs }
 
 // The rule that's broken by saving `saved` in place of `previous`.
 fn broken_rule(
@@ -18,11 +18,9 @@ fn broken_rule(
   tx.broken_rule.map(rule => "{rule.text()}")
 }
 
-fn chain() -> Night { with_reliefs([(0, "00:00", "sam"), (2, "00:40", "ann")]) }
-
 test "a sound chain is saved, but not by a stranger" {
-  expect broken_rule(chain()) is none
-  expect broken_rule(chain(), role: 0) == "a driver changes only their own requests"
+  expect broken_rule(ann_takes_n3()) is none
+  expect broken_rule(ann_takes_n3(), role: 0) == "a driver changes only their own requests"
 }
 
 test "drivers change only at relief stops" {
@@ -38,7 +36,7 @@ test "nobody is on two buses at once" {
 test "a relief can't be a stranger, gone home, not yet on duty or at another stop" {
   stranger = with_reliefs([(0, "00:00", "zed")])
   gone_home = with_reliefs([(2, "02:40", "ann")])
-  var not_on_duty = chain()
+  var not_on_duty = ann_takes_n3()
   not_on_duty.spares[0].from = at("00:01")
   var spare_elsewhere = with_reliefs([(0, "23:30", "sam")])
   spare_elsewhere.walks["Zoo"] = 0
@@ -57,7 +55,7 @@ test "a short break can be on record, but can't be booked" {
 }
 
 test "a takeover at its relief's shift end can be on record, but can't be booked" {
-  var night = chain()
+  var night = ann_takes_n3()
   night.shift_ends["ann"] = at("00:40")
   expect broken_rule(night, previous: none, now: "00:39") == "each relief will be on shift"
   expect broken_rule(night, previous: none, now: "00:40") is none
@@ -67,9 +65,10 @@ test "a takeover at its relief's shift end can be on record, but can't be booked
 }
 
 test "a takeover can't be added to the past, or taken from it" {
-  expect broken_rule(chain(), now: "00:00") == "past takeovers stand"
-  expect broken_rule(with_reliefs([]), previous: chain(), now: "00:00") == "past takeovers stand"
-  expect broken_rule(with_reliefs([]), previous: chain(), now: "23:59") is none
+  expect broken_rule(ann_takes_n3(), now: "00:00") == "past takeovers stand"
+  expect broken_rule(with_reliefs([]), previous: ann_takes_n3(), now: "00:00")
+    == "past takeovers stand"
+  expect broken_rule(with_reliefs([]), previous: ann_takes_n3(), now: "23:59") is none
 }
 
 // The night with one bus running late from the call that's due at `from`, and nothing rebooked.
@@ -81,37 +80,37 @@ fn Night.delayed(take self, bus: Int, from: Str, minutes: Int) -> Night {
   self
 }
 
-fn first_link() -> Night { with_reliefs([(0, "00:00", "sam")]) }
+fn sam_takes_n1() -> Night { with_reliefs([(0, "00:00", "sam")]) }
 
 test "news of another bus, or of the future, is no reason to change the past" {
   (bus, from) = each((1, "23:20"), (1, "02:20"), (0, "02:00"))
   other_chain = with_reliefs([(0, "00:00", "sam"), (1, "00:20", "ann"), (2, "00:40", "bo")])
   for (previous, saved) in [
-    (chain(), first_link()),
-    (first_link(), chain()),
-    (chain(), other_chain),
+    (ann_takes_n3(), sam_takes_n1()),
+    (sam_takes_n1(), ann_takes_n3()),
+    (ann_takes_n3(), other_chain),
   ] {
     expect broken_rule(saved.delayed(bus, from, 5), previous, "00:45") == "past takeovers stand"
   }
 
-  expect broken_rule(chain().delayed(bus, from, 5), chain(), "00:45") is none
+  expect broken_rule(ann_takes_n3().delayed(bus, from, 5), ann_takes_n3(), "00:45") is none
 }
 
 test "a past takeover can be dropped only if its relief was still on a bus" {
   // Ann is to take N3 at 00:40. She leaves N1 a minute before that, and then in the same minute.
-  expect broken_rule(first_link().delayed(0, "00:00", 39), chain(), "00:45")
+  expect broken_rule(sam_takes_n1().delayed(0, "00:00", 39), ann_takes_n3(), "00:45")
     == "past takeovers stand"
-  expect broken_rule(first_link().delayed(0, "00:00", 40), chain(), "00:45") is none
+  expect broken_rule(sam_takes_n1().delayed(0, "00:00", 40), ann_takes_n3(), "00:45") is none
 }
 
 test "a spare's past takeover can be dropped only if the bus hasn't come, or came before they did" {
   unbooked = with_reliefs([])
-  expect broken_rule(unbooked.delayed(0, "00:00", 5), first_link(), "00:05")
+  expect broken_rule(unbooked.delayed(0, "00:00", 5), sam_takes_n1(), "00:05")
     == "past takeovers stand"
-  expect broken_rule(unbooked.delayed(0, "00:00", 6), first_link(), "00:05") is none
+  expect broken_rule(unbooked.delayed(0, "00:00", 6), sam_takes_n1(), "00:05") is none
 
   for (from, is_kept) in [("00:00", true), ("00:01", false)] {
-    var late = first_link().delayed(0, "00:00", 5), on_time = copy unbooked
+    var late = sam_takes_n1().delayed(0, "00:00", 5), on_time = copy unbooked
     late.spares[0].from = at(from)
     on_time.spares[0].from = at(from)
     expect broken_rule(on_time, late, "00:05")
@@ -120,29 +119,29 @@ test "a spare's past takeover can be dropped only if the bus hasn't come, or cam
 }
 
 test "a booking doesn't become a past takeover because its bus turns out to have gone" {
-  late = first_link().delayed(0, "00:00", 20)
-  expect broken_rule(first_link(), late, "00:10") == "past takeovers stand"
+  late = sam_takes_n1().delayed(0, "00:00", 20)
+  expect broken_rule(sam_takes_n1(), late, "00:10") == "past takeovers stand"
   expect broken_rule(with_reliefs([]), late, "00:10") is none
 }
 
 test "a past takeover can't be rewritten by changing the timetable or the clock" {
-  var other_driver = first_link(), other_bus = first_link(), other_clock = first_link()
+  var other_driver = sam_takes_n1(), other_bus = sam_takes_n1(), other_clock = sam_takes_n1()
   other_driver.buses[0].first_driver = "zed"
   other_bus.buses[0].name = "N9"
   other_clock.noon += 1m
   no_spare = Night { ..with_reliefs([]).delayed(1, "23:20", 5), spares: [] }
 
   for night in [other_driver, other_bus, other_clock, no_spare] {
-    expect broken_rule(night, first_link(), "00:45") == "past takeovers stand"
+    expect broken_rule(night, sam_takes_n1(), "00:45") == "past takeovers stand"
   }
 }
 
 test "the spares may change during the night, so long as the past takeovers stand" {
-  var night = chain()
+  var night = ann_takes_n3()
   night.spares[0].from = at("00:00")
   night.spares.push(Spare { driver: "tia", stop: "Market", from: at("23:00") })
-  expect broken_rule(night, chain(), "00:45") is none
-  expect broken_rule(chain(), night, "00:45") is none
+  expect broken_rule(night, ann_takes_n3(), "00:45") is none
+  expect broken_rule(ann_takes_n3(), night, "00:45") is none
 }
 
 test "a past takeover can't be dropped by changing its spare, with or without news of a bus" {
@@ -155,7 +154,7 @@ test "a past takeover can't be dropped by changing its spare, with or without ne
   minutes_late = each(0, 5)
   for changed in [gone, later, elsewhere] {
     night = changed.delayed(1, "23:20", minutes_late)
-    expect broken_rule(night, first_link(), "00:00") == "past takeovers stand"
-    expect broken_rule(night, first_link(), "23:59") is none
+    expect broken_rule(night, sam_takes_n1(), "00:00") == "past takeovers stand"
+    expect broken_rule(night, sam_takes_n1(), "23:59") is none
   }
 }

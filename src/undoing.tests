@@ -8,19 +8,19 @@ fn refusal(before: Night, after: Night, now: Str) -> Text {
 }
 
 // Sam takes N2 at 23:20, Bo takes N1 at 00:00, and Ann takes it back at 01:00.
-fn chain() -> Night {
+fn ann_takes_n1_back() -> Night {
   with_reliefs([(1, "23:20", "sam"), (0, "00:00", "bo"), (0, "01:00", "ann")])
 }
 
 test "only takeovers whose time has come are counted, and the earliest is given" {
-  expect refusal(chain(), with_reliefs([]), now: "23:19") == ""
-  expect refusal(chain(), with_reliefs([]), now: "00:59")
+  expect refusal(ann_takes_n1_back(), with_reliefs([]), now: "23:19") == ""
+  expect refusal(ann_takes_n1_back(), with_reliefs([]), now: "00:59")
     .contains("2 takeovers. The earliest is at 23:20 on N2, where sam relieves bo.")
 }
 
 test "the driver who is relieved may have taken the bus over themselves" {
   after = with_reliefs([(1, "23:20", "sam"), (0, "00:00", "bo")])
-  expect refusal(chain(), after, now: "01:00")
+  expect refusal(ann_takes_n1_back(), after, now: "01:00")
     .contains("1 takeover. The earliest is at 01:00 on N1, where ann relieves bo.")
 }
 
