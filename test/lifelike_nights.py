@@ -3,36 +3,19 @@
 
 README.md's table is what this prints for NIGHTS=100.
 """
-import json
 import os
 import random
-import subprocess
-import time
-import urllib.request
+
+from server import Server
 
 NIGHT = "/nights/2099-01-01"
 NIGHTS = int(os.environ.get("NIGHTS", 10))
-LOGIN = {"name": "sue", "password": "a long password"}
 
 # How many times a bus may call at Market, and the minutes between those calls.
 ROUTES_OF_12 = [(8, 50), (7, 60), (6, 70)]
 ROUTES_OF_40 = [(10, 36), (10, 38), (10, 40)]
 
-token = None
-slowest = 0
-
-
-def call(method, path, body=None):
-    global slowest
-    data = body and json.dumps(body).encode()
-    request = urllib.request.Request(os.environ["URL"] + path, data, method=method)
-    request.add_header("Content-Type", "application/json")
-    if token:
-        request.add_header("Authorization", f"Bearer {token}")
-    began = time.monotonic()
-    with urllib.request.urlopen(request, timeout=60) as response:
-        slowest = max(slowest, time.monotonic() - began)
-        return json.loads(response.read() or "null")
+server = Server()
 
 
 def clock(minutes_after_2230):
@@ -61,12 +44,12 @@ def timetable(routes, spares):
 
 
 def load(night, plan_ahead):
-    return call("PUT", NIGHT, night | {"plan_ahead": plan_ahead})
+    return server.call("PUT", NIGHT, night | {"plan_ahead": plan_ahead})
 
 
 def ask(driver, times):
-    call("PUT", f"{NIGHT}/drivers/{driver}/breaks", {"times": times})
-    return call("GET", NIGHT)
+    server.call("PUT", f"{NIGHT}/drivers/{driver}/breaks", {"times": times})
+    return server.call("GET", NIGHT)
 
 
 def minutes_over(overview):
@@ -81,22 +64,22 @@ def check_twelve_buses_with_requests():
     for k in range(12):
         overview = ask(f"d{k}", [clock(150 + 10 * k)])
         assert overview["over_limit"] == overview["past_shift"] == overview["unbooked"] == []
-    call("DELETE", NIGHT)
+    server.call("DELETE", NIGHT)
 
 
 def check_that_a_plan_is_steady():
     night = timetable([(k, *ROUTES_OF_40[k % 3]) for k in range(40)], spares=9)
     plan = load(night, True)
     assert load(night, True) == plan
-    call("DELETE", NIGHT)
+    server.call("DELETE", NIGHT)
     assert load(night, True) == plan
 
     for k in range(4):
         ask(f"d{k}", [clock(100 + 10 * n + k) for n in range(24)])
     report = {"bus": "N5", "stop": "Market", "due": clock(20), "minutes_late": 12}
-    plan = call("POST", f"{NIGHT}/late-reports", report)
-    assert call("POST", f"{NIGHT}/late-reports", report) == plan
-    call("DELETE", NIGHT)
+    plan = server.call("POST", f"{NIGHT}/late-reports", report)
+    assert server.call("POST", f"{NIGHT}/late-reports", report) == plan
+    server.call("DELETE", NIGHT)
 
 
 def compare(buses, spares, routes):
@@ -107,7 +90,7 @@ def compare(buses, spares, routes):
         night = timetable([(rng.randrange(60), *rng.choice(routes)) for _ in range(buses)], spares)
         for plan_ahead, results in (False, ordinary), (True, planned):
             results.append(minutes_over(load(night, plan_ahead)))
-            call("DELETE", NIGHT)
+            server.call("DELETE", NIGHT)
         assert planned[-1] <= ordinary[-1]
 
     for name, results in ("ordinary", ordinary), ("planned", planned):
@@ -119,18 +102,13 @@ def compare(buses, spares, routes):
     return planned.count([0, 0]) / NIGHTS
 
 
-settings = {"SUPERVISOR_NAME": LOGIN["name"], "SUPERVISOR_PASSWORD": LOGIN["password"]}
-server = subprocess.Popen([os.environ["PROGRAM"]], env=os.environ | settings, stdout=subprocess.PIPE)
-try:
-    assert server.stdout.readline(), "the server didn't start"
-    token = call("POST", "/login", LOGIN)["token"]
+with server:
     check_twelve_buses_with_requests()
     check_that_a_plan_is_steady()
     assert compare(12, 3, ROUTES_OF_12) >= 0.9
     compare(13, 3, ROUTES_OF_12)
     assert compare(40, 9, ROUTES_OF_40) >= 0.9
 
-    print(f"The slowest reply took {slowest:.2f} s")
-    assert slowest < 2
-finally:
-    server.kill()
+slowest = max(seconds for _, seconds in server.timings)
+print(f"The slowest reply took {slowest:.2f} s")
+assert slowest < 2
