@@ -20,7 +20,9 @@ pub fn first_fault(previous: Night?, night: Night, now: Moment) -> Fault? {
   claim if is_sound(night)
       and reliefs_are_ready(night, night.minute_at(now))
       and reliefs_are_on_shift(night, night.minute_at(now))
-      and (if previous is some(was) { is_sound(was) and past.is_kept(was, night, now) }) {
+      and (if previous is some(was) {
+        is_sound(was) and past.changes_only_where_disproved(was, night, now)
+      }) {
     result is none
   }
 
@@ -85,7 +87,7 @@ pub fn reliefs_will_be_on_shift(night: Night, now: Int) -> Bool {
 // No takeover is added to the past. One that's been made stands, unless news of when the buses ran
 // shows that its bus hasn't come yet, or that its relief wasn't at the stop.
 pub fn keeps_the_past(before: Night, after: Night, moment: Moment) -> Bool {
-  claim if is_sound(before) and past.is_kept(before, after, moment) { result }
+  claim if is_sound(before) and past.changes_only_where_disproved(before, after, moment) { result }
 
   if not has_same_timetable(before, after) {
     return not before.has_had_takeover(moment) and not after.has_had_takeover(moment)
@@ -93,7 +95,7 @@ pub fn keeps_the_past(before: Night, after: Night, moment: Moment) -> Bool {
 
   now = after.minute_at(moment)
   if has_no_news(before, after, now) {
-    proof if is_sound(before) and past.is_kept(before, after, moment) {
+    proof if is_sound(before) and past.changes_only_where_disproved(before, after, moment) {
       past.stands_without_news(before, after, now, now + 1)
     }
 

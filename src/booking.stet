@@ -8,7 +8,7 @@ import ./clock { Minute }
 import ./night { Bus, Call, Driver, Name, Night, Spare }
 import ./soundness {
   call_at, driver_into, is_waiting, takes_no_other, drops_only_the_absent, has_ready_relief,
-  is_kept_unless_absent, reliefs_are_ready, has_distinct_names, has_same_plan, is_sound,
+  is_kept_unless_absent, reliefs_are_ready, has_distinct_names, has_same_setup, is_sound,
   is_spare_at, is_well_formed, time_off, is_on_shift, reliefs_are_on_shift,
 }
 
@@ -43,7 +43,7 @@ pub fn rebook(edit night: Night, now: Int, proposal: Proposal? = none) {
 // Only the calls' reliefs differ. None differs away from a relief stop or at the end of a route,
 // and a call that's past can't get a new one.
 pub spec fn is_rebooking_of(before: Night, after: Night, now: Int) -> Bool {
-  has_same_plan(before, after) and every number, bus in before.buses {
+  has_same_setup(before, after) and every number, bus in before.buses {
     every index, was in bus.calls {
       call = after.buses[number].calls[index]
       call == was

@@ -37,7 +37,7 @@ pub fn stints_of(bus: Bus) -> List<Stint> {
 
   var stints = List<Stint>(), current = begin_stint(bus.first_driver, bus, bus.calls[0], none)
   for index, call in bus.calls {
-    invariant has_begun(bus, stints + [current], changes(bus, index))
+    invariant follow_takeovers(bus, stints + [current], changes(bus, index))
     invariant current.driver == driver_into(bus, index)
     invariant bus.calls[0].expected <= current.start
     invariant every minute: Int {
@@ -57,7 +57,7 @@ pub fn stints_of(bus: Bus) -> List<Stint> {
 // The first stint begins at the bus's first call, each takeover ends one and begins the next, and
 // the last ends at the last call.
 pub spec fn divides(bus: Bus, stints: [Stint]) -> Bool {
-  has_begun(bus, stints, changes(bus, bus.calls.size))
+  follow_takeovers(bus, stints, changes(bus, bus.calls.size))
     and stints.last() is some(final)
     and final.end == bus.last_call().expected
     and final.end_stop == bus.last_call().stop
@@ -69,7 +69,8 @@ pub spec fn changes(bus: Bus, count: Int) -> [Int] {
   range_list(0, count).filter(index => bus.calls.get(index)?.relief is not none)
 }
 
-pub spec fn has_begun(bus: Bus, stints: [Stint], takeovers: [Int]) -> Bool {
+// The first stint enters service, and each of these takeovers ends one and begins the next.
+pub spec fn follow_takeovers(bus: Bus, stints: [Stint], takeovers: [Int]) -> Bool {
   stints.size == takeovers.size + 1
     and stints[0].enters_service(bus)
     and every n, index in takeovers {

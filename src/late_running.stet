@@ -4,7 +4,7 @@ import json { Json }
 import ./clock { ClockTime, Minute, Minutes }
 import ./night { Bus, Call, Name, Night }
 import ./past
-import ./soundness { has_same_plan, has_same_route, is_in_order, is_well_formed }
+import ./soundness { has_same_setup, has_same_route, is_in_order, is_well_formed }
 
 // The bus is this late for the call that's `due` at `stop` by the timetable, and for those after
 // it. A report names its call because it may come in before the bus gets there, or well after. It's
@@ -137,7 +137,7 @@ spec fn hides_no_driving(bus: Bus, named: Int) -> Bool {
 
 // Only the calls' times and sightings differ, apart from bookings that those have overtaken.
 pub spec fn is_retiming_of(before: Night, after: Night, now: Int) -> Bool {
-  has_same_plan(before, after) and every number, bus in before.buses {
+  has_same_setup(before, after) and every number, bus in before.buses {
     every index, was in bus.calls {
       is_retimed(was, after.buses[number].calls[index], before.walks, now)
     }

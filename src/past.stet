@@ -7,10 +7,10 @@ import ./soundness {
 
 // No takeover is added to the past, and one that's been made goes only if its bus hasn't come or
 // its relief wasn't there. The buses' timetable can change only if there's no such takeover.
-pub spec fn is_kept(before: Night, after: Night, moment: Moment) -> Bool {
+pub spec fn changes_only_where_disproved(before: Night, after: Night, moment: Moment) -> Bool {
   now = after.minute_at(moment)
   if not shares_timetable(before, after) {
-    return is_empty(before, before.minute_at(moment)) and is_empty(after, now)
+    return has_no_takeover_yet(before, before.minute_at(moment)) and has_no_takeover_yet(after, now)
   }
 
   gains_nothing(before, after, now)
@@ -43,15 +43,16 @@ pub spec fn is_undone(before: Night, after: Night, bus: Int, index: Int, moment:
 
 // Nobody is on a bus because of a takeover, since none has been made or every call is past.
 pub spec fn can_be_forgotten(night: Night, now: Int) -> Bool {
-  is_empty(night, now) or every bus in night.buses, call in bus.calls { call.expected <= now }
+  has_no_takeover_yet(night, now)
+    or every bus in night.buses, call in bus.calls { call.expected <= now }
 }
 
 // What a route owes before it rebooks: the calls that are past have just the reliefs who had taken
 // over at them, and the spares still allow for that.
-pub spec fn is_untouched(before: Night, after: Night, moment: Moment) -> Bool {
+pub spec fn edits_no_takeover(before: Night, after: Night, moment: Moment) -> Bool {
   now = after.minute_at(moment)
   if not shares_timetable(before, after) {
-    return is_empty(before, before.minute_at(moment)) and is_empty(after, now)
+    return has_no_takeover_yet(before, before.minute_at(moment)) and has_no_takeover_yet(after, now)
   }
 
   has_same_reliefs(before, after, now) and keeps_used_spares(before, after, now)
@@ -65,7 +66,7 @@ pub spec fn has_same_reliefs(before: Night, after: Night, now: Int) -> Bool {
   }
 }
 
-pub spec fn is_empty(night: Night, now: Int) -> Bool {
+pub spec fn has_no_takeover_yet(night: Night, now: Int) -> Bool {
   every bus in night.buses, call in bus.calls { call.expected > now or call.relief is none }
 }
 
@@ -88,9 +89,11 @@ pub spec fn gains_nothing(before: Night, after: Night, now: Int) -> Bool {
 }
 
 // A timetable that hasn't begun has no past, and nor does a new one with no past takeover.
-pub proof fn replacing_touches_nothing(before: Night, after: Night, moment: Moment) {
-  require is_empty(after, after.minute_at(moment))
-  claim if is_sound(before) and not before.has_begun(moment) { is_untouched(before, after, moment) }
+pub proof fn replacing_edits_no_takeover(before: Night, after: Night, moment: Moment) {
+  require has_no_takeover_yet(after, after.minute_at(moment))
+  claim if is_sound(before) and not before.has_begun(moment) {
+    edits_no_takeover(before, after, moment)
+  }
 }
 
 // No call that's past, on either night, has a different time on the other.
@@ -103,21 +106,21 @@ pub spec fn has_no_news(before: Night, after: Night, now: Int) -> Bool {
   }
 }
 
-// The past is untouched, and either it has no takeover or there's no news of any past call.
-pub spec fn is_quiet(before: Night, after: Night, moment: Moment) -> Bool {
-  is_untouched(before, after, moment)
-    and (is_empty(before, before.minute_at(moment))
+// The change edits no takeover, and either none has been made or there's no news of any past call.
+pub spec fn gives_no_cause_to_undo(before: Night, after: Night, moment: Moment) -> Bool {
+  edits_no_takeover(before, after, moment)
+    and (has_no_takeover_yet(before, before.minute_at(moment))
       or has_no_news(before, after, after.minute_at(moment)))
 }
 
-pub proof fn quiet_change_undoes_nothing(before: Night, after: Night, moment: Moment) {
-  require is_sound(before), is_kept(before, after, moment)
-  require is_empty(before, before.minute_at(moment))
+pub proof fn undoing_needs_a_cause(before: Night, after: Night, moment: Moment) {
+  require is_sound(before), changes_only_where_disproved(before, after, moment)
+  require has_no_takeover_yet(before, before.minute_at(moment))
     or has_no_news(before, after, after.minute_at(moment))
   claim undoes_nothing(before, after, moment)
 
   now = after.minute_at(moment)
-  if not is_empty(before, before.minute_at(moment)) {
+  if not has_no_takeover_yet(before, before.minute_at(moment)) {
     stands_without_news(before, after, now, now + 1)
   }
 }

@@ -11,7 +11,7 @@ import ./past
 import ./ranking { Score, score }
 import ./search
 import ./soundness {
-  drops_only_the_absent, has_same_plan, is_sound, is_well_formed, reliefs_are_on_shift,
+  drops_only_the_absent, has_same_setup, is_sound, is_well_formed, reliefs_are_on_shift,
   reliefs_are_ready,
 }
 
@@ -108,9 +108,9 @@ fn needs_of(take night: Night) -> Night {
 // has to be rebooked.
 pub fn carry_over(previous: Night, edit night: Night, moment: Moment) {
   spec now = (old night).minute_at(moment)
-  claim has_same_plan(old night, night)
+  claim has_same_setup(old night, night)
   claim if is_well_formed(old night) { is_well_formed(night) }
-  claim if past.is_empty(old night, now) { past.is_empty(night, now) }
+  claim if past.has_no_takeover_yet(old night, now) { past.has_no_takeover_yet(night, now) }
 
   is_repeat = has_same_needs(previous, night)
   if not is_repeat and not night.plans_ahead { return }

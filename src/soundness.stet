@@ -70,8 +70,9 @@ pub spec fn driver_into(bus: Bus, index: Int) -> Driver {
   previous.relief else driver_into(bus, index - 1)
 }
 
-// The nights differ in nothing but their calls' expected times, reliefs and sightings.
-pub spec fn has_same_plan(before: Night, after: Night) -> Bool {
+// The nights have the same timetable, spares and requests. They differ in nothing but their calls'
+// expected times, reliefs and sightings.
+pub spec fn has_same_setup(before: Night, after: Night) -> Bool {
   identical(after, Night { ..before, buses: after.buses })
     and after.buses.size == before.buses.size
     and every number, was in before.buses { has_same_route(was, after.buses[number]) }

@@ -12,7 +12,7 @@ import ./past
 import ./planning
 import ./search
 import ./soundness {
-  has_same_plan, is_sound, is_well_formed, reliefs_are_on_shift, reliefs_are_ready,
+  has_same_setup, is_sound, is_well_formed, reliefs_are_on_shift, reliefs_are_ready,
 }
 import ./undoing
 
@@ -43,8 +43,9 @@ pub fn State.book(
   // refused.
   claim if is_well_formed(old night) {
     match (old @nights).row(date) {
-      some(previous) =>
-        succeeds or not is_sound(previous) or not past.is_quiet(previous, old night, now)
+      some(previous) => succeeds
+        or not is_sound(previous)
+        or not past.gives_no_cause_to_undo(previous, old night, now)
       none => succeeds
     }
   }
@@ -52,7 +53,7 @@ pub fn State.book(
   claim if fails { not undo_takeovers and identical(self, old self) }
   claim @nights.differs_only_at(old @nights, date)
   claim if succeeds {
-    @nights.row(date) is some(saved) and has_same_plan(old night, saved)
+    @nights.row(date) is some(saved) and has_same_setup(old night, saved)
   }
 
   claim if succeeds and is_well_formed(old night) {
@@ -65,8 +66,8 @@ pub fn State.book(
   claim if succeeds
       and is_well_formed(old night)
       and (old @nights).row(date) is some(previous)
-      and past.is_untouched(previous, old night, now) {
-    @nights.row(date) is some(saved) and past.is_kept(previous, saved, now)
+      and past.edits_no_takeover(previous, old night, now) {
+    @nights.row(date) is some(saved) and past.changes_only_where_disproved(previous, saved, now)
   }
 
   // Another search might find another plan, but what changes nothing should move nobody.
@@ -77,8 +78,8 @@ pub fn State.book(
   if not undo_takeovers and stored is some(previous) {
     proof if is_well_formed(old night)
         and is_sound(previous)
-        and past.is_quiet(previous, old night, now) {
-      past.quiet_change_undoes_nothing(previous, night, now)
+        and past.gives_no_cause_to_undo(previous, old night, now) {
+      past.undoing_needs_a_cause(previous, night, now)
     }
 
     undoing.refuse_any(previous, night, now)
@@ -151,7 +152,8 @@ spec fn State.keeps_past_of(self, before: State, now: Moment) -> Bool {
   every date: time.Date {
     if before.nights.row(date) is some(previous) {
       match @nights.row(date) {
-        some(night) => identical(previous, night) or past.is_kept(previous, night, now)
+        some(night) =>
+          identical(previous, night) or past.changes_only_where_disproved(previous, night, now)
         none => past.can_be_forgotten(previous, previous.minute_at(now))
       }
     }

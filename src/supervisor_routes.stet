@@ -43,7 +43,7 @@ fn load(caller: Staff<Text>, request: Request, date: Date, timetable: Timetable)
 
       requests.carry_over(previous, edit night)
       planning.carry_over(previous, edit night, tx.now)
-      proof past.replacing_touches_nothing(previous, night, tx.now)
+      proof past.replacing_edits_no_takeover(previous, night, tx.now)
     }
 
     state.book(date, night, tx.now)

@@ -87,7 +87,7 @@ proof fn wheel_follows_reliefs(
   bus: Int,
   call: Int,
 ) {
-  require has_same_plan(before, after), are_recorded(visits, before, after)
+  require has_same_setup(before, after), are_recorded(visits, before, after)
   require 0 <= done <= visits.size, call_at(after, bus, call) is not none
   require every index, visit in visits {
     visit.arrival.bus != bus
@@ -108,7 +108,7 @@ proof fn wheel_follows_reliefs(
 }
 
 proof fn relief_is_ready(before: Night, after: Night, visits: [Visit], index: Int, now: Int) {
-  require has_same_plan(before, after), are_recorded(visits, before, after)
+  require has_same_setup(before, after), are_recorded(visits, before, after)
   require every visit in visits { visit.has_driver_of(after) }
   require can_be_played(visits, before, now), 0 <= index < visits.size
   claim has_ready_relief(after, visits[index].arrival.bus, visits[index].arrival.call, now)
@@ -135,7 +135,7 @@ proof fn dropped_relief_is_absent(
   index: Int,
   now: Int,
 ) {
-  require has_same_plan(before, after), are_recorded(visits, before, after)
+  require has_same_setup(before, after), are_recorded(visits, before, after)
   require every visit in visits { visit.has_driver_of(after) }
   require can_be_played(visits, before, now), 0 <= index < visits.size
   claim is_kept_unless_absent(
