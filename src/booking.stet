@@ -60,14 +60,20 @@ pub spec fn is_rebooking_of(before: Night, after: Night, now: Int) -> Bool {
 pub data Arrival { at: Minute, bus: Size, call: Size, next_chance: Minute }
 
 // The driving that someone has done since their last break that counts.
-pub data Spell { start: Minute, minutes: Int = 0 }
+pub data SpellSoFar { start: Minute, minutes: Int = 0 }
 
 // A driver at the wheel, and their `spell` as it was when they took it.
-pub data Driving { driver: Driver, since: Minute, spell: Spell }
+pub data Driving { driver: Driver, since: Minute, spell: SpellSoFar }
 
 // A driver at a relief stop. They could take a bus from `free_at`, but shouldn't until `rested_at`,
 // nor from `off_duty_at` on.
-pub data Waiting { driver: Driver, free_at: Int, rested_at: Int, off_duty_at: Int, spell: Spell }
+pub data Waiting {
+  driver: Driver,
+  free_at: Int,
+  rested_at: Int,
+  off_duty_at: Int,
+  spell: SpellSoFar,
+}
 
 // What happens at an arrival. `driver` brings the bus in, and any `relief` takes it on.
 pub data Visit { arrival: Arrival, stop: Name, driver: Driver, relief: Driver? }
@@ -210,7 +216,11 @@ inline fn Crew.drive_on(edit self, arrival: Arrival, stop: Name) {
 // A bus's first driver is on duty from when it's due, so a late start loses none of their requests.
 fn Driving.into_service(bus: Bus) -> Driving {
   first = bus.calls[0]
-  Driving { driver: bus.first_driver, since: first.expected, spell: Spell { start: first.due } }
+  Driving {
+    driver: bus.first_driver,
+    since: first.expected,
+    spell: SpellSoFar { start: first.due },
+  }
 }
 
 fn Driving.minutes_by(self, at: Minute) -> Int { @spell.minutes + at - @since }
@@ -227,7 +237,7 @@ fn Driving.needs_break(self, night: Night, arrival: Arrival) -> Bool {
 }
 
 inline fn Driving.step_off(self, night: Night, stop: Name, at: Minute) -> Waiting {
-  spell = Spell { start: @spell.start, minutes: @minutes_by(at) }
+  spell = SpellSoFar { start: @spell.start, minutes: @minutes_by(at) }
   Waiting {
     driver: @driver,
     free_at: at + 1,
@@ -238,7 +248,7 @@ inline fn Driving.step_off(self, night: Night, stop: Name, at: Minute) -> Waitin
 }
 
 fn Waiting.step_on(self, at: Minute) -> Driving {
-  spell = if at >= @rested_at { Spell { start: at } } else { @spell }
+  spell = if at >= @rested_at { SpellSoFar { start: at } } else { @spell }
   Driving { driver: @driver, since: at, spell }
 }
 
@@ -284,7 +294,7 @@ fn spares_by_stop(night: Night) -> Map<Name, List<Waiting>> {
       free_at: from,
       rested_at: from,
       off_duty_at: night.off_duty_at(driver),
-      spell: Spell { start: from },
+      spell: SpellSoFar { start: from },
     }
 
     queues.get_or_insert(stop, []).push(waiting)

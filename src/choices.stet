@@ -23,7 +23,7 @@ pub data Slot {
 
 // The driver who is waiting in this chain takes the bus at this slot. A plan is a list of these, in
 // order of slot.
-pub data Takeover { slot: Size, chain: Size }
+pub data PlannedTakeover { slot: Size, chain: Size }
 
 data Worker { name: Driver, off_duty_at: Int, requests: List<Minute> }
 
@@ -31,12 +31,13 @@ data Worker { name: Driver, off_duty_at: Int, requests: List<Minute> }
 // if they drive beyond `limit_at`.
 data Wheel { driver: Size, since: Int, asked_from: Int, limit_at: Int, leaves_service: Int }
 
-data Waiting { driver: Size, rested_at: Int }
+// The driver who is waiting in a chain.
+data NextRelief { driver: Size, rested_at: Int }
 
 // Who has each bus, who is waiting in each chain, and when each driver was last relieved.
 pub type Position {
   wheels: List<Wheel> = [],
-  chains: List<Waiting> = [],
+  chains: List<NextRelief> = [],
   relieved_at: List<Minute?> = [],
 }
 
@@ -110,7 +111,7 @@ fn Choices.add_chains(edit self, night: Night, queue: [booking.Waiting]) -> Size
   first = @start.chains.size
   for waiting in queue {
     driver = @number_of(night, waiting.driver)
-    @start.chains.push(Waiting { driver, rested_at: waiting.rested_at })
+    @start.chains.push(NextRelief { driver, rested_at: waiting.rested_at })
   }
 
   first
@@ -133,7 +134,7 @@ fn Choices.number_of(edit self, night: Night, name: Driver) -> Size {
 
 // Plays a plan through, and drops the takeovers that the rules don't allow. `position` is a copy of
 // `start` to work in. The score differs from `ranking.score` by the same amounts for every plan.
-pub fn Choices.play(self, edit plan: List<Takeover>, edit position: Position) -> Score {
+pub fn Choices.play(self, edit plan: List<PlannedTakeover>, edit position: Position) -> Score {
   position.wheels.copy_from(@start.wheels)
   position.chains.copy_from(@start.chains)
   position.relieved_at.copy_from(@start.relieved_at)
@@ -152,12 +153,12 @@ pub fn Choices.play(self, edit plan: List<Takeover>, edit position: Position) ->
 
 // Roughly how many steps it takes to play a plan. Each driver's requests are read whenever they
 // leave a bus, at about four a step.
-pub fn Choices.steps_to_play(self, plan: [Takeover]) -> Int {
+pub fn Choices.steps_to_play(self, plan: [PlannedTakeover]) -> Int {
   stints = plan.size + @start.wheels.size
   @workers.size + stints + (@request_count + stints * @request_count / @workers.size) / 4
 }
 
-inline fn Choices.allows(self, takeover: Takeover, position: Position) -> Bool {
+inline fn Choices.allows(self, takeover: PlannedTakeover, position: Position) -> Bool {
   slot = @slots[takeover.slot]
   relief = position.chains[takeover.chain]
   relief.rested_at <= slot.arrival.at < @workers[relief.driver].off_duty_at
@@ -165,11 +166,11 @@ inline fn Choices.allows(self, takeover: Takeover, position: Position) -> Bool {
     and (not slot.is_imminent or slot.standing == relief.driver)
 }
 
-inline fn Choices.hand_over(self, takeover: Takeover, edit position: Position) {
+inline fn Choices.hand_over(self, takeover: PlannedTakeover, edit position: Position) {
   slot = @slots[takeover.slot]
   (at, relief) = (slot.arrival.at, position.chains[takeover.chain].driver)
   edit wheel = position.wheels[slot.wheel]
-  position.chains[takeover.chain] = Waiting { driver: wheel.driver, rested_at: slot.rested_at }
+  position.chains[takeover.chain] = NextRelief { driver: wheel.driver, rested_at: slot.rested_at }
   position.relieved_at[wheel.driver] = at
   wheel = Wheel {
     ..wheel,
@@ -180,7 +181,12 @@ inline fn Choices.hand_over(self, takeover: Takeover, edit position: Position) {
   }
 }
 
-inline fn Choices.score_takeover(self, takeover: Takeover, position: Position, edit score: Score) {
+inline fn Choices.score_takeover(
+  self,
+  takeover: PlannedTakeover,
+  position: Position,
+  edit score: Score,
+) {
   slot = @slots[takeover.slot]
   (at, wheel) = (slot.arrival.at, position.wheels[slot.wheel])
   @score_driving(wheel, until: at, score: edit score)
@@ -232,7 +238,7 @@ inline fn Choices.score_driving(self, wheel: Wheel, until: Int, edit score: Scor
 }
 
 // Names the reliefs in a plan that has been played.
-pub fn Choices.to_proposal(self, plan: [Takeover]) -> Proposal {
+pub fn Choices.to_proposal(self, plan: [PlannedTakeover]) -> Proposal {
   var proposal = Proposal(), position = copy @start
   for takeover in plan {
     arrival = @slots[takeover.slot].arrival
@@ -244,14 +250,14 @@ pub fn Choices.to_proposal(self, plan: [Takeover]) -> Proposal {
 }
 
 // The plan in `booked`, which is the same night once it has been rebooked at the same moment.
-pub fn Choices.plan_in(self, booked: Night) -> List<Takeover> {
-  var plan = List<Takeover>(), position = copy @start
+pub fn Choices.plan_in(self, booked: Night) -> List<PlannedTakeover> {
+  var plan = List<PlannedTakeover>(), position = copy @start
   for index, slot in @slots {
     name = booked.buses[slot.arrival.bus].calls[slot.arrival.call].relief else continue
     relief = @numbers[name]
     chain = position.chains.find_where(waiting => waiting.driver == relief)
       else panic("a relief is waiting at the stop")
-    takeover = Takeover { slot: index, chain }
+    takeover = PlannedTakeover { slot: index, chain }
     @hand_over(takeover, edit position)
     plan.push(takeover)
   }

@@ -2,11 +2,14 @@ import random { Rng }
 import ./random_nights { after_each_change }
 import ./samples { at, with_reliefs }
 
-fn random_plan(choices: Choices, edit rng: Rng) -> List<Takeover> {
-  var plan = List<Takeover>()
+fn random_plan(choices: Choices, edit rng: Rng) -> List<PlannedTakeover> {
+  var plan = List<PlannedTakeover>()
   for index, slot in choices.slots {
     if rng.below(3) == 0 {
-      plan.push(Takeover { slot: index, chain: slot.first_chain + rng.below(slot.chain_count) })
+      plan.push(PlannedTakeover {
+        slot: index,
+        chain: slot.first_chain + rng.below(slot.chain_count),
+      })
     }
   }
 
@@ -50,6 +53,6 @@ test "the driving before a break that was too short still counts toward the limi
   // Ann drives for 90 minutes and then 150, and Cy for 240.
   night = with_reliefs([(0, "00:00", "sam"), (1, "00:20", "ann")], driving_limit: 200)
   choices = of(night, night.noon + 1m * at("00:30"))
-  var plan = List<Takeover>(), position = copy choices.start
+  var plan = List<PlannedTakeover>(), position = copy choices.start
   expect choices.play(edit plan, edit position).minutes_over_limit == 40 + 40
 }

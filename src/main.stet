@@ -26,7 +26,8 @@ fn add_routes(edit router: http.Router<Text>) {
   accounts.add_routes(edit router)
   router.health("/healthz", () => true)
 
-  // Rebooking the largest night takes about half a second, which is too near the default limit.
+  // Rebooking the largest night takes about a second, or 2 to 3 if it's planned ahead, which is
+  // more than the default limit allows.
   router.with(http.Options { cpu: 10s }, group => {
     supervisor_routes.add_routes(edit group)
     driver_routes.add_routes(edit group)

@@ -11,9 +11,9 @@ import ./state { State }
 // A request for a card, with the accounts that decide who is asking.
 pub data Asked { accounts: read Members, caller_id: Str, date: Date, driver: Driver }
 
-type Outcome = replied(Card) | refused(error.Error)
+type Reply = replied(Card) | refused(error.Error)
 
-fn Asked.outcome(self, state: State) -> Outcome {
+fn Asked.reply(self, state: State) -> Reply {
   card = driver_routes.card_of(state, @accounts, @caller_id, @date, @driver) catch refusal {
     return :refused(refusal)
   }
@@ -33,7 +33,7 @@ pub fn hides_other_cards(asked: Asked, state: State, other_state: State) -> Proo
   claim result
 
   if not asked.is_by_outsider_to(asked.driver) { return proof_only(true) }
-  (one, other) = (asked.outcome(state), asked.outcome(other_state))
+  (one, other) = (asked.reply(state), asked.reply(other_state))
   proof_only(one is :refused(_) and identical(one, other))
 }
 
@@ -49,9 +49,9 @@ pub fn hides_other_requests(
 
   if not asked.is_by_outsider_to(owner) { return proof_only(true) }
   var night = state.nights.get(date) else return proof_only(true)
-  before = asked.outcome(state)
+  before = asked.reply(state)
   night.requests[owner] = other_times
   state.nights.put(date, night)
-  after = asked.outcome(state)
+  after = asked.reply(state)
   proof_only(identical(before, after))
 }

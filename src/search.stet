@@ -2,7 +2,7 @@
 // simulated annealing. That counts its steps and has a fixed seed, so a night always gets the same
 // plan.
 import random { Rng }
-import ./choices { Choices, Position, Slot, Takeover }
+import ./choices { Choices, Position, Slot, PlannedTakeover }
 import ./ranking { Score }
 import ./variations { Varier }
 
@@ -15,7 +15,11 @@ pub const full_effort = 3_000_000
 const effort_per_pair_of_slots = 500
 
 // Returns a plan that's at least as good as `start`. On a small night, none is better.
-pub fn improve(choices: Choices, take start: List<Takeover>, effort: Int) -> List<Takeover> {
+pub fn improve(
+  choices: Choices,
+  take start: List<PlannedTakeover>,
+  effort: Int,
+) -> List<PlannedTakeover> {
   var position = copy choices.start
   best_score = choices.play(edit start, edit position)
   var search = Search { choices, position, best: start, best_score }
@@ -23,10 +27,15 @@ pub fn improve(choices: Choices, take start: List<Takeover>, effort: Int) -> Lis
   search.best
 }
 
-type Search { choices: read Choices, position: Position, best: List<Takeover>, best_score: Score }
+type Search {
+  choices: read Choices,
+  position: Position,
+  best: List<PlannedTakeover>,
+  best_score: Score,
+}
 
 // Drops the takeovers that the rules don't allow, and remembers the plan if it's the best so far.
-fn Search.try_plan(edit self, edit plan: List<Takeover>) -> Score {
+fn Search.try_plan(edit self, edit plan: List<PlannedTakeover>) -> Score {
   score = @choices.play(edit plan, edit @position)
   if score < @best_score { (@best, @best_score) = (plan, score) }
   score
@@ -43,14 +52,14 @@ fn is_small(choices: Choices) -> Bool {
 }
 
 fn Search.try_every_plan(edit self) {
-  var plan = List<Takeover>()
+  var plan = List<PlannedTakeover>()
   _ = @try_plan(edit plan)
   @try_every_addition(edit plan, 0)
 }
 
 // Tries every way of adding takeovers to this plan at the slots from `first` on.
 // allow(deep-input): it goes one level deeper for each slot, and a small night has at most 16.
-fn Search.try_every_addition(edit self, edit plan: List<Takeover>, first: Size) {
+fn Search.try_every_addition(edit self, edit plan: List<PlannedTakeover>, first: Size) {
   claim terminates
   decreases max(@choices.slots.size - first, 0)
 
@@ -58,7 +67,7 @@ fn Search.try_every_addition(edit self, edit plan: List<Takeover>, first: Size) 
   for slot in first..@choices.slots.size {
     Slot { first_chain, chain_count, .. } = @choices.slots[slot]
     for chain in first_chain..first_chain + chain_count {
-      plan.push(Takeover { slot, chain })
+      plan.push(PlannedTakeover { slot, chain })
       _ = @try_plan(edit plan)
       is_allowed = plan.size > size
       if is_allowed { @try_every_addition(edit plan, slot + 1) }
@@ -109,7 +118,10 @@ fn is_clear(score: Score) -> Bool {
 
 // Wanders from the best plan so far, and grows less willing to take a change for the worse.
 fn Search.run_round(edit self, weights: Weights, steps: Int, edit varier: Varier, edit rng: Rng) {
-  var plan = copy @best, cost = weigh(@best_score, weights), varied = List<Takeover>(), spent = 0
+  var plan = copy @best
+  var cost = weigh(@best_score, weights)
+  var varied = List<PlannedTakeover>()
+  var spent = 0
   while spent < steps {
     varied.clear()
     varied.extend(plan)

@@ -33,11 +33,11 @@ pub fn Timetable.to_night(self, date: time.Date) -> Night {
     is_well_formed(result) and every bus in result.buses { is_unbooked(bus) }
   }
 
-  refuse_repeats("relief_stops", "stop", @relief_stops.map(listed => listed.stop))
-  refuse_repeats("buses", "bus", @buses.map(listed => listed.bus))
+  refuse_duplicates("relief_stops", "stop", @relief_stops.map(listed => listed.stop))
+  refuse_duplicates("buses", "bus", @buses.map(listed => listed.bus))
   first_drivers = @buses.map(listed => listed.driver)
-  refuse_repeats("buses", "driver", first_drivers)
-  refuse_repeats("spares", "driver", @spares.map(listed => listed.driver), taken: first_drivers)
+  refuse_duplicates("buses", "driver", first_drivers)
+  refuse_duplicates("spares", "driver", @spares.map(listed => listed.driver), taken: first_drivers)
 
   walks = Map.of(@relief_stops, listed => (listed.stop, listed.walk_minutes))
   var buses = List<Bus>(), spares = List<Spare>()
@@ -61,7 +61,7 @@ pub fn Timetable.to_night(self, date: time.Date) -> Night {
 }
 
 fn read_shift_ends(ends: [ListedShiftEnd], buses: [Bus], spares: [Spare]) -> Map<Driver, Minute> {
-  refuse_repeats("shift_ends", "driver", ends.map(listed => listed.driver))
+  refuse_duplicates("shift_ends", "driver", ends.map(listed => listed.driver))
 
   var starts = Map.of(buses, bus => (bus.first_driver, bus.calls[0].due))
   for spare in spares { starts[spare.driver] = spare.from }
@@ -99,7 +99,7 @@ fn ListedBus.to_bus(self, path: Str) -> Bus {
   Bus { name: @bus, first_driver: @driver, calls }
 }
 
-fn refuse_repeats(list: Str, field: Str, names: [Text], taken: [Text] = []) {
+fn refuse_duplicates(list: Str, field: Str, names: [Text], taken: [Text] = []) {
   claim succeeds
     == (names.all_distinct(name => name) and every name in names { not taken.has(name) })
 

@@ -1,7 +1,7 @@
 // Small random changes to a plan. They needn't keep to the rules, since playing a plan drops the
 // takeovers that don't.
 import random { Rng }
-import ./choices { Choices, Takeover }
+import ./choices { Choices, PlannedTakeover }
 
 type Variation = add | drop | other_call | other_bus | trade_times | cross_chains
 
@@ -26,7 +26,7 @@ pub fn Varier.new(choices: Choices, take rng: Rng) -> Varier {
   Varier { choices, slots_of, rng, is_busy: [] }
 }
 
-pub fn Varier.vary(edit self, edit plan: List<Takeover>) {
+pub fn Varier.vary(edit self, edit plan: List<PlannedTakeover>) {
   if plan.is_empty() { return @book(edit plan, @rng.below(@choices.slots.size)) }
 
   index = @rng.below(plan.size)
@@ -76,17 +76,17 @@ fn Varier.nearest(self, on_bus_of: Size, to: Size) -> Size {
 }
 
 // Gives the slot to a chain, which gives up any takeovers that are too near it.
-fn Varier.book(edit self, edit plan: List<Takeover>, slot: Size) {
+fn Varier.book(edit self, edit plan: List<PlannedTakeover>, slot: Size) {
   chain = @pick_chain(plan, slot)
   plan.retain(
     other => other.slot != slot and not (other.chain == chain and @clash(other.slot, slot))
   )
-  plan.insert(plan.partition_point(other => other.slot < slot), Takeover { slot, chain })
+  plan.insert(plan.partition_point(other => other.slot < slot), PlannedTakeover { slot, chain })
 }
 
 // This favors the chains that have nothing to give up. It can't keep to them, as the driver who is
 // waiting in one may have gone home.
-fn Varier.pick_chain(edit self, plan: [Takeover], slot: Size) -> Size {
+fn Varier.pick_chain(edit self, plan: [PlannedTakeover], slot: Size) -> Size {
   (first, count) = (@choices.slots[slot].first_chain, @choices.slots[slot].chain_count)
   var picked = @rng.below(count)
   if @rng.below(4) == 0 { return first + picked }
