@@ -5,7 +5,7 @@ import ./clock { ClockTime }
 import ./night { Call, Driver, Name, Night, Spare }
 import ./past
 import ./soundness { is_well_formed }
-import ./timetable { invalid, most_spares }
+import ./timetable { most_spares }
 
 // Where and from when a driver is a spare, and when they should go home.
 pub data Terms is Json { stop: Name, from: ClockTime, shift_ends: ClockTime? = none }
@@ -103,9 +103,9 @@ fn refuse_faulty(night: Night, driver: Driver, terms: Terms) {
     fail error.bad_request("That driver takes a bus into service, so they can't be a spare.")
   }
 
-  if not night.walks.has(terms.stop) { fail invalid("stop", "isn't a relief stop") }
-  if terms.shift_ends is some(end) and end.minute <= terms.from.minute {
-    fail invalid("shift_ends", "must be after the driver is due to start")
+  timetable.check_spare_stop("stop", terms.stop, night.walks)
+  if terms.shift_ends is some(end) {
+    timetable.check_shift_end("shift_ends", end, terms.from.minute)
   }
 }
 

@@ -43,7 +43,7 @@ pub fn Timetable.to_night(self, date: time.Date) -> Night {
   var buses = List<Bus>(), spares = List<Spare>()
   for index, listed in @buses { buses.push(listed.to_bus("buses[{index}]")) }
   for index, listed in @spares {
-    if not walks.has(listed.stop) { fail invalid("spares[{index}].stop", "isn't a relief stop") }
+    check_spare_stop("spares[{index}].stop", listed.stop, walks)
     spares.push(Spare { driver: listed.driver, stop: listed.stop, from: listed.from.minute })
   }
 
@@ -68,12 +68,21 @@ fn read_shift_ends(ends: [ListedShiftEnd], buses: [Bus], spares: [Spare]) -> Map
   for index, listed in ends {
     start = starts.get(listed.driver)
       else fail invalid("shift_ends[{index}].driver", "isn't working that night")
-    if listed.at.minute <= start {
-      fail invalid("shift_ends[{index}].at", "must be after the driver is due to start")
-    }
+    check_shift_end("shift_ends[{index}].at", listed.at, start)
   }
 
   Map.of(ends, listed => (listed.driver, listed.at.minute))
+}
+
+// A spare waits at a relief stop. This and the next check also apply when the spares are changed.
+pub fn check_spare_stop(field: Str, stop: Name, walks: Map<Name, Minutes>) {
+  if not walks.has(stop) { fail invalid(field, "isn't a relief stop") }
+}
+
+pub fn check_shift_end(field: Str, end: ClockTime, start: Minute) {
+  if end.minute <= start {
+    fail invalid(field, "must be after the driver is due to start")
+  }
 }
 
 fn ListedBus.to_bus(self, path: Str) -> Bus {
@@ -114,6 +123,6 @@ fn refuse_duplicates(list: Str, field: Str, names: [Text], taken: [Text] = []) {
   }
 }
 
-pub fn invalid(field: Str, take reason: error.Sentence) -> error.Error {
+fn invalid(field: Str, take reason: error.Sentence) -> error.Error {
   error.with_field(error.bad_request(reason), field)
 }
