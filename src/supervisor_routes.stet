@@ -5,7 +5,7 @@ import time { Date }
 import server/http { Request, Response, Staff }
 import server/verbs { Verbs }
 import ./late_running { Report }
-import ./night { Driver }
+import ./night { Driver, Night }
 import ./overview { Overview }
 import ./past
 import ./planning
@@ -46,8 +46,7 @@ fn load(caller: Staff<Text>, request: Request, date: Date, timetable: Timetable)
       proof past.replacing_edits_no_takeover(previous, night, tx.now)
     }
 
-    state.book(date, night, tx.now)
-    http.json_of(200, overview.of(state.night_of(date)))
+    book_and_show(edit state, date, night, tx.now)
   })
 }
 
@@ -61,8 +60,7 @@ fn report_late(caller: Staff<Text>, request: Request, date: Date, report: Report
   database.write(request, caller, (state, tx) => {
     var night = state.night_of(date)
     late_running.apply(edit night, report, night.minute_at(tx.now))
-    state.book(date, night, tx.now, report.undo_takeovers)
-    http.json_of(200, overview.of(state.night_of(date)))
+    book_and_show(edit state, date, night, tx.now, report.undo_takeovers)
   })
 }
 
@@ -78,8 +76,7 @@ fn put_spare(
     var night = state.night_of(date)
     name = Driver.of(driver) else fail error.bad_request("That can't be a driver's name.")
     spares.put(edit night, name, terms, night.minute_at(tx.now))
-    state.book(date, night, tx.now)
-    http.json_of(200, overview.of(state.night_of(date)))
+    book_and_show(edit state, date, night, tx.now)
   })
 }
 
@@ -87,9 +84,20 @@ fn take_off_spare(caller: Staff<Text>, request: Request, date: Date, driver: Dri
   database.write(request, caller, (state, tx) => {
     var night = state.night_of(date)
     spares.take_off(edit night, driver, night.minute_at(tx.now))
-    state.book(date, night, tx.now)
-    http.json_of(200, overview.of(state.night_of(date)))
+    book_and_show(edit state, date, night, tx.now)
   })
+}
+
+// Rebooks and saves a night that's been changed, and responds with its overview.
+fn book_and_show(
+  edit state: State,
+  date: Date,
+  take night: Night,
+  now: Moment,
+  undo_takeovers: Bool = false,
+) -> Response {
+  state.book(date, night, now, undo_takeovers)
+  http.json_of(200, overview.of(state.night_of(date)))
 }
 
 const nights_per_page = 100
