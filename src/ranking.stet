@@ -51,13 +51,11 @@ fn Score.add_duty(edit self, night: Night, driver: Driver, stints: [Stint]) {
     spells = duties.spells_of(night, stints)
     for time in times {
       @minutes_from_asked += relieved_at.map(at => (at - time).abs()).min() else 0
-      match requests.answer(time, stints, spells) {
-        :booked(break_at) => {
-          breaks_asked_for.add(break_at)
-          if break_at - time > longest_wait { @late_breaks += 1 }
-        }
-        :unbooked => @unbooked_requests += 1
-        :not_driving => {}
+      answer = requests.answer(time, stints, spells)
+      if answer.status is :unbooked { @unbooked_requests += 1 }
+      if answer.break_at is some(break_at) {
+        breaks_asked_for.add(break_at)
+        if break_at - time > longest_wait { @late_breaks += 1 }
       }
     }
   }

@@ -9,9 +9,11 @@ import ./soundness { is_well_formed }
 // `:not_driving` means that they're off the buses at that time anyway.
 pub type Status = booked | unbooked | not_driving
 
-// The same, with the minute at which a booked break begins.
-pub type Answer = booked(Minute) | unbooked | not_driving
+// What becomes of a request, with the minute at which any break begins.
+pub data Answer { status: Status, break_at: Minute? = none }
+  where (status is :booked) == (break_at is not none)
 
+// An answer as it's sent.
 pub data Outcome is Json {
   driver: Driver,
   asked_for: ClockTime,
@@ -43,16 +45,24 @@ pub fn carry_over(previous: Night, edit night: Night) {
 pub fn outcomes(night: Night, driver: Driver, stints: [Stint]) -> List<Outcome> {
   times = night.requests.get(driver) else return []
   spells = duties.spells_of(night, stints)
-  times.map(time => outcome(driver, ClockTime(time), answer(time, stints, spells)))
+  times.map(time => {
+    Answer { status, break_at } = answer(time, stints, spells)
+    Outcome {
+      driver,
+      asked_for: ClockTime(time),
+      status,
+      break_at: break_at.map(at => ClockTime(at)),
+    }
+  })
 }
 
 // What becomes of a request for this time, by a driver with these stints and spells.
 pub fn answer(asked_for: Minute, stints: [Stint], spells: [Spell]) -> Answer {
   time = comes_due_at(asked_for, stints)
   match spells.first_where(spell => spell.start <= time <= spell.end) {
-    some(spell) if spell.is_relieved => :booked(spell.end)
-    some(spell) if time < spell.end => :unbooked
-    else => :not_driving
+    some(spell) if spell.is_relieved => Answer { status: :booked, break_at: spell.end }
+    some(spell) if time < spell.end => Answer { status: :unbooked }
+    else => Answer { status: :not_driving }
   }
 }
 
@@ -60,12 +70,4 @@ pub fn answer(asked_for: Minute, stints: [Stint], spells: [Spell]) -> Answer {
 fn comes_due_at(time: Minute, stints: [Stint]) -> Minute {
   first = stints.first() else return time
   if first.relieves is none and first.due <= time < first.start { first.start } else { time }
-}
-
-fn outcome(driver: Driver, asked_for: ClockTime, given: Answer) -> Outcome {
-  match given {
-    :booked(at) => Outcome { driver, asked_for, status: :booked, break_at: ClockTime(at) }
-    :unbooked => Outcome { driver, asked_for, status: :unbooked }
-    :not_driving => Outcome { driver, asked_for, status: :not_driving }
-  }
 }
