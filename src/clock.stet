@@ -7,6 +7,9 @@ pub const minutes_per_day = 1440
 // Minutes since noon. A timetable covers the first day, and late running can reach the second.
 pub type Minute = Int where 0 <= it < 2 * minutes_per_day
 
+// A minute that's later than any call.
+pub const end_of_night = 2 * minutes_per_day
+
 // A length of time.
 pub type Minutes = Int where 0 <= it <= minutes_per_day
 pub type PositiveMinutes = Int where 1 <= it <= minutes_per_day

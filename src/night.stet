@@ -66,9 +66,9 @@ pub fn Night.has_driver(self, driver: Driver) -> Bool {
   @buses.any(bus => bus.first_driver == driver) or @spares.any(spare => spare.driver == driver)
 }
 
-// Nobody is booked to take a bus at or after this minute. With no shift end, it's after every call.
+// Nobody is booked to take a bus at or after this minute.
 pub fn Night.off_duty_at(self, driver: Driver) -> Int {
-  @shift_ends.get(driver) else (2 * clock.minutes_per_day)
+  @shift_ends.get(driver) else clock.end_of_night
 }
 
 pub fn Night.walk_at(self, relief_stop: Name) -> Minutes {

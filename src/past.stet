@@ -1,8 +1,8 @@
 // What it means for a change to leave the past alone. None of this is built into the program.
 import ./night { Bus, Call, Driver, Night }
 import ./soundness {
-  call_at, driver_into, drops_only_the_absent, end_of_night, has_ready_relief, has_same_route,
-  is_sound, is_spare_at, is_waiting, made_at, takes_no_other,
+  call_at, driver_into, drops_only_the_absent, has_ready_relief, has_same_route, is_sound,
+  is_spare_at, is_waiting, made_at, takes_no_other,
 }
 
 // No takeover is added to the past, and one that's been made goes only if its bus hasn't come or

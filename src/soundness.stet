@@ -1,9 +1,6 @@
 // The terms in which the claims describe a night. None of this is built into the program.
-import ./clock { minutes_per_day }
+import ./clock { end_of_night, minutes_per_day }
 import ./night { Bus, Call, Driver, Name, Night }
-
-// A minute that's later than any call.
-pub const end_of_night = 2 * minutes_per_day
 
 // What's true of every night that's saved: each of its takeovers could really be made.
 pub spec fn is_sound(night: Night) -> Bool {
