@@ -16,27 +16,36 @@ import ./soundness {
 }
 
 // Keeps the takeovers that have been made by this moment, and books the rest afresh. `effort`
-// limits the search on a night that's too large to try every plan. With 0, no night is searched.
+// limits the search on a night that's too large to try every plan.
 pub fn rebook(edit night: Night, moment: Moment, effort: Int = search.full_effort) {
   claim is_rebooked(old night, night, (old night).minute_at(moment))
-
-  // A plan is no worse than ordinary booking.
-  claim if night.plans_ahead {
-    score(night, old night, moment) <= score(booked(old night, moment, none), old night, moment)
-  }
-
-  // The standing bookings stay, as far as they can be kept, unless the plan is better than they
-  // are.
-  claim if night.plans_ahead {
-    kept = booked(old night, moment, standing_bookings(old night))
-    identical(night, kept) or score(night, old night, moment) < score(kept, old night, moment)
-  }
+  claim if night.plans_ahead { is_worth_booking(night, old night, moment) }
 
   if night.plans_ahead {
-    night = plan(night, moment, effort)
+    night = best_found(night, moment, effort)
   } else {
     booking.rebook(edit night, night.minute_at(moment))
   }
+}
+
+// The same, but a planned night keeps its standing bookings unless ordinary booking beats them.
+pub fn rebook_without_search(edit night: Night, moment: Moment) {
+  claim is_rebooked(old night, night, (old night).minute_at(moment))
+  claim if night.plans_ahead { is_worth_booking(night, old night, moment) }
+
+  if night.plans_ahead {
+    night = standing_or_ordinary(night, moment).night
+  } else {
+    booking.rebook(edit night, night.minute_at(moment))
+  }
+}
+
+// The plan is no worse than ordinary booking. And the standing bookings stay, as far as they can be
+// kept, unless it's better than they are.
+pub spec fn is_worth_booking(plan: Night, standing: Night, moment: Moment) -> Bool {
+  kept = booked(standing, moment, standing_bookings(standing))
+  score(plan, standing, moment) <= score(booked(standing, moment, none), standing, moment)
+    and (identical(plan, kept) or score(plan, standing, moment) < score(kept, standing, moment))
 }
 
 // All that `booking.rebook` promises, whatever is proposed.
@@ -50,16 +59,18 @@ pub spec fn is_rebooked(before: Night, after: Night, now: Int) -> Bool {
     }
 }
 
-fn plan(night: Night, moment: Moment, effort: Int) -> Night {
+fn best_found(night: Night, moment: Moment, effort: Int) -> Night {
   claim is_rebooked(night, result, night.minute_at(moment))
 
-  kept = Scored.of(night, moment, standing_bookings(night))
-  start = kept.unless_beaten_by(Scored.of(night, moment, none))
-  if effort == 0 { return start.night }
-
+  start = standing_or_ordinary(night, moment)
   left = choices.of(night, moment)
   found = left.to_proposal(search.improve(left, left.plan_in(start.night), effort))
   start.unless_beaten_by(Scored.of(night, moment, found)).night
+}
+
+fn standing_or_ordinary(night: Night, moment: Moment) -> Scored {
+  kept = Scored.of(night, moment, standing_bookings(night))
+  kept.unless_beaten_by(Scored.of(night, moment, none))
 }
 
 data Scored { night: Night, score: Score }
@@ -91,29 +102,15 @@ fn standing_bookings(night: Night) -> Proposal {
   bookings
 }
 
-// Whether the nights differ in nothing that their takeovers are chosen by.
-pub fn has_same_needs(one: Night, other: Night) -> Bool { needs_of(one) == needs_of(other) }
-
-fn needs_of(take night: Night) -> Night {
-  night.requests.retain((_, times) => not times.is_empty())
-  for edit bus in night.buses {
-    for edit call in bus.calls { (call.relief, call.is_sighted) = (none, false) }
-  }
-
-  night
-}
-
-// Gives a night the bookings of the one that it replaces, if nothing has changed. Otherwise a
-// planned night gets them wherever the same bus is due at the same stop at the same time. It then
-// has to be rebooked.
+// Gives a planned night the bookings of the one that it replaces, wherever the same bus is due at
+// the same stop at the same time. It then has to be rebooked.
 pub fn carry_over(previous: Night, edit night: Night, moment: Moment) {
   spec now = (old night).minute_at(moment)
   claim has_same_setup(old night, night)
   claim if is_well_formed(old night) { is_well_formed(night) }
   claim if past.has_no_takeover_yet(old night, now) { past.has_no_takeover_yet(night, now) }
 
-  is_repeat = has_same_needs(previous, night)
-  if not is_repeat and not night.plans_ahead { return }
+  if not night.plans_ahead { return }
 
   var booked_calls = Map<(Name, Name, Minute), Call>()
   for bus in previous.buses {
@@ -129,14 +126,7 @@ pub fn carry_over(previous: Night, edit night: Night, moment: Moment) {
     for index in 0..night.buses[number].calls.size - 1 {
       edit bus = night.buses[number]
       edit call = bus.calls[index]
-
-      // A call may be listed twice, so a repeat goes by position.
-      was = if is_repeat {
-        previous.buses[number].calls[index]
-      } else {
-        booked_calls.swap_remove((bus.name, call.stop, call.due)) else continue
-      }
-
+      was = booked_calls.swap_remove((bus.name, call.stop, call.due)) else continue
       walk = night.walks.get(call.stop) else continue
 
       // If the call has moved, its relief needs time to walk to it.

@@ -139,7 +139,11 @@ test "a plan clears twelve buses on which ordinary booking leaves six drivers ov
 test "the search gives the same plan each time" {
   night = load(planned(twelve_buses_json()))
   plan = booked_at_nine(night, effort: 100_000)
-  expect plan == booked_at_nine(night, effort: 100_000) and plan != booked_at_nine(night, effort: 0)
+  expect plan == booked_at_nine(night, effort: 100_000)
+
+  var unsearched = copy night
+  rebook_without_search(edit unsearched, night.noon + 1m * at("21:00"))
+  expect plan != unsearched
 }
 
 // The bookings that the sample night, with a new limit, takes from `previous` when it replaces it

@@ -10,7 +10,7 @@ import ./clock { Minute }
 import ./night { Driver, Night }
 import ./past
 import ./planning
-import ./search
+import ./repeats
 import ./soundness {
   has_same_setup, is_sound, is_well_formed, reliefs_are_on_shift, reliefs_are_ready,
 }
@@ -70,10 +70,12 @@ pub fn State.book(
     @nights.row(date) is some(saved) and past.changes_only_where_disproved(previous, saved, now)
   }
 
-  // Another search might find another plan, but what changes nothing should move nobody.
   stored = @nights.get(date)
-  is_repeat = stored is some(previous) and planning.has_same_needs(previous, night)
-  planning.rebook(edit night, now, effort: if is_repeat { 0 } else { search.full_effort })
+  if stored is some(previous) and repeats.is_repeat(previous, night) {
+    repeats.rebook(previous, edit night, now)
+  } else {
+    planning.rebook(edit night, now)
+  }
 
   if not undo_takeovers and stored is some(previous) {
     proof if is_well_formed(old night)
