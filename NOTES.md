@@ -71,7 +71,6 @@
 ### Late reports
 - `minutes_late` is against the timetable. Reports don't add up, and 0 means on time. Early running
   can't be reported.
-- A bus that has caught up goes on without a relief who can't reach the stop by the new time.
 - With `undo_takeovers`, a takeover that a report moves into the future is booked again, and so is one
   whose relief was still on another bus, or left it only in that minute.
 - A break that a report shortens stays on record, but doesn't count, so the driver's request is open

@@ -170,18 +170,24 @@ its takeovers until its next write, even one that changes nothing, which books i
 
 ## Late reports
 
-A report is a *sighting* if the time that it gives has come when it's sent, and otherwise a forecast.
-The newest report wins from its call on, but it stops at the first later call whose sighting is no
-earlier than the newly reported time. That call and those after it keep their times, and the calls in
-between are no later than it. A sighting is forgotten when another report names its call or moves it,
-so to correct one, report that call again. Nights that an earlier version saved have none, and that
-version won't start on data that has one.
+A report names a bus, one of its calls, and how many minutes late it is by the timetable.
 
-After a sighting, if no earlier call of that bus still has one, **the bus's first call is no more
-minutes late than that sighting,** since nobody saw it leave. This only ever moves the first call
-earlier, and doesn't make it a sighting. So a driver who really did leave late may be named needlessly,
-and reporting the first call again mends that. A relief's driving still counts from their takeover's
-forecast time, unless that call is reported again.
+1. A report is a *sighting* if the time that it gives has come when it's sent. Otherwise it's a forecast.
+2. The newest report wins, and makes the bus that late from its call on.
+3. It stops at the first later call whose sighting is no earlier than the newly reported time. That
+   call and those after it keep their times, and the calls in between are no later than it.
+4. An earlier call that would now follow the reported one is put in the same minute as it.
+5. After a sighting, if no earlier call still has one, the bus's first call is no more minutes late
+   than that sighting, since nobody saw it leave. This only ever moves the first call earlier, and
+   doesn't make it a sighting.
+6. A sighting is forgotten when another report names its call or moves it. So to correct one, report
+   that call again.
+7. A bus that has caught up goes on without a relief who can't walk to the stop by the new time.
+
+Under rule 5, a driver who really did leave late may be named needlessly, and reporting the first call
+again mends that. A relief's driving still counts from their takeover's forecast time, unless that
+call is reported again. Nights that an earlier version saved have no sightings, and that version won't
+start on data that has one.
 
 A report that would undo a takeover whose time has come, on any bus, by dropping it or moving it into
 the future, gets 409 `undoes_takeovers` and changes nothing. The message says how many would go, and
@@ -189,8 +195,7 @@ gives the earliest, or in a tie the one whose bus is listed first. If the report
 again with `"undo_takeovers": true`. **An undone takeover can't be brought back,** even by correcting
 the report. Moving a takeover to another minute that has come doesn't need the field.
 
-When a bus catches up, any earlier calls that would follow the reported one are put in the same minute
-as it. A relief may then be booked too late. Reporting the relief stop itself mends that.
+Under rule 4, a relief may be booked too late. Reporting the relief stop itself mends that.
 
 ## Limits
 

@@ -1,4 +1,5 @@
-// Reports of late running, and how they move a bus's calls.
+// Reports of late running, and how they move a bus's calls. The rules' numbers are those under
+// "Late reports" in README.md.
 import error
 import json { Json }
 import ./clock { ClockTime, Minute, Minutes }
@@ -42,13 +43,13 @@ pub fn apply(edit night: Night, report: Report, now: Int) {
   // otherwise.
   claim if succeeds {
     any number, was in (old night).buses {
-      was.name == report.bus and any first, named in was.calls {
-        report.names(named)
-          and is_late_from(was, night.buses[number], first, report.minutes_late)
-          and has_sightings(was, night.buses[number], first, now)
-          and keeps_what_was_seen(was, night.buses[number], first)
-          and assumes_no_late_start(night.buses[number], first)
-          and hides_no_driving(night.buses[number], first)
+      was.name == report.bus and any position, call in was.calls {
+        report.names(call)
+          and is_late_from(was, night.buses[number], position, report.minutes_late)
+          and has_sightings(was, night.buses[number], position, now)
+          and keeps_what_was_seen(was, night.buses[number], position)
+          and assumes_no_late_start(night.buses[number], position)
+          and hides_no_driving(night.buses[number], position)
       }
     }
   }
@@ -58,7 +59,7 @@ pub fn apply(edit night: Night, report: Report, now: Int) {
     night.buses.find_where(bus => bus.name == report.bus),
     "isn't in the timetable",
   )
-  first_late = error.check_field(
+  named = error.check_field(
     "due",
     night.buses[index].calls.find_where(
       call => call.stop == report.stop and call.due == report.due.minute
@@ -66,23 +67,24 @@ pub fn apply(edit night: Night, report: Report, now: Int) {
     "isn't when that bus is due at that stop",
   )
 
-  delay(edit night.buses[index], first_late, report.minutes_late, night.walks, now)
+  delay(edit night.buses[index], named, report.minutes_late, night.walks, now)
 }
 
 spec fn Report.names(self, call: Call) -> Bool { call.stop == @stop and call.due == @due.minute }
 
-// The call at `first` is this late, and so are those after it, up to any sighting that stops the
-// report. None is later than that sighting, and from there on the calls keep their times.
-spec fn is_late_from(before: Bus, after: Bus, first: Int, minutes: Int) -> Bool {
-  named = before.calls.get(first) else return false
-  stop = range_list(first + 1, before.calls.size).first_where(
-    later => before.calls[later].is_sighted and before.calls[later].expected >= named.due + minutes
+// The named call is this late, and so are those after it, up to any sighting that stops the report.
+// None is later than that sighting, and from there on the calls keep their times.
+spec fn is_late_from(before: Bus, after: Bus, named: Int, minutes: Int) -> Bool {
+  reported = before.calls.get(named) else return false
+  stopped_by = range_list(named + 1, before.calls.size).first_where(
+    later => before.calls[later].is_sighted
+      and before.calls[later].expected >= reported.due + minutes
   )
 
   every index, was in before.calls {
-    index < first
+    index < named
       or after.calls.get(index) is some(call)
-        and call.expected == match stop {
+        and call.expected == match stopped_by {
           none => was.due + minutes
           some(at) if index < at => min(was.due + minutes, before.calls[at].expected)
           some(_) => was.expected
@@ -150,70 +152,109 @@ pub spec fn is_retimed(was: Call, call: Call, walks: Map<Name, Minutes>, now: In
   call.relief is none or (call.relief == was.relief and call.expected > now)
 }
 
-fn delay(edit bus: Bus, first_late: Size, minutes: Minutes, walks: Map<Name, Minutes>, now: Int) {
-  claim has_same_route(old bus, bus) and is_late_from(old bus, bus, first_late, minutes)
-  claim has_sightings(old bus, bus, first_late, now)
-    and keeps_what_was_seen(old bus, bus, first_late)
-  claim assumes_no_late_start(bus, first_late) and hides_no_driving(bus, first_late)
+// Makes the bus this late from the call at the position `named`.
+fn delay(edit bus: Bus, named: Size, minutes: Minutes, walks: Map<Name, Minutes>, now: Int) {
+  claim has_same_route(old bus, bus) and is_late_from(old bus, bus, named, minutes)
+  claim has_sightings(old bus, bus, named, now) and keeps_what_was_seen(old bus, bus, named)
+  claim assumes_no_late_start(bus, named) and hides_no_driving(bus, named)
   claim if is_in_order(old bus) { is_in_order(bus) }
   claim every index, was in (old bus).calls { is_retimed(was, bus.calls[index], walks, now) }
 
   // An earlier call moves only if it would come after the reported one, or if it's the first, and
   // is more minutes late than the bus's earliest sighting.
-  claim every index in 0..first_late {
+  claim every index in 0..named {
     was = (old bus).calls[index]
-    in_order = min(was.expected, bus.calls[first_late].expected)
+    in_order = min(was.expected, bus.calls[named].expected)
     bus.calls[index].expected
-      == if index == 0 and is_earliest_sighting(bus, first_late) {
+      == if index == 0 and is_earliest_sighting(bus, named) {
         min(in_order, was.due + minutes)
       } else {
         in_order
       }
   }
 
-  reported = bus.calls[first_late].due + minutes
-
-  // A later sighting that can be true along with the report is newer news, so the report stops
-  // there.
-  later = bus.calls[first_late + 1..]
-  stop = first_late
-    + 1
-    + (later.find_where(call => call.is_sighted and call.expected >= reported) else later.size)
-  sighted_at = bus.calls.get(stop)?.expected
-
-  for index, edit call in bus.calls[..stop] {
-    // If the bus has caught up, the calls before the reported one can't come after it.
-    expected = if index < first_late {
-      min(call.expected, reported)
-    } else if sighted_at is some(latest) {
-      min(call.due + minutes, latest)
-    } else {
-      call.due + minutes
-    }
-
+  news = News.of(bus, named, minutes, now)
+  for index, edit call in bus.calls[..news.calls_reached] {
+    expected = news.time_of(index, call)
     if walks.get(call.stop) is some(walk) and outruns_relief(call, expected, walk, now) {
       call.relief = none
     }
 
-    call.is_sighted = if index == first_late {
-      reported <= now
-    } else {
-      call.is_sighted and expected == call.expected
-    }
-
+    call.is_sighted = news.leaves_sighted(index, call, expected)
     call.expected = expected
-  }
-
-  // Nothing shows that the bus made up any time before its earliest sighting, and to assume so
-  // could hide an overrun.
-  if bus.calls.find_where(call => call.is_sighted) == first_late {
-    edit first = bus.calls[0]
-    first.expected = min(first.expected, first.due + minutes)
   }
 }
 
-// Whether a bus has caught up so much that its relief, who is going by the old time, can't walk to
-// the stop before it's gone.
+// What a report says of a bus, given the sightings that it already has.
+data News {
+  // The position of the call that's named, and the time that's given for it.
+  named: Size,
+  time: Int,
+  minutes_late: Minutes,
+  is_sighting: Bool,
+  is_earliest_sighting: Bool,
+  // How many calls come before any sighting that stops the report, and that sighting's time.
+  calls_reached: Size,
+  stopped_at: Minute?,
+}
+
+fn News.of(bus: Bus, named: Size, minutes_late: Minutes, now: Int) -> News {
+  time = bus.calls[named].due + minutes_late
+  is_sighting = time <= now  // Rule 1.
+  calls_reached = count_reached(bus, named, time)
+  News {
+    named,
+    time,
+    minutes_late,
+    is_sighting,
+    is_earliest_sighting: is_sighting
+      and not bus.calls[..named].any(call => call.is_sighted and call.expected <= time),
+    calls_reached,
+    stopped_at: bus.calls.get(calls_reached)?.expected,
+  }
+}
+
+// Rule 3: a later sighting that can be true along with the report is newer news, so the report
+// stops there.
+fn count_reached(bus: Bus, named: Size, time: Int) -> Size {
+  later = bus.calls[named + 1..]
+  named + 1 + (later.find_where(call => call.is_sighted and call.expected >= time) else later.size)
+}
+
+// The new time of the call at this position.
+fn News.time_of(self, index: Size, call: Call) -> Int {
+  if index >= @named {
+    @as_late_as_reported(call)
+  } else if index == 0 and @is_earliest_sighting {
+    @with_no_late_start(call)
+  } else {
+    @kept_in_order(call)
+  }
+}
+
+// Rules 2 and 3: the report wins from its call on, but puts no call after the sighting that stops
+// it.
+fn News.as_late_as_reported(self, call: Call) -> Int {
+  late = call.due + @minutes_late
+  if @stopped_at is some(latest) { min(late, latest) } else { late }
+}
+
+// Rule 4: if the bus has caught up, the calls before the named one can't come after it.
+fn News.kept_in_order(self, call: Call) -> Int { min(call.expected, @time) }
+
+// Rule 5: nothing shows that the bus made up any time before its earliest sighting, and to assume
+// so could hide an overrun.
+fn News.with_no_late_start(self, first: Call) -> Int {
+  min(@kept_in_order(first), first.due + @minutes_late)
+}
+
+// Rule 6: a sighting is forgotten when a report names its call or moves it.
+fn News.leaves_sighted(self, index: Size, call: Call, expected: Int) -> Bool {
+  if index == @named { @is_sighting } else { call.is_sighted and expected == call.expected }
+}
+
+// Rule 7: whether a bus has caught up so much that its relief, who is going by the old time, can't
+// walk to the stop before it's gone.
 fn outruns_relief(call: Call, expected: Minute, walk: Minutes, now: Int) -> Bool {
   now < call.expected and expected < call.expected and expected <= now + walk
 }
