@@ -2,6 +2,7 @@
 // Another search might find another plan, but a repeat should move nobody.
 import ./booking { is_rebooking_of }
 import ./night { Night }
+import ./past
 import ./planning { is_rebooked }
 
 // Whether the nights differ in nothing that their takeovers are chosen by.
@@ -27,11 +28,9 @@ pub fn rebook(stored: Night, edit night: Night, moment: Moment) {
 
 // This goes by position, since a timetable may list a call twice.
 fn copy_bookings(stored: Night, edit night: Night, now: Int) {
-  claim is_rebooking_of(old night, night, now)
+  claim is_rebooking_of(old night, night, now) and past.has_same_reliefs(old night, night, now)
 
   for number in 0..night.buses.size {
-    invariant is_rebooking_of(old night, night, now)
-
     for index in 0..night.buses[number].calls.size - 1 {
       edit call = night.buses[number].calls[index]
       if call.expected > now and night.walks.has(call.stop) {
