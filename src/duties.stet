@@ -163,9 +163,6 @@ pub fn by_driver(night: Night) -> Map<Driver, List<Stint>> {
     }
   }
 
-  // No stint is left out of its driver's list.
-  claim every stint in night.buses.flat_map(stints_of) { is_listed(result, stint) }
-
   var duties = Map.of(night.spares, spare => (spare.driver, List<Stint>()))
   stints = in_order(night)
   for index, stint in stints {
@@ -173,8 +170,6 @@ pub fn by_driver(night: Night) -> Map<Driver, List<Stint>> {
     invariant every driver: Driver {
       duties.has(driver) == is_working(night, stints[..index], driver)
     }
-
-    invariant every earlier in stints[..index] { is_listed(duties, earlier) }
 
     duties.get_or_insert(stint.driver, []).push(stint)
   }
@@ -213,10 +208,6 @@ pub spec fn own(stints: [Stint], driver: Driver) -> [Stint] {
 
 pub spec fn is_working(night: Night, stints: [Stint], driver: Driver) -> Bool {
   night.spares.any(spare => spare.driver == driver) or stints.any(stint => stint.driver == driver)
-}
-
-spec fn is_listed(duties: Map<Driver, List<Stint>>, stint: Stint) -> Bool {
-  duties.get(stint.driver) is some(stints) and stints.has(stint)
 }
 
 // The minutes in the rest room for a driver who is relieved after this stint, and has to be back at

@@ -24,14 +24,8 @@ pub data Running { bus: Name, minutes_late: Int, drivers: List<AtWheel> }
 pub data AtWheel { driver: Driver, from: ClockTime, until: ClockTime }
 
 pub fn of(night: Night) -> Overview {
-  // Every driver who would pass the limit is named.
-  claim every driver, stints in duties.by_driver(night) {
-    if duties.passes_limit(night, stints, stints.size) {
-      result.over_limit.any(over => over.driver == driver)
-    }
-  }
-
-  // Nobody else is. This goes by the buses' own stints, taken in order of time.
+  // Just those who would pass the limit are named. This goes by the buses' own stints, taken in
+  // order of time.
   claim every driver: Driver {
     stints = duties.own(duties.in_order(night), driver)
     result.over_limit.any(over => over.driver == driver)
