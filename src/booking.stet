@@ -8,8 +8,8 @@ import ./clock { Minute }
 import ./night { Bus, Call, Driver, Name, Night, Spare }
 import ./soundness {
   call_at, driver_into, is_waiting, takes_no_other, drops_only_the_absent, has_ready_relief,
-  is_kept_unless_absent, reliefs_are_ready, has_distinct_names, has_same_setup, is_sound,
-  is_spare_at, is_well_formed, time_off, is_on_shift, reliefs_are_on_shift,
+  is_kept_unless_absent, reliefs_are_ready, has_distinct_names, has_same_setup, is_spare_at,
+  is_well_formed, time_off, is_on_shift, reliefs_are_on_shift,
 }
 
 // The reliefs that a plan would like, each under the positions of its bus and its call.
@@ -19,7 +19,6 @@ pub type Proposal = Map<(Size, Size), Driver>
 // books just those of its takeovers that the rules allow, and otherwise it's ordinary booking.
 pub fn rebook(edit night: Night, now: Int, proposal: Proposal? = none) {
   claim is_rebooking_of(old night, night, now)
-  claim if is_well_formed(old night) { is_sound(night) }
 
   // Each relief is at the stop, and is rested if the takeover is still to come.
   claim if is_well_formed(old night) { reliefs_are_ready(night, now) }

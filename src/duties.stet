@@ -147,7 +147,9 @@ pub spec fn is_by_start(stints: [Stint]) -> Bool {
 
 // Every driver's stints, in order. A spare who is never needed has none.
 pub fn by_driver(night: Night) -> Map<Driver, List<Stint>> {
-  // A driver's list has each of their own stints once, in order of time, and no others.
+  // A driver's list has each of their own stints once, in order of time, and no others. The order
+  // follows from `in_order`'s claim, but the audit's proof needs a long search unless it's stated
+  // here.
   claim every driver, stints in result {
     stints == own(in_order(night), driver) and is_by_start(stints)
   }

@@ -32,6 +32,8 @@ pub fn apply(edit night: Night, report: Report, now: Int) {
   claim if fails { identical(night, old night) }
   claim is_retiming_of(old night, night, now)
 
+  // This follows from the claim above, but the proof of `State.rules` needs a long search without
+  // it.
   claim if is_well_formed(old night) { past.has_same_reliefs(old night, night, now) }
 
   // It leaves every other bus alone.
@@ -155,8 +157,7 @@ pub spec fn is_retimed(was: Call, call: Call, walks: Map<Name, Minutes>, now: In
 // Makes the bus this late from the call at the position `named`.
 fn delay(edit bus: Bus, named: Size, minutes: Minutes, walks: Map<Name, Minutes>, now: Int) {
   claim has_same_route(old bus, bus) and is_late_from(old bus, bus, named, minutes)
-  claim has_sightings(old bus, bus, named, now) and keeps_what_was_seen(old bus, bus, named)
-  claim assumes_no_late_start(bus, named) and hides_no_driving(bus, named)
+  claim has_sightings(old bus, bus, named, now)
   claim if is_in_order(old bus) { is_in_order(bus) }
   claim every index, was in (old bus).calls { is_retimed(was, bus.calls[index], walks, now) }
 
@@ -172,6 +173,11 @@ fn delay(edit bus: Bus, named: Size, minutes: Minutes, walks: Map<Name, Minutes>
         in_order
       }
   }
+
+  // These follow from the claims above. They stay because they name the harm that mustn't happen,
+  // so they would fail if a rule were changed in both its claim and its code.
+  claim keeps_what_was_seen(old bus, bus, named)
+  claim assumes_no_late_start(bus, named) and hides_no_driving(bus, named)
 
   news = News.of(bus, named, minutes, now)
   for index, edit call in bus.calls[..news.calls_reached] {

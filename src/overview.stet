@@ -38,7 +38,8 @@ pub fn of(night: Night) -> Overview {
       == duties.passes_shift_end(night, driver, duties.own(duties.in_order(night), driver))
   }
 
-  // So nobody is at the wheel of any bus after their shift end without being named.
+  // So nobody is at the wheel of any bus after their shift end without being named. The claim above
+  // looks only at each driver's last stint, and this one shows that that's enough.
   claim if is_sound(night) {
     every stint in duties.in_order(night) {
       if night.shift_ends.get(stint.driver) is some(end) and stint.end > end {

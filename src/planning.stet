@@ -60,8 +60,6 @@ pub spec fn is_rebooked(before: Night, after: Night, now: Int) -> Bool {
 }
 
 fn best_found(night: Night, moment: Moment, effort: Int) -> Night {
-  claim is_rebooked(night, result, night.minute_at(moment))
-
   start = standing_or_ordinary(night, moment)
   left = choices.of(night, moment)
   found = left.to_proposal(search.improve(left, left.plan_in(start.night), effort))

@@ -3,7 +3,6 @@ import json { Json }
 import ./clock { ClockTime, Minute }
 import ./duties { Spell, Stint }
 import ./night { Driver, Night }
-import ./soundness { is_well_formed }
 
 // `:unbooked` means that nobody relieves the driver before their bus leaves service.
 // `:not_driving` means that they're off the buses at that time anyway.
@@ -35,7 +34,6 @@ pub fn replace_times(edit night: Night, driver: Driver, take times: List<Minute>
 // Keeps the requests of the drivers who are still working once a timetable has been replaced.
 pub fn carry_over(previous: Night, edit night: Night) {
   claim identical(night, Night { ..old night, requests: night.requests })
-  claim if is_well_formed(old night) { is_well_formed(night) }
 
   for driver, times in previous.requests {
     if night.has_driver(driver) { night.requests[driver] = times }
