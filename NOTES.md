@@ -23,8 +23,8 @@
 11. By README.md's order, a plan is never worse than ordinary booking would be at that moment, nor than
     the standing bookings if they can all still be kept. It doesn't vary from run to run, or with how
     busy the machine is.
-12. A write that changes nothing leaves the bookings as they are, unless that would break rule 11, or
-    rule 10 on a night that an earlier version booked.
+12. A write that changes nothing starts no search. It leaves the bookings as they are, unless that would
+    break rule 11, or rule 10 on a night that an earlier version booked.
 13. A driver sees only their own card, and asks only for their own breaks.
 14. Only a supervisor changes the spares. Changing one leaves the late reports, and everyone else's
     requests and shift ends, alone.
@@ -44,16 +44,15 @@
 - No takeover is booked in the minute that a driver takes the wheel, or that a bus leaves service.
 - The last driver in a chain stands by as the stop's spare, until any shift end. A driver whose bus
   leaves service is done.
-- A meal break is on the card in full, even if the driver's shift ends during it.
+- A meal break is on the card in full, even if the driver's shift ends during it. A last stand-by that
+  would begin at or after their shift end is left out.
 - A break answers every request that has come due since the driver's last one.
-- A request for a time when the driver is off the buses books nothing, and shows as `not_driving`. But
-  if their first bus was due by then, and enters service late, the request waits for it.
+- A request for a time when the driver is off the buses is `not_driving`, and ordinary booking books
+  nothing for it. But if their first bus was due by then, and enters service late, the request waits.
 
 ### Ordinary booking
-- A requested time means "not before". The break is booked at the first call from then on where
-  someone is rested.
-- A driver who hasn't asked is still relieved at their last chance within the limit, or as soon as
-  someone is rested after that. Booking doesn't search for an earlier slot, but a request can pick one.
+- If nobody is rested at the call where a driver would be relieved, they're relieved at the next where
+  someone is. Booking doesn't search for an earlier slot, but a request can pick one.
 - A later call is a chance if one of that stop's spares is on shift for it: at or after their `from`,
   and before any shift end. That's so even if the spare will be driving or eating, or can't walk to the
   bus in time. No other call is, even if a driver who's been relieved will be waiting there.
@@ -69,20 +68,33 @@
   driver is one change, just as dropping it is.
 
 ### Late reports
-- `minutes_late` is against the timetable. Reports don't add up, and 0 means on time. Early running
-  can't be reported.
+- Reports don't add up, and 0 minutes means on time. Early running can't be reported.
+- An earliest sighting only ever moves the first call earlier, and doesn't make that call a sighting.
+- A report may move a takeover that's been made to another minute that has come, without
+  `undo_takeovers`.
+- The refusal of a report says how many takeovers would go. It gives the earliest, or in a tie the one
+  whose bus is listed first.
 - With `undo_takeovers`, a takeover that a report moves into the future is booked again, and so is one
   whose relief was still on another bus, or left it only in that minute.
 - A break that a report shortens stays on record, but doesn't count, so the driver's request is open
   again.
 - A report that moves no call counts as changing nothing, though its sighting is recorded.
 
+### Spares and shift ends
+- A shift end gets 400 if its driver isn't working that night, is listed twice, or would end no later
+  than they're due to start.
+- A change of spares gets 400 for whatever a timetable would refuse, including a 501st spare.
+- A new spare is listed last, and one who is changed keeps their place and their requests. If
+  `shift_ends` is left out or null, they have none. Their `from` may have passed.
+- Once a spare is taken off, their card is 404, but they keep their account. Taking off anyone who
+  isn't a spare gets 404.
+
 ### Nights and accounts
-- Replacing a timetable keeps its drivers' requests, and drops late reports. So loading the same one
+- Replacing a timetable keeps the requests of the drivers who are still on it. Loading the same one
   again is a change if a bus was forecast late, or the spares have been changed since.
 - A finished night isn't frozen, so its requests and spares can still be changed.
-- A spare's `"shift_ends": null` means that they have none.
-- A timetable may name drivers who have no account, and removing an account leaves the nights alone.
+- A timetable may name drivers who have no account. Removing an account ends its sessions, and leaves
+  the nights alone.
 - A supervisor's name needn't be one that a driver could have. They're removed by that name, in upper
-  or lower case.
+  or lower case. A start adds each name only once, so the old settings don't bring them back.
 - An empty `SUPERVISOR_RANK` stops the start, like any other bad value.

@@ -1,39 +1,29 @@
 # Night Bus Meal Reliefs
 
-An HTTP service that books night bus drivers' meal breaks as chains of takeovers. A spare takes the
-wheel at a relief stop, the driver eats and then takes the next bus whose driver needs a break, and
-so on. Late reports rebook what's left, each driver has a personal card, and anyone who would pass
-the driving limit or their shift end is named to the supervisor. Booking takes each bus as it comes,
-unless the timetable asks for the whole night to be planned ahead.
+This HTTP service books night bus drivers' meal breaks. A bus keeps moving while its driver eats, so
+another driver, the *relief*, takes the wheel at a stop that has a rest room. That's a *takeover*. A
+*spare* driver makes the first one. The driver who was relieved eats and then takes over a later bus,
+and so on in a *chain*.
 
-## Running it
+The supervisor loads each night's timetable and reports late buses, and drivers ask for break times.
+Every change rebooks the takeovers that are still to come. Each driver has a personal card, and anyone
+who would pass the driving limit or the end of their shift is named to the supervisor.
 
-    stet build
-    SUPERVISOR_NAME=sue SUPERVISOR_PASSWORD='a long password' tmp/main
+## Running a night
 
-It listens on `HOST` and `PORT` (127.0.0.1:8080), and saves to the folder `DATA` (data/).
+Build the server, and start it with its first supervisor. It listens on `HOST` and `PORT`
+(127.0.0.1:8080), and saves to the folder `DATA` (data/).
 
-### Removing a supervisor
+```sh
+stet build
+SUPERVISOR_NAME=sue SUPERVISOR_PASSWORD='a long password' tmp/main
+```
 
-Only a supervisor of higher rank can remove one. `SUPERVISOR_RANK` is the rank of the supervisor whom
-a start adds: a whole number from 1 to 1000, and 1 if it's unset. A start never changes an existing
-rank, and rank gives nothing else.
-
-1. Stop the server, and start it on the same data with a new name and a higher rank:
-
-       SUPERVISOR_NAME=tom SUPERVISOR_PASSWORD='another long one' SUPERVISOR_RANK=2 tmp/main
-
-2. Sign in as Tom, as below, and remove Sue. That ends her sessions, and leaves the nights alone:
-
-       curl -s -X DELETE $api/drivers/sue -H "Authorization: Bearer $(log_in tom 'another long one')"
-
-A start adds each name only once, so the old settings don't bring her back.
-
-## A first night
+Then run this in another shell. The date has to be in the future, since nothing is booked in the past.
 
 ```sh
 api=http://127.0.0.1:8080
-night=$api/nights/2030-03-01
+night=$api/nights/2099-03-01
 log_in() { curl -s $api/login -d "name=$1" -d "password=$2" | sed 's/.*"token":"\([^"]*\)".*/\1/'; }
 sue="Authorization: Bearer $(log_in sue 'a long password')"
 
@@ -51,82 +41,98 @@ curl -s -X PUT $night -H "$sue" --json '{
       {"stop": "Depot", "at": "03:00"}]}]}'
 curl -s $api/drivers -H "$sue" --json '{"name": "ann", "password": "tea at midnight"}'
 
-# Ann asks for a break, and gets her card. Sam takes N1 at 00:00, and she takes N2 at 00:40.
+# Ann asks for a break, and gets her card.
 ann="Authorization: Bearer $(log_in ann 'tea at midnight')"
 curl -s -X PUT $night/drivers/ann/breaks -H "$ann" --json '{"times": ["23:45"]}'
 
-# N1 runs late, so Ann won't have eaten in time for N2. The reply names Bo in "over_limit".
+# The supervisor reports that N1 will be 10 minutes late, and gets the overview.
 curl -s $night/late-reports -H "$sue" \
   --json '{"bus": "N1", "stop": "Market", "due": "00:00", "minutes_late": 10}'
+
+# She calls in Tia as a second spare, who relieves Bo at 00:40.
+curl -s -X PUT $night/spares/tia -H "$sue" \
+  --json '{"stop": "Market", "from": "00:30", "shift_ends": "04:00"}'
 ```
+
+A *call* is a bus's arrival at a stop, and a bus is in service from its first call to its last. Times
+from 12:00 to 23:59 are on the night's date, and the rest are the next morning. `utc_offset_minutes`
+ties them to the server's clock, which decides what's already past. A break counts if it leaves
+`break_minutes` in the rest room, which is `walk_minutes` from the stop each way.
+
+### The card
+
+Ann's card says that Sam takes N1 at 00:00, and that she eats and then takes N2 from Bo.
+
+```json
+{"driver": "ann",
+ "entries": [
+  {"type": "drive", "bus": "N1", "from": "22:30", "from_stop": "Depot",
+   "until": "00:00", "to_stop": "Market", "relieved_by": "sam"},
+  {"type": "meal_break", "stop": "Market", "from": "00:00", "until": "00:40",
+   "walk_minutes": 5, "rest_minutes": 30, "counts": true},
+  {"type": "drive", "bus": "N2", "from": "00:40", "from_stop": "Market", "relieves": "bo",
+   "until": "03:00", "to_stop": "Depot"}],
+ "requests": [{"driver": "ann", "asked_for": "23:45", "status": "booked", "break_at": "00:00"}],
+ "over_limit": [], "past_shift": []}
+```
+
+A `stand_by` entry would tell her to wait at a stop as its spare. A request is `booked`, or `unbooked`
+if nobody relieves the driver before their bus leaves service, or `not_driving` if they're off the
+buses at that time anyway. A card also has its driver's own warnings, and any `shift_ends`.
+
+### The overview
+
+After the late report, Ann can't finish her break in time for N2, so nobody relieves Bo.
+
+```json
+{"over_limit": [
+  {"driver": "bo", "from": "22:30", "until": "03:00", "driving_minutes": 270, "minutes_over": 30}],
+ "past_shift": [], "unbooked": [],
+ "chains": [{"stop": "Market", "spare": "sam", "takeovers": [
+  {"at": "00:10", "bus": "N1", "driver": "sam", "relieves": "ann"}]}],
+ "buses": [
+  {"bus": "N1", "minutes_late": 10, "drivers": [
+   {"driver": "ann", "from": "22:30", "until": "00:10"},
+   {"driver": "sam", "from": "00:10", "until": "02:40"}]},
+  {"bus": "N2", "minutes_late": 0, "drivers": [{"driver": "bo", "from": "22:30", "until": "03:00"}]}]}
+```
+
+The first three lists need the supervisor's attention. `over_limit` has each stretch of driving that's
+longer than the limit, `past_shift` has anyone who would last leave the wheel after their shift end,
+and `unbooked` has the requests that can't be met. `chains` and `buses` show who drives what.
+
+A refusal has an `error` code, a `message`, and the `field` if one is at fault.
 
 ## Routes
 
-| Route | Who | What it does |
+| Route | Who may call it | What it does |
 |-|-|-|
-| `PUT /nights/:date` | supervisor | Loads a timetable, or replaces one before its first bus is due. Returns the overview |
-| `GET /nights/:date` | supervisor | The overview: drivers `over_limit` and `past_shift`, `unbooked` requests, the `chains`, and who has the `buses` |
-| `POST /nights/:date/late-reports` | supervisor | Makes a bus `minutes_late` from the call that's `due` at `stop` onward (see below). Returns the overview |
-| `PUT /nights/:date/spares/:driver` | supervisor | Makes the driver a spare at `stop` from `from`, with any `shift_ends` (see below). Returns the overview |
-| `DELETE /nights/:date/spares/:driver` | supervisor | Takes a spare off the night, with their requests and shift end. Returns the overview |
-| `GET /nights` | supervisor | Lists the dates, newest first. Pass a page's `next` as `?from=` |
+| `PUT /nights/:date` | supervisor | Loads a timetable, or replaces one before its first bus is due |
+| `GET /nights/:date` | supervisor | Returns the overview, as a load, a report or a change of spares does |
+| `GET /nights` | supervisor | Lists 100 dates, newest first. Pass a page's `next` as `?from=` |
 | `DELETE /nights/:date` | supervisor | Deletes a night, except between its first takeover and the end of its last bus |
+| `POST /nights/:date/late-reports` | supervisor | Reports a late bus |
+| `PUT /nights/:date/spares/:driver` | supervisor | Calls in a spare, or replaces their `stop`, `from` and `shift_ends` |
+| `DELETE /nights/:date/spares/:driver` | supervisor | Takes a spare off the night, with their requests and shift end |
 | `PUT /nights/:date/drivers/:driver/breaks` | that driver, supervisor | Replaces the `times` asked for, and returns the card |
-| `GET /nights/:date/drivers/:driver/card` | that driver, supervisor | The card: each `drive`, `meal_break` and `stand_by`, what became of each request, any time `over_limit` or `past_shift`, and when their `shift_ends` |
-| `POST /drivers`, `DELETE /drivers/:name` | supervisor | Adds or removes a driver's account. For a forgotten password, do both. `DELETE` also removes a supervisor of lower rank |
+| `GET /nights/:date/drivers/:driver/card` | that driver, supervisor | Returns the card |
+| `POST /drivers`, `DELETE /drivers/:name` | supervisor | Adds or removes an account. For a forgotten password, do both |
 | `POST /login`, `POST /logout` | everyone | Starts or ends a session |
 | `POST /password` | everyone | Takes `old_password` and `new_password`, and returns a new token |
 | `GET /healthz` | anyone | Says that the server is up |
 
-- Times are `HH:MM`. 12:00 to 23:59 is on the night's date, and 00:00 to 11:59 is the next morning.
-  `utc_offset_minutes` ties them to the server's clock, which decides what's already past.
-- A bus is in service from its first call to its last. `walk_minutes` is one way, and
-  `break_minutes` is the least time in the rest room that counts.
-- A driver's name is also their account's: lower-case letters, digits, `-` and `_`.
-- A timetable may have 2 MB and 500 spares, and a driver may ask for 24 times a night.
-- An error has an `error` code, a `message`, and the `field` if one is at fault.
+## How takeovers are chosen
 
-NOTES.md has the finer rules.
+By default a night gets *ordinary booking*, which takes each bus as it comes to a relief stop. It
+relieves a driver who has asked for a break by then, or who would pass the limit before their next
+chance, so long as someone there is rested.
 
-## Shift ends
+A timetable may list shift ends, as in `"shift_ends": [{"driver": "ann", "at": "03:30"}]`. Nobody is
+booked to take a bus at or after theirs, but a driver at the wheel drives on until they're relieved.
 
-A timetable may have `"shift_ends": [{"driver": "ann", "at": "03:30"}]`. Unlisted drivers have none.
-It gets 400 if a driver isn't working that night, is listed twice, or would end no later than they're
-due to start.
-
-Nobody is booked to take a bus at or after their shift end, and a card leaves out a stand-by that
-would begin then or later. A driver at the wheel drives on until relieved. Anyone who would last leave
-the wheel after their shift end is in `past_shift`, in the overview and on their own card:
-
-    {"driver": "ann", "shift_ends": "02:11", "until": "04:00", "minutes_over": 109}
-
-## Changing the spares
-
-Before the night or during it, the supervisor can call in a spare, change one's terms or take one off.
-Each rebooks the night, as a request does.
-
-    curl -s -X PUT $night/spares/tia -H "$sue" \
-      --json '{"stop": "Market", "from": "00:30", "shift_ends": "04:00"}'
-    curl -s -X DELETE $night/spares/tia -H "$sue"
-
-- A new spare is listed after the others. One who's already a spare keeps their place and their
-  requests, and gets these terms instead of their old ones. Without `shift_ends`, they have none.
-- `from` may have passed, but a new booking still needs time to walk to it.
-- What a timetable would refuse in a spare or a shift end gets 400, and so does a 501st spare.
-- Once a spare is taken off, their card is 404, and their account is left alone. Taking off anyone who
-  isn't a spare gets 404.
-- Replacing the timetable replaces its spares.
-
-**A spare who has already taken a bus can't be taken off,** or given another `stop`, or a `from` after
-that takeover. That would undo it, so it gets 409 `undoes_takeovers` and changes nothing. To stop
-booking them, send their `stop` and `from` as they were, with a `shift_ends`, which may have passed. If
-they're at the wheel, they drive on until relieved, and are named in `past_shift`.
-
-## Planning ahead
-
-With `"plan_ahead": true` in the timetable, each load, request, late report and change of spares
-chooses all the remaining takeovers together. A plan may relieve any driver, asked or not, by any
-rested driver at that stop. Plans are compared in this order, each line settling ties in those above:
+With `"plan_ahead": true` in the timetable, the remaining takeovers are chosen together as a *plan*,
+which may relieve any driver, whether or not they asked. Plans are compared in this order, and each
+line settles ties in those above it:
 
 1. The fewest minutes over the limit, summed over all drivers.
 2. The fewest minutes past shift ends, summed likewise.
@@ -137,40 +143,18 @@ rested driver at that stop. Plans are compared in this order, each line settling
 7. The fewest minutes, summed over requests, between the time asked and the nearest time, earlier or
    later, at which that driver is relieved. One who's never relieved adds nothing.
 
-If the standing bookings tie for best, they stay. With at most 3 spares and 8 relief-stop calls still
-to come, every plan is tried. A larger night gets a search with a limit on its steps, so **a better
-plan may exist,** even one that clears `over_limit`. A later request or report may then find it, and
-change cards that it seems to have nothing to do with. The result is never worse than ordinary
-booking, and doesn't depend on how busy the machine is.
+The takeovers that were booked before a change are its *standing bookings*, and they stay if they tie
+for best. A write that changes nothing leaves them alone, unless ordinary booking has come to beat
+them, since a plan is never worse than that.
 
-A load, request, report or spare's terms that change nothing start no search, and leave the plan as it
-is. The one exception is a plan that ordinary booking has come to beat since it was chosen, which gives
-way to that.
-
-These are averages over 100 random nights of each size, from test/lifelike_nights.py. Each bus is out
-for about 6 hours and passes one relief stop 6 to 10 times, the limit is 240, and each first driver's
-shift ends 15 minutes after their bus does. A night is clear if `over_limit` and `past_shift` are
-empty, which may not be possible on every night.
-
-| Night | Booking | Clear nights | Minutes over the limit | Minutes past shift ends |
-|-|-|-:|-:|-:|
-| 12 buses, 3 spares | ordinary | 0 | 463.6 | 45.9 |
-| | planned | 98 | 0.2 | under 0.1 |
-| 13 buses, 3 spares | ordinary | 0 | 567.8 | 49.0 |
-| | planned | 74 | 1.9 | 0.7 |
-| 40 buses, 9 spares | ordinary | 0 | 1496.4 | 270.1 |
-| | planned | 99 | under 0.1 | 0.4 |
-
-The slowest of those replies took 0.5 s. The largest timetable takes 2 to 3 s, and gets little
-searching. Writes take turns, so several that are sent at once wait for each other's searches.
-
-Nights that an earlier version saved have ordinary booking and no shift ends. That version won't start
-on data that has a planned night or a shift end. An ordinary night that an earlier version booked keeps
-its takeovers until its next write, even one that changes nothing, which books it by today's rules.
+With at most 3 spares and 8 relief-stop calls still to come, every plan is tried. A larger night gets
+a limited search. On 100 random nights of each size, with one relief stop, it left nobody over the limit
+or past their shift end on 98 with 12 buses and 3 spares, 74 with 13 and 3, and 99 with 40 and 9.
+Ordinary booking managed that on none.
 
 ## Late reports
 
-A report names a bus, one of its calls, and how many minutes late it is by the timetable.
+A report names a bus and one of its calls, and says how many minutes late it is by the timetable.
 
 1. A report is a *sighting* if the time that it gives has come when it's sent. Otherwise it's a forecast.
 2. The newest report wins, and makes the bus that late from its call on.
@@ -178,127 +162,112 @@ A report names a bus, one of its calls, and how many minutes late it is by the t
    call and those after it keep their times, and the calls in between are no later than it.
 4. An earlier call that would now follow the reported one is put in the same minute as it.
 5. After a sighting, if no earlier call still has one, the bus's first call is no more minutes late
-   than that sighting, since nobody saw it leave. This only ever moves the first call earlier, and
-   doesn't make it a sighting.
+   than that sighting, since nobody saw it leave.
 6. A sighting is forgotten when another report names its call or moves it. So to correct one, report
    that call again.
 7. A bus that has caught up goes on without a relief who can't walk to the stop by the new time.
 
-Under rule 5, a driver who really did leave late may be named needlessly, and reporting the first call
-again mends that. A relief's driving still counts from their takeover's forecast time, unless that
-call is reported again. Nights that an earlier version saved have no sightings, and that version won't
-start on data that has one.
+A report gets 409 `undoes_takeovers` if it would drop a takeover whose time has come, on any bus, or
+move one into the future. If the report is right, send it again with `"undo_takeovers": true`. **An
+undone takeover can't be brought back,** even by correcting the report.
 
-A report that would undo a takeover whose time has come, on any bus, by dropping it or moving it into
-the future, gets 409 `undoes_takeovers` and changes nothing. The message says how many would go, and
-gives the earliest, or in a tie the one whose bus is listed first. If the report is right, send it
-again with `"undo_takeovers": true`. **An undone takeover can't be brought back,** even by correcting
-the report. Moving a takeover to another minute that has come doesn't need the field.
+## Limits and workarounds
 
-Under rule 4, a relief may be booked too late. Reporting the relief stop itself mends that.
+- **Nobody confirms a takeover.** It's taken as made once its time has come. If a relief doesn't turn
+  up, the driver who carries on can pass the limit without being named.
+- **A spare who has taken a bus can't be taken off,** or given another `stop`, or a `from` after that
+  takeover. That gets 409 `undoes_takeovers`. To stop booking them, send their `stop` and `from` as
+  they were, with a `shift_ends`, which may have passed. If they never turned up, report that call late
+  enough to be still to come, with `undo_takeovers`. Then take them off, and report the right time.
+- **A corrected report can cancel a takeover** that's too near to walk to. To have it booked again,
+  hold the bus, and report it late enough for the walk.
+- **Calls that nobody reported are guessed.** When a bus catches up, a relief may be booked too late,
+  and reporting the relief stop itself mends that. Under rule 5, a driver who really did leave late may
+  be named needlessly, and reporting the first call again mends that. A relief's driving counts from
+  their takeover's forecast time until that call is reported again.
+- **Once a night has begun,** its buses, their first drivers and those drivers' shift ends are fixed.
+  Replacing its timetable before then also replaces its spares, and drops its late reports.
+- **Ordinary booking doesn't look ahead.** It relieves nobody for a shift end, and one driver's request
+  can put another over the limit. Planning ahead weighs both.
+- **A large night may have a better plan** than the one that's found, especially with many relief
+  stops. A later change may find it, and alter cards that it seems to have nothing to do with.
+- **Writes take turns.** Planning a night of 40 buses takes about half a second, and the largest
+  timetable takes 2 to 3 seconds.
+- **A night keeps one UTC offset.** When the clocks change, give its times by the evening's clock.
+- **Sizes are limited.** A timetable may have 2 MB, a night 500 spares, and a driver 24 requests a
+  night. A driver's name is also their account's, and has only lower-case letters, digits, `-` and `_`.
+- **Only a supervisor of higher rank can remove another.** Restart the server on the same data with a
+  new `SUPERVISOR_NAME`, their password and a higher `SUPERVISOR_RANK`, which is from 1 to 1000, and 1
+  if it's unset. The new supervisor can then send `DELETE /drivers/sue`.
 
-## Limits
+### Data from an earlier version
 
-- A spare who has taken a bus can't be taken off, or marked as back later. If they never turned up,
-  report that call late enough to be still to come, with `undo_takeovers`, take them off, and then
-  report the right time.
-- A corrected report can cancel a takeover that's too near to walk to. Holding the bus, and reporting it
-  late enough for the walk, lets it be booked again.
-- Once a night has begun, its buses, their first drivers and those drivers' shift ends are fixed.
-- Ordinary booking doesn't relieve anyone for a shift end, and one driver's request can put another over
-  the limit. Planning ahead weighs both.
-- A night keeps one UTC offset, so when the clocks change, its times stay on the evening's clock.
-- Plans get worse with many relief stops, and the measured results above are for one.
+Nights that were saved before planning, shift ends or sightings were added still open, and have none of
+those. An earlier version won't start on data that uses a feature it lacks. An ordinary night keeps the
+takeovers that an earlier version booked until its next write, even one that changes nothing, which
+books it by today's rules.
 
-## What's proved, checked and tested
+## What's proved, and what's only tested
 
-The proofs are about the night as it's booked. They believe each late report and the server's clock,
-and they take a takeover as made once its time has come. **If a relief doesn't turn up, the driver who
-carries on can pass the limit without being named.**
+`stet prove` checks the proofs, and `stet test --scripts` runs the tests. The proofs are about the
+night as it's booked. They believe each late report and the server's clock, start from an empty store,
+trust the store's own code, and stop before a reply is written as JSON.
 
-**Proved of every night that any route saves** (src/state.stet, src/soundness.stet, src/past.stet):
+**These are proved of every night that any route saves** (src/state.stet):
 - Each bus's calls are in order of time, and its drivers change only at relief stops.
-- Nobody is on two buses at once, and each relief is at the stop.
-- A driver who's been relieved isn't booked to take another bus until they've had a whole break, with
-  both walks.
+- Nobody is on two buses at once. Each relief is at the stop, and is a bus's first driver or one of the
+  night's spares, on that spare's latest terms.
+- Nobody who's been relieved is booked to take another bus before a whole break, with both walks.
 - No takeover that's still to come is at or after its relief's shift end.
-- Each relief is a bus's first driver or one of the night's spares as they now are. A spare takes no
-  bus before their `from`, and takes their first at their `stop`.
-- No takeover is added to the past. One that's been made goes only if its bus turns out not to have
-  come yet, or its relief wasn't at the stop. If no past call's time changes, none goes.
-- A spare who has taken a bus stays a spare, on terms that allow that takeover.
-- No night is deleted between its first takeover and the end of its last bus.
-- A driver's requests are changed only by that driver or a supervisor, and the spares and shift ends
-  only by a supervisor.
+- No takeover is added to the past. One that's been made goes only if a report shows that its bus
+  hasn't come or its relief wasn't there. A spare who has taken a bus stays a spare, and no night is
+  deleted between its first takeover and the end of its last bus.
+- Only a supervisor changes the spares, the shift ends or someone else's requests.
 
-These start from an empty store, and trust the store's own code.
+**These are proved of each kind of change:**
+- A late report moves its bus by rules 1 to 6, and moves no other bus. After a bus's only sighting is
+  reported, it's out for at least as long as the timetable says.
+- Only a report that says `undo_takeovers` can undo a takeover. Any other that would is refused and
+  changes nothing, and rebooking refuses a report for no other reason.
+- A change of spares gives that driver just the terms that were sent, or leaves nothing of theirs if
+  they're taken off. It leaves the late reports and everyone else's terms and requests alone, and
+  changes nothing if it's refused.
+- Rebooking changes nothing but who takes over. The call that ordinary booking takes as a driver's next
+  chance has one of that stop's spares on shift, or is the bus's last.
+- A plan scores no worse than ordinary booking, and replaces the standing bookings that can be kept
+  only if it scores better. This holds because the scores are compared on every call.
 
-**Proved of each kind of change:**
-- A late report about a call in the timetable makes that bus as late as was reported, from that call
-  on, up to any sighting that stops it. It moves no other bus.
-- A report that gives a bus its earliest sighting leaves its first call no more minutes late than that.
-  If it's the only sighting, the bus is out for at least as long as the timetable says. Any other
-  call before the reported one moves only if it would come after it.
-- Reports record and forget sightings as described above. A report changes a sighting's time only if
-  it's about that call, or would put the two calls in the wrong order.
-- Only a report that says `undo_takeovers` can undo a takeover that's been made. Any other that would
-  undo one is refused, and changes nothing. That's the only reason for which rebooking refuses a report.
-- A change of spares gives that driver just the terms that were sent, in their old place or else last.
-  Taking a spare off leaves none of their terms, requests or shift end.
-- Either leaves the late reports, the other spares, and everyone else's requests and shift ends alone.
-  If it's refused, nothing changes.
-- The call that ordinary booking takes as a driver's next chance has one of that stop's spares on
-  shift, or is the bus's last. Deciding from that whether to relieve them now is only tested.
-- Rebooking changes nothing but who takes over, whether or not it plans ahead.
-- A plan scores no worse than ordinary booking. It replaces the standing bookings, or as many as can
-  be booked again, only if it scores better than they do. This holds because the scores are compared on
-  every call. That the scores follow the order above is only tested.
-
-**Proved of the cards and the overview.** A *stint* is one driver's unbroken time on one bus.
-- A bus's stints begin and end at its takeovers, and give it exactly one driver in each minute of its
-  service.
-- A break counts exactly when there's time for both walks and the whole break.
-- `over_limit` names exactly the drivers whose driving between breaks that count adds up to more than
-  the limit, and just their cards carry that warning.
-- `past_shift` names exactly the drivers who last leave the wheel after their shift end. Each of their
-  cards has its own entry, with the right figures.
-- A card shows just its driver's stints, once each and in order, with the right buses, times, stops and
-  names. It has the breaks and stand-bys around them, but no last stand-by at or after their shift end.
-- The overview's `buses` show just each bus's stints. Its `chains` have each takeover once between
-  them, and nothing else.
+**These are proved of the cards and the overview:**
+- Each bus has exactly one driver in each minute of its service, and the overview's `buses` show them.
+  Its `chains` have each takeover once between them, and nothing else.
+- A card shows just its driver's turns at the wheel, in order, with the breaks and stand-bys around
+  them. A break counts exactly when there's time for both walks and the whole break.
+- `over_limit` and `past_shift` name exactly the drivers who pass the limit or their shift end, and
+  just their cards carry that warning.
 - A driver who asks for someone else's card gets the same refusal whatever is stored. With the same
-  takeovers booked, their own card doesn't depend on the times that others asked for. This trusts each
-  handler to pass the real caller, and says nothing of timing (src/privacy.stet).
+  takeovers booked, their own card doesn't depend on others' requests. This trusts each handler to pass
+  the real caller, and says nothing of timing (src/privacy.stet).
 
-The proofs stop before a reply is written as JSON, and most say nothing of a request that crashes or
-never ends. Applying a report, ordinary booking, booking a plan that's been chosen and dividing a bus
-into stints are proved to finish, provided that a sum of one driver's minutes fits in 64 bits, and
-memory and time don't run out (src/no_panics.stet). Searching for a plan and scoring it aren't.
+Applying a report, ordinary booking, booking a chosen plan and dividing a bus among its drivers are
+proved to finish without a crash, given enough memory and time, and a sum of minutes that fits in 64
+bits (src/no_panics.stet). Most other proofs say nothing of a request that crashes or never ends.
 
-**Checked on every save,** which is refused if a check fails: a request that a driver sends leaves the
-timetable and the late reports alone. That isn't proved. The proved rules about requests and takeovers
-are checked again too, and no route can fail the checks on takeovers (src/state.stet, src/audit.stet).
+**Every save is also checked,** and is refused if a driver's request has changed the timetable or the
+late reports, which isn't proved. The rules about takeovers are checked again too (src/audit.stet).
 
-**Only tested:**
-- That ordinary booking gives each rested driver the next bus that needs one, and that any booking
-  leaves them time to walk to it. The proofs would allow booking no breaks at all.
-- That a small night gets a best plan, how good a larger night's is, how long that takes, and that it's
-  the same each time.
-- That planning books the standing bookings again whenever the rules allow, and keeps them when a
-  timetable is replaced or nothing has changed.
-- Which changes of spares are accepted.
-- Which chain a takeover is in and in what order, what became of each request, and the figures in
-  `over_limit` and in the overview's `past_shift`.
-- The count and the takeover that an `undoes_takeovers` message gives.
-- That each route passes its input to the steps above, that a valid timetable or request is accepted
-  and stored as it was sent, and that requests are kept when a timetable is replaced.
-- Reading and writing clock times, signing in, and who may remove a supervisor.
-- Which minute of the night it is now. The proofs use the program's own answer.
-- That a night can be deleted before its first takeover, and once it's over.
-- That the checks on saving refuse a bad night, and that they, planning and the replies don't crash.
-- That saved changes survive races and crashes.
+**The rest is only tested,** much of it on random nights against plain models. That includes:
+- whom ordinary booking relieves, and that a booking leaves time to walk to it, as in rule 7. The
+  proofs would allow booking no breaks at all.
+- that scores follow the order above, that a small night gets a best plan, and how good, quick and
+  repeatable a larger night's is.
+- that standing bookings are booked again whenever the rules allow, and are kept when a timetable is
+  replaced or nothing has changed.
+- what became of each request, which chain a takeover is in, the figures in `over_limit` and in the
+  overview's `past_shift`, and what an `undoes_takeovers` message says.
+- that valid timetables, requests, changes of spares and deletions are accepted, that each route passes
+  on what it was sent, and that requests outlast a replaced timetable.
+- clock times, which minute of the night it is, signing in, and who may remove a supervisor.
+- that the checks on saving refuse a bad night, that they, planning and the replies don't crash, and
+  that saved changes survive races and crashes.
 
-Random nights, ordinary and planned, are compared with a minute-by-minute model, small ones with every
-plan that the rules allow, and random reports and changes of spares with models of their own. Random
-nights are also sent each kind of change that changes nothing. The largest night and lifelike ones are
-run through the built server.
+NOTES.md has the finer rules, and AGENTS.md shows a programmer around the code.

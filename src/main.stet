@@ -1,8 +1,8 @@
 // A server that books night bus drivers' meal breaks as chains of takeovers.
 //
-// A write edits one night (timetable, requests, spares or late_running), rebooks it (planning and
-// booking), and saves it if it passes the audit. Cards and the overview are worked out from what's
-// saved (duties). NOTES.md lists the rules that must always hold.
+// A write edits one night (timetable, requests, spares or late_running), rebooks it (planning,
+// repeats and booking), and saves it if it passes the audit. Cards and the overview are worked out
+// from what's saved (duties). NOTES.md lists the rules that must always hold.
 import cores
 import settings
 import system

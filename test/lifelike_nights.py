@@ -1,7 +1,7 @@
 #!/usr/bin/env python3
 """Plans lifelike nights on the built server, and compares them with ordinary booking.
 
-README.md's table is what this prints for NIGHTS=100.
+README.md's counts of nights are what this prints for NIGHTS=100.
 """
 import os
 import random
