@@ -185,6 +185,7 @@ proof fn next_call_stands(before: Night, after: Night, now: Int, number: Int, in
             == driver_into(before.buses[other], position)
       }
     } by {
+      // The earlier takeovers all stand, so the same driver brings each bus in.
       same_reliefs_same_driver(before.buses[other], after.buses[other], position)
     }
   }
