@@ -191,7 +191,7 @@ undone takeover can't be brought back,** even by correcting the report.
   can put another over the limit. Planning ahead weighs both.
 - **A large night may have a better plan** than the one that's found, especially with many relief
   stops. A later change may find it, and alter cards that it seems to have nothing to do with.
-- **Writes take turns.** Planning a night of 40 buses takes about half a second, and the largest
+- **Writes take turns.** Planning a night of 40 buses takes up to a second, and the largest
   timetable takes 2 to 3 seconds.
 - **A night keeps one UTC offset.** When the clocks change, give its times by the evening's clock.
 - **Sizes are limited.** A timetable may have 2 MB, a night 500 spares, and a driver 24 requests a
